@@ -1,0 +1,27 @@
+// Tests write a herd as letters, with a space between animals and a dot for a blank plate.
+import ./herd { Animal, Herd }
+import ./runs { Color, Run }
+
+// Three animals that have each run exactly once between them.
+pub const sample_answer = "RRRGRRBRGGR GRGBRBGRBBG BGGGBGBBBRR"
+
+pub fn read_plates(letters: Str) -> List<Color?> { letters.replace(" ", "").bytes.map(read_color) }
+
+table read_color(letter: u8) -> Color? {
+  'R'  => :red
+  'G'  => :gold
+  'B'  => :blue
+  else => none
+}
+
+pub fn read_run(letters: Str) -> Run {
+  [some(first), some(second), some(third)] = read_plates(letters) else panic("it isn't a run")
+  Run { first, second, third }
+}
+
+// A herd whose animals all start in the first column, with marks where these colors match.
+pub fn herd_for(answer: Str) -> Herd {
+  var herd = Herd(answer.words().list().map(row => Animal { column: 0, plate_count: row.size }))
+  herd.mark_matches(read_plates(answer).filter_map(color => color))
+  herd
+}

@@ -1,0 +1,88 @@
+// Where the animals stand, and so which plates are neighbors.
+//
+// Plates are numbered through the whole herd, from the first animal's head to the last one's tail.
+// A *home* is a place for a run, and goes by the number of the first of its three plates.
+import ./runs { Color }
+
+// An animal's first plate is in `column`, and each of the others is one column further on.
+pub data Animal { column: Int, plate_count: Size }
+
+// Where a plate is. `animal` counts rows from the top.
+pub data Spot { animal: Int, column: Int }
+
+// Two plates that stand side by side. They match if they're marked, and differ if they aren't.
+pub data Pair { upper: Int, lower: Int, is_marked: Bool = false }
+
+pub type Herd {
+  pub readonly animals: List<Animal>,
+  pub readonly spots: List<Spot>,
+  pub readonly homes: List<Int>,
+  pub readonly pairs: List<Pair>,
+}
+  // Any three plates in a row on one animal are a home, and no home continues onto the next animal.
+  claim every home: Int { @homes.has(home) == starts_run(@spots, home) }
+  claim every pair in @pairs { are_side_by_side(@spots, pair.upper, pair.lower) }
+
+spec fn starts_run(spots: [Spot], plate: Int) -> Bool {
+  0 <= plate
+    and plate + 2 < spots.size
+    and spots[plate].animal == spots[plate + 1].animal
+    and spots[plate].animal == spots[plate + 2].animal
+}
+
+spec fn are_side_by_side(spots: [Spot], upper: Int, lower: Int) -> Bool {
+  0 <= upper < spots.size
+    and 0 <= lower < spots.size
+    and spots[lower].animal == spots[upper].animal + 1
+    and spots[lower].column == spots[upper].column
+}
+
+// A new herd has no marks yet.
+pub fn Herd.new(animals: [Animal]) -> Herd {
+  var spots = List<Spot>()
+  for row, animal in animals {
+    for step in 0..animal.plate_count {
+      spots.push(Spot { animal: row, column: animal.column + step })
+    }
+  }
+
+  Herd { animals, homes: find_homes(spots), pairs: find_pairs(spots), spots }
+}
+
+fn find_homes(spots: [Spot]) -> List<Int> {
+  claim every home: Int { result.has(home) == starts_run(spots, home) }
+
+  var homes = List<Int>()
+  for plate in 0..spots.size {
+    invariant every home: Int {
+      homes.has(home) == (home < plate and starts_run(spots, home))
+    }
+
+    if plate + 2 < spots.size
+        and spots[plate..plate + 3].all(it => it.animal == spots[plate].animal) {
+      homes.push(plate)
+    }
+  }
+
+  homes
+}
+
+fn find_pairs(spots: [Spot]) -> List<Pair> {
+  var pairs = List<Pair>()
+  for upper, spot in spots {
+    below = Spot { animal: spot.animal + 1, column: spot.column }
+    if spots.find(below) is some(lower) { pairs.push(Pair { upper, lower }) }
+  }
+
+  pairs
+}
+
+pub fn Herd.plate_count(self) -> Size { @spots.size }
+
+// Marks every pair that matches when the plates have these colors, and no other.
+pub fn Herd.mark_matches(edit self, colors: [Color]) {
+  require colors.size == @spots.size
+  claim every pair in @pairs { pair.is_marked == (colors[pair.upper] == colors[pair.lower]) }
+
+  for edit pair in @pairs { pair.is_marked = colors[pair.upper] == colors[pair.lower] }
+}

@@ -1,0 +1,22 @@
+// The three colors, and the twenty-seven runs that can be made of them.
+
+pub type Color = red | gold | blue
+
+// The colors of three neighboring plates, read from head to tail.
+pub data Run { first: Color, second: Color, third: Color }
+
+// They're in the checklist's order, from red-red-red to blue-blue-blue.
+pub const all_runs: List<Run> = List.filled_by(27, nth_run)
+
+claim all_runs.size == 27
+claim every run: Run { all_runs.has(run) }
+
+fn nth_run(index: Int) -> Run {
+  Run { first: Color.all[index / 9], second: Color.all[index / 3 % 3], third: Color.all[index % 3] }
+}
+
+pub fn Run.colors(self) -> [Color; 3] { [@first, @second, @third] }
+
+pub fn Run.name(self) -> Text { "{@first.name}-{@second.name}-{@third.name}" }
+
+expect all_runs[5].name() == "red-gold-blue"
