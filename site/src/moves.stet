@@ -1,0 +1,120 @@
+// What a player might color next, and what would stand in the way.
+import ./herd { Herd, Pair }
+import ./rules { is_broken, is_solution, run_at, twin_of }
+import ./runs { Color, Run }
+
+pub type Move = color_plate(plate: Int, color: Color) | place_run(home: Int, run: Run)
+
+pub type Obstacle =
+  | other_color  // One of the move's plates already has another color.
+  | breaks(pair: Pair)
+  | repeats(run: Run, twin: Int)  // It would make a second copy of the run that's at `twin`.
+
+// Whether `solution` solves the herd without changing any plate that has a color so far.
+pub spec fn completes(herd: Herd, plates: [Color?], solution: [Color?]) -> Bool {
+  is_solution(herd, solution) and keeps(plates, solution)
+}
+
+pub spec fn keeps(before: [Color?], after: [Color?]) -> Bool {
+  before.size == after.size
+    and every plate in 0..before.size { before[plate] is none or before[plate] == after[plate] }
+}
+
+// Whether the plates already have the colors that the move would give them.
+pub spec fn is_made(move: Move, plates: [Color?]) -> Bool {
+  match move {
+    :color_plate(plate, color) => 0 <= plate < plates.size and plates[plate] == some(color)
+    :place_run(home, run) => rules.holds(plates, home, run)
+  }
+}
+
+pub fn Move.is_within(self, plate_count: Size) -> Bool {
+  match self {
+    :color_plate(plate, _) => 0 <= plate < plate_count
+    :place_run(home, _) => 0 <= home < plate_count - 2
+  }
+}
+
+// The color that this move gives to a plate, if it's one of the move's.
+pub fn Move.color_for(self, plate: Int) -> Color? {
+  match self {
+    :color_plate(own, color) if plate == own => color
+    :place_run(home, run) if plate == home => run.first
+    :place_run(home, run) if plate == home + 1 => run.second
+    :place_run(home, run) if plate == home + 2 => run.third
+    else => none
+  }
+}
+
+// Colors the move's blank plates. A plate that has a color keeps it.
+pub fn Move.applied_to(self, plates: [Color?]) -> List<Color?> {
+  claim result.size == plates.size
+  claim every plate in 0..plates.size {
+    result[plate] == if plates[plate] is none { @color_for(plate) } else { plates[plate] }
+  }
+
+  List.filled_by(plates.size, plate => if plates[plate] is none {
+    @color_for(plate)
+  } else {
+    plates[plate]
+  })
+}
+
+fn Move.needs_other_color(self, plates: [Color?]) -> Bool {
+  match self {
+    :color_plate(plate, color) => has_other_color(plates[plate], color)
+    :place_run(home, run) => has_other_color(plates[home], run.first)
+      or has_other_color(plates[home + 1], run.second)
+      or has_other_color(plates[home + 2], run.third)
+  }
+}
+
+fn has_other_color(plate: Color?, color: Color) -> Bool { plate is not none and plate != color }
+
+// Finds a rule that the move itself would break. What's wrong already isn't held against it.
+pub fn obstacle_to(herd: Herd, plates: [Color?], move: Move) -> Obstacle? {
+  require plates.size == herd.spots.size and move.is_within(plates.size)
+
+  // A move that leads to a solution is never ruled out.
+  claim every solution: List<Color?> {
+    if completes(herd, plates, solution) and is_made(move, solution) { result is none }
+  }
+
+  if move.needs_other_color(plates) { return :other_color }
+  after = move.applied_to(plates)
+  if newly_broken_pair(herd, plates, after) is some(pair) { return :breaks(pair) }
+  new_repeat(herd, plates, after)
+}
+
+// A mark is preferred, since one mark rules out two colors and so makes for a shorter hint.
+fn newly_broken_pair(herd: Herd, before: [Color?], after: [Color?]) -> Pair? {
+  broken = herd.pairs.filter(pair => is_broken(pair, after) and not is_broken(pair, before))
+  broken.max_by(pair => pair.is_marked)
+}
+
+fn new_repeat(herd: Herd, before: [Color?], after: [Color?]) -> Obstacle? {
+  for home in herd.homes {
+    if run_at(before, home) is not none { continue }
+    run = run_at(after, home) else continue
+    if twin_of(herd, after, home) is some(twin) { return :repeats(run, twin) }
+  }
+
+  none
+}
+
+// The homes where an unused run could still go, which the checklist shows.
+pub fn open_homes(herd: Herd, plates: [Color?], run: Run) -> List<Int> {
+  require plates.size == herd.spots.size
+  claim every home in result { herd.homes.has(home) }
+
+  // The home that the run has in a solution is never left out.
+  claim every solution: List<Color?> {
+    if completes(herd, plates, solution) {
+      every home in herd.homes {
+        if rules.holds(solution, home, run) { result.has(home) }
+      }
+    }
+  }
+
+  herd.homes.filter(home => obstacle_to(herd, plates, :place_run(home, run)) is none)
+}

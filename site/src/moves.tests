@@ -1,0 +1,53 @@
+import ./helpers { herd_for, read_plates, read_run, sample_answer }
+import ./rules { repeated_homes }
+import ./runs { all_runs }
+
+// Only the first and third columns are marked.
+const small_herd = herd_for("RGBRG RBBGR")
+
+test "a run can't go where a plate has another color" {
+  expect open_homes(small_herd, read_plates("..... ....."), read_run("RGB")) == [0, 1, 2, 5, 6, 7]
+  expect open_homes(small_herd, read_plates("....R ....."), read_run("RGB")) == [0, 1, 5, 6, 7]
+}
+
+test "a move has to match across a mark, and differ where there's none" {
+  plates = read_plates("RG... .....")
+  expect obstacle_to(small_herd, plates, :color_plate(5, :red)) is none
+  expect obstacle_to(small_herd, plates, :color_plate(5, :blue))
+    == :breaks(Pair { upper: 0, lower: 5, is_marked: true })
+  expect obstacle_to(small_herd, plates, :color_plate(6, :gold))
+    == :breaks(Pair { upper: 1, lower: 6 })
+}
+
+test "a run can't go where it would repeat another with its neighbors" {
+  herd = herd_for("RRRRRRRR")
+  expect obstacle_to(herd, read_plates("GRG.G..."), :place_run(5, read_run("RGB")))
+    == :repeats(read_run("GRG"), 0)
+  expect obstacle_to(herd, read_plates("RR.R...."), :color_plate(2, :red))
+    == :repeats(read_run("RRR"), 1)
+}
+
+test "a mistake elsewhere doesn't rule a run out" {
+  expect open_homes(herd_for("RRRRRRR"), read_plates("RRRR..."), read_run("GBG")) == [4]
+}
+
+test "a run could go just where coloring it in breaks no rule" (is_colored: [Bool; 33]) {
+  herd = herd_for(sample_answer)
+  answer = read_plates(sample_answer)
+  plates: List<Color?> =
+    List.filled_by(33, plate => if is_colored[plate] { answer[plate] } else { none })
+  for run in all_runs {
+    expect open_homes(herd, plates, run) == herd.homes.filter(home => fits(herd, plates, home, run))
+  }
+}
+
+// The plain way: color the three plates, and look over the whole herd.
+fn fits(herd: Herd, plates: [Color?], home: Int, run: Run) -> Bool {
+  var after: List<Color?> = plates
+  for step, color in run.colors() {
+    if (after[home + step] else color) != color { return false }
+    after[home + step] = color
+  }
+
+  repeated_homes(herd, after).is_empty() and herd.pairs.all(pair => not is_broken(pair, after))
+}
