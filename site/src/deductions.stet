@@ -1,0 +1,134 @@
+// The two ways to make progress without guessing: a plate that has one possible color, and a run
+// that has one possible home. Both come down to listing the options and ruling out all but one.
+import ./herd { Herd }
+import ./moves { Move, Obstacle, completes, is_made, obstacle_to }
+import ./rules { is_solution, is_used }
+import ./runs { Color, Run, all_runs }
+
+pub type Question = color_of(plate: Int) | home_of(run: Run)
+
+// One sentence of an explanation. A single obstacle may rule out several options.
+pub data Reason { obstacle: Obstacle, ruled_out: List<Move> }
+
+pub data Deduction { move: Move, reasons: List<Reason> }
+
+// Whether every way of finishing the puzzle from here includes this move.
+pub spec fn is_forced(herd: Herd, plates: [Color?], move: Move) -> Bool {
+  every solution: List<Color?> {
+    if completes(herd, plates, solution) { is_made(move, solution) }
+  }
+}
+
+// The plates come first, so a plate wins a tie with a run.
+pub fn all_questions(herd: Herd) -> List<Question> {
+  claim every plate in 0..herd.spots.size { result.has(:color_of(plate)) }
+  claim every run: Run { result.has(:home_of(run)) }
+
+  List.filled_by(herd.spots.size, plate => Question.color_of(plate))
+    + all_runs.map(run => Question.home_of(run))
+}
+
+fn Question.is_within(self, herd: Herd) -> Bool {
+  match self {
+    :color_of(plate) => 0 <= plate < herd.spots.size
+    :home_of(_) => true
+  }
+}
+
+fn Question.is_open(self, herd: Herd, plates: [Color?]) -> Bool {
+  match self {
+    :color_of(plate) => plates[plate] is none
+    :home_of(run) => not is_used(herd, plates, run)
+  }
+}
+
+// Any solution takes one of these.
+fn Question.options(self, herd: Herd) -> List<Move> {
+  claim every solution: List<Color?> {
+    if is_solution(herd, solution) and @is_within(herd) {
+      any option in result { is_made(option, solution) }
+    }
+  }
+
+  match self {
+    :color_of(plate) => Color.all.map(color => Move.color_plate(plate, color))
+    :home_of(run) => herd.homes.map(home => Move.place_run(home, run))
+  }
+}
+
+// The answer to an open question, if just one of its options has no obstacle.
+pub fn only_option(herd: Herd, plates: [Color?], question: Question) -> Move? {
+  require plates.size == herd.spots.size and question.is_within(herd)
+  claim if result is some(move) { is_forced(herd, plates, move) }
+
+  if not question.is_open(herd, plates) { return none }
+  var found: Move? = none
+  options = question.options(herd)
+  for index, option in options {
+    invariant every earlier in options[..index] {
+      found == some(earlier) or obstacle_to(herd, plates, earlier) is not none
+    }
+
+    if obstacle_to(herd, plates, option) is not none { continue }
+    if found is not none { return none }
+    found = option
+  }
+
+  found
+}
+
+pub fn deduce(herd: Herd, plates: [Color?], question: Question) -> Deduction? {
+  require plates.size == herd.spots.size and question.is_within(herd)
+  claim if result is some(deduction) { is_forced(herd, plates, deduction.move) }
+
+  move = try only_option(herd, plates, question)
+  Deduction { move, reasons: reasons_against(herd, plates, question.options(herd)) }
+}
+
+fn reasons_against(herd: Herd, plates: [Color?], options: [Move]) -> List<Reason> {
+  var reasons = List<Reason>()
+  for option in options {
+    obstacle = obstacle_to(herd, plates, option) else continue
+    match reasons.find_where(reason => reason.obstacle == obstacle) {
+      some(index) => reasons[index].ruled_out.push(option)
+      none => reasons.push(Reason { obstacle, ruled_out: [option] })
+    }
+  }
+
+  // "Everywhere else" has to come last to make sense.
+  reasons.sorted_by(reason => reason.obstacle is :other_color)
+}
+
+// Of all the plates and runs that can be deduced, this is the one that takes the fewest reasons.
+pub fn simplest_deduction(herd: Herd, plates: [Color?]) -> Deduction? {
+  require plates.size == herd.spots.size
+  claim if result is some(chosen) { is_forced(herd, plates, chosen.move) }
+  claim every question in all_questions(herd) {
+    if deduce(herd, plates, question) is some(other) {
+      result is some(chosen) and chosen.reasons.size <= other.reasons.size
+    }
+  }
+
+  deductions = all_questions(herd).filter_map(question => deduce(herd, plates, question))
+  deductions.min_by(deduction => deduction.reasons.size)
+}
+
+// Colors all that can be deduced by steps that each take no more than `max_reasons` to explain.
+pub fn deduce_all(herd: Herd, givens: [Color?], max_reasons: Int) -> List<Color?> {
+  require givens.size == herd.spots.size
+  claim moves.keeps(givens, result)
+  claim every solution: List<Color?> {
+    if completes(herd, givens, solution) { completes(herd, result, solution) }
+  }
+
+  var plates: List<Color?> = givens
+  loop {
+    before = copy plates
+    for question in all_questions(herd) {
+      deduction = deduce(herd, plates, question) else continue
+      if deduction.reasons.size <= max_reasons { plates = deduction.move.applied_to(plates) }
+    }
+
+    if plates == before { return plates }
+  }
+}
