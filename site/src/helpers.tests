@@ -25,3 +25,13 @@ pub fn herd_for(answer: Str) -> Herd {
   herd.mark_matches(read_plates(answer).filter_map(color => color))
   herd
 }
+
+pub fn write_plates(herd: Herd, plates: [Color?]) -> Text {
+  var letters = ""
+  for plate, color in plates {
+    if plate > 0 and herd.spots[plate].animal != herd.spots[plate - 1].animal { letters.add(" ") }
+    letters.add(color.map(it => it.name[..1].upper_ascii()) else ".")
+  }
+
+  letters
+}

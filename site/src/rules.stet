@@ -38,6 +38,11 @@ pub fn run_at(plates: [Color?], home: Int) -> Run? {
   Run { first: try plates[home], second: try plates[home + 1], third: try plates[home + 2] }
 }
 
+// This is quicker than comparing with `run_at`, and making a puzzle asks it very often.
+fn is_run_at(plates: [Color?], home: Int, run: Run) -> Bool {
+  plates[home] == run.first and plates[home + 1] == run.second and plates[home + 2] == run.third
+}
+
 // Where a run appears now.
 pub fn homes_of(herd: Herd, plates: [Color?], run: Run) -> List<Int> {
   require plates.size == herd.spots.size
@@ -45,14 +50,14 @@ pub fn homes_of(herd: Herd, plates: [Color?], run: Run) -> List<Int> {
     result.has(home) == (herd.homes.has(home) and holds(plates, home, run))
   }
 
-  herd.homes.filter(home => run_at(plates, home) == run)
+  herd.homes.filter(home => is_run_at(plates, home, run))
 }
 
 pub fn is_used(herd: Herd, plates: [Color?], run: Run) -> Bool {
   require plates.size == herd.spots.size
   claim result == any home in herd.homes { holds(plates, home, run) }
 
-  herd.homes.any(home => run_at(plates, home) == run)
+  herd.homes.any(home => is_run_at(plates, home, run))
 }
 
 // Another home that has the same run as this one.
@@ -61,7 +66,7 @@ pub fn twin_of(herd: Herd, plates: [Color?], home: Int) -> Int? {
   claim (result is not none) == is_repeat(herd, plates, home)
 
   run = try run_at(plates, home)
-  herd.homes.first_where(other => other != home and run_at(plates, other) == run)
+  herd.homes.first_where(other => other != home and is_run_at(plates, other, run))
 }
 
 // The homes that light up, which are all the places where a repeated run appears.

@@ -1,0 +1,85 @@
+// Makes up puzzles. Nothing here has to be trusted, since `Puzzle.of` has the last word.
+import random { Rng }
+import ./deductions { deduce_all }
+import ./herd { Herd }
+import ./levels { Level }
+import ./puzzles { Puzzle }
+import ./runs { Color, Run }
+
+// The same level and number always give the same puzzle, which links and saved games rely on.
+pub fn generate(level: Level, number: Int) -> Puzzle {
+  var rng = random.stream(number, Int(level))
+  var drafts = List<Puzzle>()
+  for _ in 0..level.drafts { drafts.push(draft(level, edit rng)) }
+
+  drafts.min_by(puzzle => (is_easy(puzzle), puzzle.given_count())) else panic("there's no draft")
+}
+
+fn is_easy(puzzle: Puzzle) -> Bool {
+  Puzzle.of(puzzle.herd, puzzle.givens, Level.easy.max_reasons) is not none
+}
+
+fn draft(level: Level, edit rng: Rng) -> Puzzle {
+  var herd = Herd(level.animals())
+  colors = random_coloring(herd, edit rng)
+  herd.mark_matches(colors)
+
+  var order = List.filled_by(colors.size, plate => plate)
+  rng.shuffle(edit order)
+  givens = enough_givens(herd, colors, order, level.max_reasons)
+  puzzle = Puzzle.of(herd, givens, level.max_reasons) else panic("the givens weren't enough")
+  without_spare_givens(puzzle, order, level.max_reasons)
+}
+
+// A try is so quick that starting over at a dead end is simpler than backing out of it.
+fn random_coloring(herd: Herd, edit rng: Rng) -> List<Color> {
+  loop {
+    if try_coloring(herd, edit rng) is some(colors) { return colors }
+  }
+}
+
+// Goes from head to tail, giving each plate any color that doesn't repeat a run.
+fn try_coloring(herd: Herd, edit rng: Rng) -> List<Color>? {
+  var colors = List<Color>(), used = List<Run>()
+  for plate in 0..herd.plate_count() {
+    if not herd.homes.has(plate - 2) {
+      colors.push(try rng.choice(Color.all))
+      continue
+    }
+
+    endings =
+      Color.all.map(third => Run { first: colors[plate - 2], second: colors[plate - 1], third })
+    run = try rng.choice(endings.filter(ending => not used.has(ending)))
+    used.push(run)
+    colors.push(run.third)
+  }
+
+  colors
+}
+
+// Gives each plate in turn, unless it already follows from those before it.
+fn enough_givens(herd: Herd, colors: [Color], order: [Int], max_reasons: Int) -> List<Color?> {
+  var givens: List<Color?> = List.filled(colors.size, none)
+  var known = copy givens
+  for plate in order {
+    if known[plate] is not none { continue }
+    givens[plate] = colors[plate]
+    known[plate] = colors[plate]
+    known = deduce_all(herd, known, max_reasons)
+  }
+
+  givens
+}
+
+// An early given often follows from the later ones.
+fn without_spare_givens(take puzzle: Puzzle, order: [Int], max_reasons: Int) -> Puzzle {
+  var leanest = puzzle
+  for plate in order {
+    if leanest.givens[plate] is none { continue }
+    var fewer = copy leanest.givens
+    fewer[plate] = none
+    if Puzzle.of(leanest.herd, fewer, max_reasons) is some(leaner) { leanest = leaner }
+  }
+
+  leanest
+}

@@ -1,0 +1,28 @@
+// A puzzle is only made by deducing its answer from its givens, so it can't have two answers or
+// none.
+import ./deductions { deduce_all }
+import ./herd { Herd }
+import ./moves { completes }
+import ./rules { is_solved }
+import ./runs { Color }
+
+pub type Puzzle {
+  pub readonly herd: Herd,
+  pub readonly givens: List<Color?>,
+  pub readonly answer: List<Color?>,
+}
+  claim completes(@herd, @givens, @answer)
+  claim every other: List<Color?> {
+    if completes(@herd, @givens, other) { other == @answer }
+  }
+
+// This is none unless the givens lead to the answer in steps of at most `max_reasons` each.
+pub fn Puzzle.of(herd: Herd, givens: [Color?], max_reasons: Int) -> Puzzle? {
+  require givens.size == herd.spots.size
+
+  answer = deduce_all(herd, givens, max_reasons)
+  if not is_solved(herd, answer) { return none }
+  Puzzle { herd, givens, answer }
+}
+
+pub fn Puzzle.given_count(self) -> Int { @givens.count(color => color is not none) }
