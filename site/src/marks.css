@@ -1,0 +1,5 @@
+.mark { --cord: var(--bone); pointer-events: none; stroke-linecap: round; }
+.casing { stroke: var(--ink); stroke-width: 8; opacity: 0.6; }
+.line { stroke: var(--cord); stroke-width: 4; }
+circle { fill: var(--cord); stroke: var(--ink); stroke-width: 2; }
+.sign { stroke: var(--ink); stroke-width: 3; }
