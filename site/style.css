@@ -6,7 +6,9 @@
   --red: #ee5340;
   --gold: #f9c232;
   --blue: #4a9df8;
+  --alarm: #ff8ad8;
   --bone: #fbf3dc;
+  --soft: #c3d2c6;
   --ink: #10201c;
   --meadow: #17302b;
   --panel: #10241f;
@@ -22,6 +24,9 @@
 [data-color="blank"] { --flush: #4a635a; }
 
 html, body { background: var(--meadow); }
+
+.panel { padding: 0.875rem 1rem; border: 1px solid #ffffff14; border-radius: 16px; background: var(--panel); }
+.panel h2 { margin: 0; font-size: 1.2rem; line-height: 1.3; }
 
 @media (prefers-reduced-motion: reduce) {
   * { animation: none !important; transition: none !important; }

@@ -1,8 +1,7 @@
-import ./generator { generate }
+import ./guide { Guide }
 import ./meadow { Meadow }
 import ./scenery { Scenery }
-
-live puzzle = generate(:easy, 1)
+import ./toolbar { Toolbar }
 
 view Page() {
   <div class="page dark">
@@ -13,6 +12,9 @@ view Page() {
         <p>"Color the herd so that every run of three appears exactly once."</p>
       </hgroup>
     </header>
-    <main><Meadow puzzle={@puzzle}/></main>
+    <main>
+      <div class="play"><Meadow/><Toolbar/></div>
+      <aside><Guide/></aside>
+    </main>
   </div>
 }

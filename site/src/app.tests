@@ -1,14 +1,80 @@
 import test_tabs { css, open_tab }
+import ./page_helpers {
+  drawn_color, first_answer, first_givens, guide, homes_with, paint, press_plate, shows_plates,
+}
 
 with test_tabs
 
 test "the first herd is drawn with its givens, and a mark at every match" {
   tab = open_tab("/")
   expect tab.count(css(".animal")) == 5 and tab.count(css(".plate")) == 37
+  expect shows_plates(tab, first_givens)
   expect tab.count(css(".plate .given")) == 11
 
-  // The answer is BBRGGGB BGGRRGRG GBGBBBG GRBRRRBB RGBRBGR, and the third animal is a column in.
+  // These were worked out from the answer. The third animal starts a column in.
   matches = ["0 7", "5 12", "8 15", "14 21", "16 24", "20 28", "24 32", "25 33"]
   expect tab.count(css(".mark")) == matches.size
   for plates in matches { expect tab.count(css(".mark[data-plates='{plates}']")) == 1 }
+}
+
+test "pressing a plate cycles through the colors, and back to blank" {
+  tab = open_tab("/")
+  for color in ["red", "gold", "blue", "blank"] {
+    press_plate(tab, 2)
+    expect drawn_color(tab, 2) == color
+  }
+}
+
+test "a brush paints its color, and clears it at a second press" {
+  tab = open_tab("/")
+  tab.click("Paint blue")
+  tab.click("Animal 2, plate 1: blank, matches above")
+  tab.click("Animal 2, plate 1: blue, matches above")
+  expect shows_plates(tab, first_givens)
+
+  press_plate(tab, 7)
+  tab.click("Erase")
+  press_plate(tab, 7)
+  expect shows_plates(tab, first_givens)
+}
+
+test "no brush changes a given plate" {
+  tab = open_tab("/")
+  for brush in ["Cycle through the colors", "Paint red", "Paint blue", "Erase"] {
+    tab.click(brush)
+    press_plate(tab, 0)
+    expect shows_plates(tab, first_givens)
+  }
+}
+
+test "a repeated run lights up in both places, until one of them changes" {
+  tab = open_tab("/")
+  paint(tab, "..R.... ........ ....... ...BR...")
+  expect homes_with(tab, ".repeat") == [0, 24]
+  expect guide(tab) == ["Something clashes", "Blue-blue-red appears twice."]
+
+  paint(tab, "..G")
+  expect homes_with(tab, ".repeat").is_empty()
+}
+
+test "a pair that goes against its mark, or its lack of one, is pointed out" {
+  tab = open_tab("/")
+  paint(tab, "....... R")
+  expect tab.count(css(".broken")) == 1 and tab.count(css(".mark.broken[data-plates='0 7']")) == 1
+  expect guide(tab)[1] == "Plates joined by a mark must match."
+
+  paint(tab, "....... BB")
+  expect tab.count(css(".broken")) == 1 and tab.count(css(".no-mark[data-plates='1 8']")) == 1
+  expect guide(tab)[1] == "Side-by-side plates with no mark must differ."
+}
+
+test "the herd is solved by its last plate, and then left alone" {
+  tab = open_tab("/")
+  paint(tab, first_answer[..first_answer.size - 1] + "B")
+  expect guide(tab)[0] == "Something clashes"
+
+  paint(tab, first_answer)
+  expect guide(tab)[0] == "Every flush, just once!"
+  press_plate(tab, 2)
+  expect shows_plates(tab, first_answer)
 }

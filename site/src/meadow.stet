@@ -1,28 +1,57 @@
 // The picture of the herd, which is the puzzle's board.
-import ./geometry { plate_transform, view_box }
+import ./game
+import ./geometry { plate_center, plate_transform, view_box }
 import ./marks { Mark }
 import ./plate { PlateShape }
-import ./puzzles { Puzzle }
 import ./stegosaurus { Stegosaurus }
 import ./wording
 
-pub view Meadow(puzzle: Puzzle) {
-  herd = puzzle.herd
-
-  <svg id="herd" viewBox={view_box(herd)} role="group" aria-label="The herd">
-    for row in 0..herd.animals.size {
-      for plate in 0..herd.plate_count() if herd.spots[plate].animal == row {
-        <g
-          class="plate"
-          role="img"
-          aria-label={wording.plate_name(herd, plate)}
-          transform={plate_transform(herd, plate)}
-        >
-          <PlateShape color={puzzle.givens[plate]} is_given={puzzle.givens[plate] is not none}/>
-        </g>
+pub view Meadow() {
+  <svg id="herd" viewBox={view_box(game.herd)} role="group" aria-label="The herd">
+    for row in 0..game.herd.animals.size { <Row row={row}/> }
+    for pair in game.herd.pairs key pair.upper {
+      is_broken = game.broken_pairs.has(pair)
+      if pair.is_marked or is_broken {
+        <Mark herd={game.herd} pair={pair} is_broken={is_broken}/>
       }
-      <Stegosaurus herd={herd} row={row}/>
     }
-    for pair in herd.pairs if pair.is_marked key pair.upper { <Mark herd={herd} pair={pair}/> }
   </svg>
+}
+
+// Each animal stands in front of the one above it.
+view Row(row: Int) {
+  for home in game.repeated_homes if game.herd.spots[home].animal == row {
+    <Band home={home} kind="repeat"/>
+  }
+  for plate in 0..game.herd.plate_count() if game.herd.spots[plate].animal == row {
+    <Plate plate={plate}/>
+  }
+  <Stegosaurus herd={game.herd} row={row}/>
+}
+
+// A glow behind the three plates of a home.
+view Band(home: Int, kind: Literal) {
+  points = [home, home + 1, home + 2].map(plate => plate_center(game.herd, plate).text())
+
+  <polyline class="band {kind}" data-home={home} points={points.join(" ")}/>
+}
+
+view Plate(plate: Int) {
+  is_given = game.board.is_given(plate)
+
+  <g
+    id="plate-{plate}"
+    class="plate"
+    role="button"
+    tabindex="0"
+    aria-label={wording.plate_label(game.board, plate)}
+    aria-disabled={is_given or game.is_solved}
+    transform={plate_transform(game.herd, plate)}
+    on.click={game.use_brush(game.brush, plate)}
+    on.keydown.enter={game.use_brush(game.brush, plate)}
+    on.contextmenu.prevent={game.use_brush(:erase, plate)}
+  >
+    <rect class="target" x="-32" y="-68" width="64" height="92"/>
+    <g class="mover"><PlateShape color={game.board.plates[plate]} is_given={is_given}/></g>
+  </g>
 }

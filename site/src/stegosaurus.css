@@ -1,3 +1,4 @@
+.animal { pointer-events: none; }
 .hide-0 { --hide: #7fa36b; }
 .hide-1 { --hide: #6c9c84; }
 .hide-2 { --hide: #98a26a; }

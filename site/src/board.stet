@@ -1,0 +1,41 @@
+// A puzzle, and the colors that the player has put on it.
+import ./herd { Pair }
+import ./moves { keeps }
+import ./puzzles { Puzzle }
+import ./rules
+import ./runs { Color }
+
+pub type Board { pub readonly puzzle: Puzzle, pub readonly plates: List<Color?> }
+  // Nothing that the player does can change a given plate.
+  claim keeps(@puzzle.givens, @plates)
+
+pub fn Board.new(puzzle: Puzzle) -> Board { Board { puzzle, plates: puzzle.givens } }
+
+pub fn Board.is_given(self, plate: Int) -> Bool { @puzzle.givens[plate] is not none }
+
+pub fn Board.paint(edit self, plate: Int, color: Color?) {
+  require 0 <= plate < @plates.size
+  claim @is_given(plate) or @plates[plate] == color
+  claim every other in 0..@plates.size { other == plate or @plates[other] == old @plates[other] }
+
+  if not @is_given(plate) { @plates[plate] = color }
+}
+
+pub fn Board.is_solved(self) -> Bool {
+  claim result == (@plates == @puzzle.answer)
+
+  rules.is_solved(@puzzle.herd, @plates)
+}
+
+pub fn Board.repeated_homes(self) -> List<Int> {
+  // A player who has made no mistake is never told of a repeat.
+  claim if keeps(@plates, @puzzle.answer) { result.is_empty() }
+
+  rules.repeated_homes(@puzzle.herd, @plates)
+}
+
+pub fn Board.broken_pairs(self) -> List<Pair> {
+  claim if keeps(@plates, @puzzle.answer) { result.is_empty() }
+
+  @puzzle.herd.pairs.filter(pair => rules.is_broken(pair, @plates))
+}

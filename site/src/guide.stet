@@ -1,0 +1,23 @@
+// The card beside the herd, which says whatever matters most just now.
+import ./game
+import ./wording
+
+pub view Guide() {
+  live problems = wording.problems(game.board)
+
+  <section class="panel guide" role="status">
+    if game.is_solved {
+      <h2>"Every flush, just once!"</h2>
+      <p>"All 27 runs have found their homes."</p>
+    } else if not @problems.is_empty() {
+      <h2 class="alarm">"Something clashes"</h2>
+      <p>{@problems.join(" ")}</p>
+    } else {
+      <h2>"Press a plate to color it"</h2>
+      <p>
+        "Runs read from head to tail, and overlap. Plates above and below each other match where "
+        "there's an = mark, and differ where there isn't."
+      </p>
+    }
+  </section>
+}

@@ -1,0 +1,37 @@
+// Steps and readings for page tests. Plates go by their numbers through the whole herd, from 0.
+import test_tabs { BrowserTab, css }
+import ./helpers { read_plates }
+
+// The first easy herd, which is the one that the page opens with.
+pub const first_givens = "BB...G. ...RR.R. ...B... ..B..R.. .G..B.."
+pub const first_answer = "BBRGGGB BGGRRGRG GBGBBBG GRBRRRBB RGBRBGR"
+
+// Paints each plate that has a letter, unless it has that color already.
+pub fn paint(tab: BrowserTab, letters: Str) {
+  for plate, color in read_plates(letters) {
+    wanted = color else continue
+    if drawn_color(tab, plate) == wanted.name { continue }
+    tab.click("Paint {wanted.name}")
+    press_plate(tab, plate)
+  }
+}
+
+pub fn press_plate(tab: BrowserTab, plate: Int) { tab.click(css("#plate-{plate}")) }
+
+pub fn drawn_color(tab: BrowserTab, plate: Int) -> Text {
+  tab.attribute(css("#plate-{plate} .shape"), "data-color") else panic("it has no color")
+}
+
+pub fn shows_plates(tab: BrowserTab, letters: Str) -> Bool {
+  expected = read_plates(letters).map(color => color.map(it => Text(it.name)) else "blank")
+  List.filled_by(tab.count(css(".plate")), plate => drawn_color(tab, plate)) == expected
+}
+
+// The homes at which something is drawn.
+pub fn homes_with(tab: BrowserTab, selector: Str) -> List<Int> {
+  List
+    .filled_by(37, home => home)
+    .filter(home => tab.count(css("{selector}[data-home='{home}']")) > 0)
+}
+
+pub fn guide(tab: BrowserTab) -> List<Text> { tab.texts(css(".guide h2, .guide p, .guide li")) }

@@ -1,0 +1,45 @@
+import icons { Icon }
+import widgets/tooltips
+import ./brushes { Brush }
+import ./game
+import ./plate { PlateShape }
+import ./runs { Color }
+
+pub view Toolbar() {
+  <div class="toolbar">
+    <div class="brushes" role="group" aria-label="What pressing a plate does">
+      <BrushButton brush={:cycle} label="Cycle through the colors"><CycleIcon/></BrushButton>
+      for color in Color.all {
+        <BrushButton brush={:paint(color)} label="Paint {color.name}">
+          <svg viewBox="-34 -66 68 78" aria-hidden="true"><PlateShape color={color}/></svg>
+        </BrushButton>
+      }
+      <BrushButton brush={:erase} label="Erase"><Icon name={icons.eraser}/></BrushButton>
+    </div>
+  </div>
+  <tooltips.Tooltips/>
+}
+
+view BrushButton(brush: Brush, label: Str, children: view()) {
+  <button
+    class="plain brush"
+    aria-label={label}
+    data-tip={label}
+    aria-pressed={game.brush == brush}
+    on.click={game.choose_brush(brush)}
+  >
+    children()
+  </button>
+}
+
+view CycleIcon() {
+  <svg class="cycle" viewBox="-16 -16 32 32" aria-hidden="true">
+    for turn, color in Color.all key turn {
+      <path
+        data-color={color.name}
+        transform="rotate({turn * 120})"
+        d="M -7 -9 A 11.5 11.5 0 0 1 7 -9 m -1.5 -4.5 l 1.5 4.5 l -4.5 1.5"
+      />
+    }
+  </svg>
+}
