@@ -1,3 +1,4 @@
+import ./checklist { Checklist }
 import ./guide { Guide }
 import ./meadow { Meadow }
 import ./scenery { Scenery }
@@ -14,7 +15,7 @@ view Page() {
     </header>
     <main>
       <div class="play"><Meadow/><Toolbar/></div>
-      <aside><Guide/></aside>
+      <aside><Guide/><Checklist/></aside>
     </main>
   </div>
 }

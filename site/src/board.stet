@@ -1,6 +1,6 @@
 // A puzzle, and the colors that the player has put on it.
 import ./herd { Pair }
-import ./moves { keeps }
+import ./moves { Move, keeps }
 import ./puzzles { Puzzle }
 import ./rules
 import ./runs { Color }
@@ -19,6 +19,12 @@ pub fn Board.paint(edit self, plate: Int, color: Color?) {
   claim every other in 0..@plates.size { other == plate or @plates[other] == old @plates[other] }
 
   if not @is_given(plate) { @plates[plate] = color }
+}
+
+pub fn Board.make(edit self, move: Move) {
+  claim keeps(old @plates, @plates)
+
+  @plates = move.applied_to(@plates)
 }
 
 pub fn Board.is_solved(self) -> Bool {

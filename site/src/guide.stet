@@ -1,5 +1,6 @@
 // The card beside the herd, which says whatever matters most just now.
 import ./game
+import ./standings { standing_of }
 import ./wording
 
 pub view Guide() {
@@ -9,6 +10,10 @@ pub view Guide() {
     if game.is_solved {
       <h2>"Every flush, just once!"</h2>
       <p>"All 27 runs have found their homes."</p>
+    } else if game.chosen_run is some(run) {
+      standing = standing_of(game.board, run)
+      <h2>{wording.standing_label(standing)}</h2>
+      <p>{wording.standing_advice(game.herd, standing)}</p>
     } else if not @problems.is_empty() {
       <h2 class="alarm">"Something clashes"</h2>
       <p>{@problems.join(" ")}</p>

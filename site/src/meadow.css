@@ -17,18 +17,3 @@ svg {
 @media (hover: hover) {
   .plate[aria-disabled="false"]:hover .mover { filter: brightness(1.18); }
 }
-
-.band {
-  fill: none;
-  stroke: var(--band);
-  stroke-width: 80;
-  stroke-linecap: round;
-  stroke-linejoin: round;
-  opacity: 0.6;
-  filter: drop-shadow(0 0 7px var(--band));
-  pointer-events: none;
-}
-
-.repeat { --band: var(--alarm); animation: throb 1.4s infinite alternate ease-in-out; }
-
-@keyframes throb { to { opacity: 0.85; } }

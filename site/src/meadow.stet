@@ -1,8 +1,9 @@
 // The picture of the herd, which is the puzzle's board.
 import ./game
-import ./geometry { plate_center, plate_transform, view_box }
+import ./geometry { plate_transform, view_box }
 import ./marks { Mark }
 import ./plate { PlateShape }
+import ./spotlight { Band, Offer }
 import ./stegosaurus { Stegosaurus }
 import ./wording
 
@@ -15,6 +16,9 @@ pub view Meadow() {
         <Mark herd={game.herd} pair={pair} is_broken={is_broken}/>
       }
     }
+    if game.shown_standing is some(standing) and standing.status == :unused {
+      for home in standing.homes { <Offer run={standing.run} home={home}/> }
+    }
   </svg>
 }
 
@@ -23,17 +27,15 @@ view Row(row: Int) {
   for home in game.repeated_homes if game.herd.spots[home].animal == row {
     <Band home={home} kind="repeat"/>
   }
+  if game.shown_standing is some(standing) and standing.status != :unused {
+    for home in standing.homes if game.herd.spots[home].animal == row {
+      <Band home={home} kind="found"/>
+    }
+  }
   for plate in 0..game.herd.plate_count() if game.herd.spots[plate].animal == row {
     <Plate plate={plate}/>
   }
   <Stegosaurus herd={game.herd} row={row}/>
-}
-
-// A glow behind the three plates of a home.
-view Band(home: Int, kind: Literal) {
-  points = [home, home + 1, home + 2].map(plate => plate_center(game.herd, plate).text())
-
-  <polyline class="band {kind}" data-home={home} points={points.join(" ")}/>
 }
 
 view Plate(plate: Int) {

@@ -1,6 +1,6 @@
 // One plate, standing on the origin. Each color has an emblem too, for anyone who can't tell the
 // colors apart.
-import ./runs { Color }
+import ./runs { Color, Run }
 
 pub const plate_outline =
   "M -17 8 L -28 -24 Q -30 -31 -25 -36 L -5 -60 Q 0 -65 5 -60 L 25 -36 Q 30 -31 28 -24 L 17 8 Z"
@@ -17,4 +17,11 @@ pub view PlateShape(color: Color?, is_given: Bool = false) {
     <path class="shine" d="M 0 8 L -16 8 L -26 -25 Q -28 -30 -24 -34 L -4 -58 Q -2 -60 0 -60 Z"/>
     if color is some(shown) { <path class="emblem" d={emblem(shown)}/> }
   </g>
+}
+
+// Three plates in a row, with the middle one on the origin.
+pub view RunShape(run: Run) {
+  for step, color in run.colors() key step {
+    <g transform="translate({(step - 1) * 64} 0)"><PlateShape color={color}/></g>
+  }
 }

@@ -1,8 +1,9 @@
 // The sentences that the page says about a puzzle. People count animals and plates from 1.
 import ./board { Board }
-import ./herd { Herd, Pair }
+import ./herd { Herd }
 import ./rules { homes_of }
-import ./runs { all_runs }
+import ./runs { Run, all_runs }
+import ./standings { Standing }
 
 pub fn plate_label(board: Board, plate: Int) -> Text {
   herd = board.puzzle.herd
@@ -15,6 +16,29 @@ pub fn plate_label(board: Board, plate: Int) -> Text {
   }
 
   label
+}
+
+pub fn offer_label(herd: Herd, run: Run, home: Int) -> Text {
+  "Put {run.name()} at {home_name(herd, home)}"
+}
+
+pub fn standing_label(standing: Standing) -> Text {
+  name = capitalized(standing.run.name())
+  match standing.status {
+    :unused => "{name} could go in {standing.homes.size.with_noun("place", "places")}"
+    :stranded => "{name} has nowhere to go"
+    :placed => "{name} is placed"
+    :repeated => "{name} appears {times(standing.homes.size)}"
+  }
+}
+
+pub fn standing_advice(herd: Herd, standing: Standing) -> Text {
+  match standing.status {
+    :unused => "Each tag points to the middle plate of a home for it. Press a tag to put it there."
+    :stranded => "Every run needs a home, so one of your plates has to change."
+    :placed => "It's at {home_name(herd, standing.homes[0])}."
+    :repeated => "It can only have one home."
+  }
 }
 
 // One sentence for each run that's repeated, and one for each way in which pairs are broken.
@@ -34,6 +58,11 @@ pub fn problems(board: Board) -> List<Text> {
   }
 
   sentences
+}
+
+fn home_name(herd: Herd, home: Int) -> Text {
+  first = place_on_back(herd, home)
+  "plates {first}–{first + 2} of animal {animal_number(herd, home)}"
 }
 
 fn animal_number(herd: Herd, plate: Int) -> Int { herd.spots[plate].animal + 1 }

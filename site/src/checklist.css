@@ -1,0 +1,40 @@
+section { padding: 0.75rem; }
+header { display: flex; align-items: center; gap: 0.75rem; padding: 0 0.25rem 0.5rem; }
+progress { flex: 1; height: 0.375rem; }
+.tally { color: var(--soft); font-variant-numeric: tabular-nums; white-space: nowrap; }
+
+ul { display: grid; grid-template-columns: repeat(3, minmax(0, 1fr)); gap: 4px; margin: 0; padding: 0; list-style: none; }
+li { margin: 0; }
+
+.entry {
+  --tone: var(--bone);
+  display: grid;
+  grid-template: "run map" auto "count map" auto / 3.5rem minmax(0, 1fr);
+  align-content: center;
+  place-items: center;
+  gap: 1px 0.375rem;
+  width: 100%;
+  height: 3.125rem;
+  padding: 0 0.45rem;
+  border-radius: 10px;
+  background: #ffffff0f;
+  color: var(--tone);
+  transition: background 0.2s;
+}
+
+.entry:hover { background: #ffffff1f; }
+.entry[aria-pressed="true"] { background: #ffffff24; box-shadow: inset 0 0 0 2px var(--bone); }
+
+.run { grid-area: run; width: 100%; height: auto; transition: opacity 0.3s; }
+.count { grid-area: count; font-size: 0.8rem; font-weight: 600; line-height: 1.1; }
+.map { grid-area: map; width: 100%; height: 2.25rem; stroke-linecap: round; }
+.dots { stroke: #ffffff26; stroke-width: 3.5; }
+.lit { stroke: var(--tone); stroke-width: 6.5; }
+
+[data-status="placed"] { --tone: #6fd3a2; background: none; }
+[data-status="placed"] .run { opacity: 0.38; }
+
+[data-status="repeated"], [data-status="stranded"] {
+  --tone: var(--alarm);
+  background: color-mix(in srgb, var(--alarm) 20%, transparent);
+}

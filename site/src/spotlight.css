@@ -1,0 +1,26 @@
+.band {
+  fill: none;
+  stroke: var(--band);
+  stroke-width: 80;
+  stroke-linecap: round;
+  stroke-linejoin: round;
+  opacity: 0.6;
+  filter: drop-shadow(0 0 7px var(--band));
+  pointer-events: none;
+}
+
+.repeat { --band: var(--alarm); animation: throb 1.4s infinite alternate ease-in-out; }
+
+@keyframes throb { to { opacity: 0.85; } }
+
+.found { --band: var(--bone); opacity: 0.4; }
+.preview { --band: var(--bone); opacity: 0; transition: opacity 0.15s; }
+.offer:is(:hover, :focus-visible) .preview { opacity: 0.3; }
+
+.offer { cursor: pointer; outline: none; }
+.target { fill: transparent; }
+.tag { fill: var(--ink); stroke: var(--bone); stroke-width: 2; stroke-linejoin: round; }
+.offer:is(:hover, :focus-visible) .tag { fill: var(--bone); }
+.token { animation: appear 0.2s; }
+
+@keyframes appear { from { opacity: 0; } }

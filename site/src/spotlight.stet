@@ -1,0 +1,41 @@
+// What's drawn on the herd to point things out.
+import ./game
+import ./geometry { plate_base, plate_center }
+import ./plate { RunShape }
+import ./runs { Run }
+import ./wording
+
+// A glow behind the three plates of a home.
+pub view Band(home: Int, kind: Literal) {
+  points = [home, home + 1, home + 2].map(plate => plate_center(game.herd, plate).text())
+
+  <polyline class="band {kind}" data-home={home} points={points.join(" ")}/>
+}
+
+// A small copy of a run under the middle plate of a home where it could go, which puts it there.
+pub view Offer(run: Run, home: Int) {
+  <g
+    class="offer"
+    data-home={home}
+    role="button"
+    tabindex="0"
+    aria-label={wording.offer_label(game.herd, run, home)}
+    on.click={game.make(:place_run(home, run))}
+    on.keydown.enter={game.make(:place_run(home, run))}
+    on.keydown.space.prevent={game.make(:place_run(home, run))}
+  >
+    <Band home={home} kind="preview"/>
+    <Token run={run} home={home}/>
+  </g>
+}
+
+view Token(run: Run, home: Int) {
+  <g class="token" transform="translate({plate_base(game.herd, home + 1).moved(0.0, 22.0).text()})">
+    <rect class="target" x="-33" y="-18" width="66" height="56"/>
+    <path
+      class="tag"
+      d="M -22 -14 H -7 L 0 -22 L 7 -14 H 22 q 9 0 9 9 v 12 q 0 9 -9 9 H -22 q -9 0 -9 -9 v -12 q 0 -9 9 -9 Z"
+    />
+    <g transform="translate(0 9) scale(0.28)"><RunShape run={run}/></g>
+  </g>
+}
