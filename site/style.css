@@ -7,6 +7,7 @@
   --gold: #f9c232;
   --blue: #4a9df8;
   --alarm: #ff8ad8;
+  --hint: #8df5d0;
   --bone: #fbf3dc;
   --soft: #c3d2c6;
   --ink: #10201c;

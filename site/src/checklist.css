@@ -1,9 +1,10 @@
-section { padding: 0.75rem; }
+/* The rows give up some height when a hint needs it. */
+section { display: flex; flex: 1; flex-direction: column; padding: 0.75rem; }
 header { display: flex; align-items: center; gap: 0.75rem; padding: 0 0.25rem 0.5rem; }
 progress { flex: 1; height: 0.375rem; }
 .tally { color: var(--soft); font-variant-numeric: tabular-nums; white-space: nowrap; }
 
-ul { display: grid; grid-template-columns: repeat(3, minmax(0, 1fr)); gap: 4px; margin: 0; padding: 0; list-style: none; }
+ul { display: grid; flex: 1; grid: auto-flow 1fr / repeat(3, minmax(0, 1fr)); gap: 4px; margin: 0; padding: 0; list-style: none; }
 li { margin: 0; }
 
 .entry {
@@ -14,7 +15,8 @@ li { margin: 0; }
   place-items: center;
   gap: 1px 0.375rem;
   width: 100%;
-  height: 3.125rem;
+  height: 100%;
+  min-height: 2.5rem;
   padding: 0 0.45rem;
   border-radius: 10px;
   background: #ffffff0f;

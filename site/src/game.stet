@@ -2,6 +2,7 @@
 import ./board { Board }
 import ./brushes { Brush }
 import ./generator { generate }
+import ./hints { Hint, follow, hint_for }
 import ./moves { Move }
 import ./runs { Run, all_runs }
 import ./standings { standing_of }
@@ -13,6 +14,9 @@ pub var brush = Brush.cycle
 pub var chosen_run: Run? = none
 var previewed_run: Run? = none
 
+// A hint lasts until the board changes.
+pub var hint: Hint? = none
+
 pub live herd = @board.puzzle.herd
 pub live is_solved = @board.is_solved()
 pub live repeated_homes = @board.repeated_homes()
@@ -20,24 +24,47 @@ pub live broken_pairs = @board.broken_pairs()
 pub live standings = all_runs.map(run => standing_of(@board, run))
 pub live placed_count = @standings.count(standing => standing.status == :placed)
 
-// The run whose homes are pointed out on the herd.
-pub live shown_standing = (@previewed_run else @chosen_run).map(run => standing_of(@board, run))
+// The run whose homes are pointed out on the herd. A hint has the herd to itself.
+pub live shown_standing = if @hint is none {
+  (@previewed_run else @chosen_run).map(run => standing_of(@board, run))
+} else {
+  none
+}
 
 pub fn choose_brush(chosen: Brush) { @brush = chosen }
 
 pub fn toggle_run(run: Run) {
   @chosen_run = if @chosen_run == run { none } else { run }
+  @hint = none
 }
 
 pub fn preview_run(run: Run?) { @previewed_run = run }
 
-// A solved herd is left alone, so that a stray tap can't spoil it.
+pub fn ask_for_hint() {
+  @hint = hint_for(@board)
+  @chosen_run = none
+}
+
+pub fn follow_hint() {
+  followed = @hint else return
+  change(it => follow(edit it, followed))
+}
+
 pub fn use_brush(used: Brush, plate: Int) {
-  if @is_solved { return }
-  @board.paint(plate, used.recolor(@board.plates[plate]))
+  change(it => it.paint(plate, used.recolor(it.plates[plate])))
 }
 
 pub fn make(move: Move) {
-  @board.make(move)
+  change(it => it.make(move))
   @chosen_run = none
+}
+
+// A solved herd is left alone, so that a stray tap can't spoil it.
+fn change(make_change: fn(edit Board)) {
+  if @is_solved { return }
+  var changed = @board
+  make_change(edit changed)
+  if changed == @board { return }
+  @board = changed
+  @hint = none
 }

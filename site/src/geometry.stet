@@ -1,8 +1,8 @@
 // Where things go in the picture of the herd, in the SVG's own units.
-import ./herd { Animal, Herd }
+import ./herd { Animal, Herd, Pair }
 
-pub const column_width = 66.0
-pub const plate_height = 62.0
+const column_width = 66.0
+const plate_height = 62.0
 const row_height = 152.0
 
 // How far a back curves down from its middle to its first and last plates.
@@ -20,7 +20,7 @@ pub fn Point.text(self) -> Text { "{@x.to_fixed(1)} {@y.to_fixed(1)}" }
 
 pub fn Point.moved(self, right: F64, down: F64) -> Point { Point { x: @x + right, y: @y + down } }
 
-pub fn Point.halfway_to(self, other: Point) -> Point {
+fn Point.halfway_to(self, other: Point) -> Point {
   Point { x: (@x + other.x) / 2.0, y: (@y + other.y) / 2.0 }
 }
 
@@ -57,6 +57,15 @@ pub fn plate_base(herd: Herd, plate: Int) -> Point {
 
 pub fn plate_center(herd: Herd, plate: Int) -> Point {
   plate_base(herd, plate).moved(0.0, -plate_height / 2.0)
+}
+
+pub fn plate_tip(herd: Herd, plate: Int) -> Point {
+  plate_base(herd, plate).moved(0.0, -plate_height)
+}
+
+// A mark's sign hangs a little low, which leaves room above it for a tag.
+pub fn mark_center(herd: Herd, pair: Pair) -> Point {
+  plate_base(herd, pair.upper).halfway_to(plate_tip(herd, pair.lower)).moved(0.0, 10.0)
 }
 
 // Plates fan out a little and get smaller toward the ends, but keep to their columns.

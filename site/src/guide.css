@@ -1,4 +1,4 @@
 /* The usual messages all fit this height, so the checklist holds still under a finger. */
 .guide { min-height: 7.25rem; }
-p { margin: 0.25rem 0 0; line-height: 1.45; color: var(--soft); }
-.alarm { color: var(--alarm); }
+.guide :global(p) { margin: 0.25rem 0 0; line-height: 1.45; color: var(--soft); }
+.guide :global(.alarm) { color: var(--alarm); }

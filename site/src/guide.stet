@@ -1,15 +1,18 @@
 // The card beside the herd, which says whatever matters most just now.
 import ./game
+import ./hint_card { HintCard }
 import ./standings { standing_of }
 import ./wording
 
 pub view Guide() {
   live problems = wording.problems(game.board)
 
-  <section class="panel guide" role="status">
+  <section id="guide" class="panel guide" role="status">
     if game.is_solved {
       <h2>"Every flush, just once!"</h2>
       <p>"All 27 runs have found their homes."</p>
+    } else if game.hint is some(hint) {
+      <HintCard hint={hint}/>
     } else if game.chosen_run is some(run) {
       standing = standing_of(game.board, run)
       <h2>{wording.standing_label(standing)}</h2>

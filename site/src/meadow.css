@@ -8,6 +8,8 @@ svg {
   -webkit-tap-highlight-color: transparent;
 }
 
+/* The look fades whatever is disabled, but a given plate has to stay bright. */
+.plate { opacity: 1; outline: none; }
 .target { fill: transparent; }
 .mover { transition: transform 0.15s, filter 0.15s; }
 .plate[aria-disabled="false"] { cursor: pointer; }

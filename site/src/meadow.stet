@@ -1,9 +1,10 @@
 // The picture of the herd, which is the puzzle's board.
 import ./game
 import ./geometry { plate_transform, view_box }
+import ./hint_pins { HintPins }
 import ./marks { Mark }
 import ./plate { PlateShape }
-import ./spotlight { Band, Offer }
+import ./spotlight { Bands, Offer }
 import ./stegosaurus { Stegosaurus }
 import ./wording
 
@@ -11,11 +12,13 @@ pub view Meadow() {
   <svg id="herd" viewBox={view_box(game.herd)} role="group" aria-label="The herd">
     for row in 0..game.herd.animals.size { <Row row={row}/> }
     for pair in game.herd.pairs key pair.upper {
-      is_broken = game.broken_pairs.has(pair)
-      if pair.is_marked or is_broken {
-        <Mark herd={game.herd} pair={pair} is_broken={is_broken}/>
+      if game.broken_pairs.has(pair) {
+        <Mark herd={game.herd} pair={pair} tone="broken"/>
+      } else if pair.is_marked {
+        <Mark herd={game.herd} pair={pair}/>
       }
     }
+    if game.hint is some(hint) { <HintPins hint={hint}/> }
     if game.shown_standing is some(standing) and standing.status == :unused {
       for home in standing.homes { <Offer run={standing.run} home={home}/> }
     }
@@ -24,14 +27,7 @@ pub view Meadow() {
 
 // Each animal stands in front of the one above it.
 view Row(row: Int) {
-  for home in game.repeated_homes if game.herd.spots[home].animal == row {
-    <Band home={home} kind="repeat"/>
-  }
-  if game.shown_standing is some(standing) and standing.status != :unused {
-    for home in standing.homes if game.herd.spots[home].animal == row {
-      <Band home={home} kind="found"/>
-    }
-  }
+  <Bands row={row}/>
   for plate in 0..game.herd.plate_count() if game.herd.spots[plate].animal == row {
     <Plate plate={plate}/>
   }

@@ -14,6 +14,7 @@
 @keyframes throb { to { opacity: 0.85; } }
 
 .found { --band: var(--bone); opacity: 0.4; }
+.only-home { --band: var(--hint); }
 .preview { --band: var(--bone); opacity: 0; transition: opacity 0.15s; }
 .offer:is(:hover, :focus-visible) .preview { opacity: 0.3; }
 

@@ -1,12 +1,41 @@
 // What's drawn on the herd to point things out.
+import ./deductions { Deduction }
 import ./game
 import ./geometry { plate_base, plate_center }
 import ./plate { RunShape }
 import ./runs { Run }
 import ./wording
 
+// The glows that go behind one animal's plates.
+pub view Bands(row: Int) {
+  <BandsAt homes={game.repeated_homes} row={row} kind="repeat"/>
+  if game.shown_standing is some(standing) and standing.status != :unused {
+    <BandsAt homes={standing.homes} row={row} kind="found"/>
+  }
+  if game.hint is some(:next_step(deduction)) {
+    match deduction.move {
+      :place_run(home, _) => <BandsAt homes={[home]} row={row} kind="only-home"/>
+      :color_plate(_, _) => <BandsAt homes={twins_in(deduction)} row={row} kind="found"/>
+    }
+  }
+}
+
+fn twins_in(deduction: Deduction) -> List<Int> {
+  deduction.reasons.filter_map(reason => if reason.obstacle is :repeats(_, twin) {
+    some(twin)
+  } else {
+    none
+  })
+}
+
+view BandsAt(homes: [Int], row: Int, kind: Literal) {
+  for index, home in homes if game.herd.spots[home].animal == row key index {
+    <Band home={home} kind={kind}/>
+  }
+}
+
 // A glow behind the three plates of a home.
-pub view Band(home: Int, kind: Literal) {
+view Band(home: Int, kind: Literal) {
   points = [home, home + 1, home + 2].map(plate => plate_center(game.herd, plate).text())
 
   <polyline class="band {kind}" data-home={home} points={points.join(" ")}/>
@@ -29,7 +58,7 @@ pub view Offer(run: Run, home: Int) {
   </g>
 }
 
-view Token(run: Run, home: Int) {
+pub view Token(run: Run, home: Int) {
   <g class="token" transform="translate({plate_base(game.herd, home + 1).moved(0.0, 22.0).text()})">
     <rect class="target" x="-33" y="-18" width="66" height="56"/>
     <path

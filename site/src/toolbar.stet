@@ -16,6 +16,9 @@ pub view Toolbar() {
       }
       <BrushButton brush={:erase} label="Erase"><Icon name={icons.eraser}/></BrushButton>
     </div>
+    <button class="primary" disabled={game.is_solved} on.click={game.ask_for_hint()}>
+      <Icon name={icons.lightbulb}/>"Hint"
+    </button>
   </div>
   <tooltips.Tooltips/>
 }

@@ -60,7 +60,11 @@ pub fn problems(board: Board) -> List<Text> {
   sentences
 }
 
-fn home_name(herd: Herd, home: Int) -> Text {
+pub fn plate_name(herd: Herd, plate: Int) -> Text {
+  "plate {place_on_back(herd, plate)} of animal {animal_number(herd, plate)}"
+}
+
+pub fn home_name(herd: Herd, home: Int) -> Text {
   first = place_on_back(herd, home)
   "plates {first}–{first + 2} of animal {animal_number(herd, home)}"
 }
@@ -76,4 +80,4 @@ fn times(count: Int) -> Text {
   if count == 2 { "twice" } else { "{count} times" }
 }
 
-fn capitalized(words: Str) -> Text { words[..1].upper_ascii() + words[1..] }
+pub fn capitalized(words: Str) -> Text { words[..1].upper_ascii() + words[1..] }

@@ -1,0 +1,80 @@
+import test_tabs { css, open_tab }
+import ./page_helpers { first_answer, first_givens, guide, homes_with, paint, shows_plates }
+
+with test_tabs
+
+test "a hint explains a plate, and only colors it when asked" {
+  tab = open_tab("/")
+  tab.click("Hint")
+  tab.click("Hint")
+  expect guide(tab) == ["This plate can only be blue", "A mark joins it to the blue plate above."]
+  expect tab.attribute(css(".ring"), "data-plate") == "7"
+  expect tab.attribute(css(".ghost .shape"), "data-color") == "blue"
+  expect tab.attribute(css(".cited"), "data-plates") == "0 7"
+  expect shows_plates(tab, first_givens)
+
+  tab.click("Color it in")
+  expect shows_plates(tab, "BB...G. B..RR.R. ...B... ..B..R.. .G..B..")
+  expect tab.count(css(".hint")) == 0
+}
+
+test "each reason has its number on the herd, and a repeat shows the run that's in the way" {
+  tab = open_tab("/")
+  paint(tab, "....... B....G.. .B..B.. ........ ..B....")
+  tab.click("Hint")
+  expect guide(tab) == [
+    "This plate can only be gold",
+    "It isn't red, since no mark joins it to the red plate above.",
+    "It isn't blue, since blue-blue-blue would appear twice.",
+  ]
+  expect tab.texts(css(".pin text")) == ["1", "2"]
+  expect tab.attribute(css(".cited.no-mark"), "data-plates") == "10 17"
+  expect homes_with(tab, ".found") == [17]
+}
+
+test "a run is hinted when that takes less explaining" {
+  tab = open_tab("/")
+  paint(tab, "BBRGGGB BGGRRGRG GBGBBBG GRBRRRBB RGBRB..")
+  tab.click("Hint")
+  expect guide(tab)
+    == ["Red-blue-gold has only one home", "Every other home has a plate of the wrong color."]
+  expect homes_with(tab, ".only-home") == [33]
+
+  tab.click("Color it in")
+  expect shows_plates(tab, "BBRGGGB BGGRRGRG GBGBBBG GRBRRRBB RGBRBG.")
+}
+
+test "wrong plates are pointed out first, even if nothing clashes yet" {
+  tab = open_tab("/")
+  paint(tab, "..R...G B....... ....... ........ B")
+  expect guide(tab)[0] != "Something clashes"
+  tab.click("Hint")
+  expect guide(tab)[0] == "2 plates are wrong"
+  expect tab.count(css(".ring")) == 2
+  expect tab.count(css(".ring[data-plate='6'], .ring[data-plate='30']")) == 2
+
+  tab.click("Clear them")
+  expect shows_plates(tab, "BBR..G. B..RR.R. ...B... ..B..R.. .G..B..")
+}
+
+test "a hint goes away when the board changes, or a run is chosen" {
+  tab = open_tab("/")
+  tab.click("Hint")
+  paint(tab, "..R")
+  expect not tab.is_visible("Color it in")
+
+  tab.click("Hint")
+  expect tab.is_visible("Color it in")
+  tab.click(css("[data-run='red-red-red']"))
+  expect not tab.is_visible("Color it in")
+}
+
+test "hints alone solve the herd" {
+  tab = open_tab("/")
+  while not tab.is_disabled("Hint") {
+    tab.click("Hint")
+    tab.click("Color it in")
+  }
+
+  expect shows_plates(tab, first_answer)
+}
