@@ -13,6 +13,7 @@
   --ink: #10201c;
   --meadow: #17302b;
   --panel: #10241f;
+  --glass: #0d1224b3;
   --sky-height: 8.5rem;
   --radius: 12px;
   --font-heading: "Iowan Old Style", "Palatino Linotype", Palatino, Georgia, serif;

@@ -13,6 +13,6 @@ header {
 h1 { font-size: 2rem; line-height: 1.15; letter-spacing: -0.01em; }
 hgroup p { margin: 0; color: #f6e3d4; }
 
-main { display: grid; grid-template-columns: minmax(0, 1fr) 25rem; gap: 1.5rem; padding-block: 0.5rem 1rem; }
+.table { display: grid; grid-template-columns: minmax(0, 1fr) 25rem; gap: 1.5rem; padding-block: 0.5rem 1rem; }
 aside { min-height: min(100dvh - var(--sky-height) - 0.5rem, 48rem); align-self: start; }
 .play, aside { display: flex; flex-direction: column; gap: 0.625rem; }

@@ -1,6 +1,9 @@
+import widgets/tabs
+import ./game
 import ./checklist { Checklist }
 import ./guide { Guide }
 import ./meadow { Meadow }
+import ./picker { Picker }
 import ./scenery { Scenery }
 import ./toolbar { Toolbar }
 
@@ -12,10 +15,13 @@ view Page() {
         <h1>"Every Flush Just Once"</h1>
         <p>"Color the herd so that every run of three appears exactly once."</p>
       </hgroup>
+      <Picker/>
     </header>
     <main>
-      <div class="play"><Meadow/><Toolbar/></div>
-      <aside><Guide/><Checklist/></aside>
+      <tabs.Panel id="levels" class="table">
+        <div class="play"><Meadow key={game.puzzle_id.name()}/><Toolbar/></div>
+        <aside><Guide/><Checklist key={game.puzzle_id.name()}/></aside>
+      </tabs.Panel>
     </main>
   </div>
 }

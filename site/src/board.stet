@@ -11,6 +11,18 @@ pub type Board { pub readonly puzzle: Puzzle, pub readonly plates: List<Color?> 
 
 pub fn Board.new(puzzle: Puzzle) -> Board { Board { puzzle, plates: puzzle.givens } }
 
+// Picks up a saved game. One that doesn't belong to this puzzle is ignored.
+pub fn Board.resume(puzzle: Puzzle, saved: [Color?]) -> Board {
+  claim result.plates == if keeps(puzzle.givens, saved) { saved } else { puzzle.givens }
+
+  if saved.size != puzzle.givens.size { return Board(puzzle) }
+  for plate, given in puzzle.givens {
+    if given is not none and given != saved[plate] { return Board(puzzle) }
+  }
+
+  Board { puzzle, plates: saved }
+}
+
 pub fn Board.is_given(self, plate: Int) -> Bool { @puzzle.givens[plate] is not none }
 
 pub fn Board.paint(edit self, plate: Int, color: Color?) {

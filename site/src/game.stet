@@ -1,13 +1,24 @@
 // The game that's being played, and everything that the player can do to it.
+import router
+import storage
 import ./board { Board }
 import ./brushes { Brush }
 import ./generator { generate }
 import ./hints { Hint, follow, hint_for }
+import ./levels { Level }
 import ./moves { Move }
+import ./progress { Progress, PuzzleId }
+import ./puzzles { Puzzle }
 import ./runs { Run, all_runs }
 import ./standings { standing_of }
 
-pub var board = Board(generate(:easy, 1))
+live saved = storage.slot("progress", Progress {}, on.outside_change: catch_up())
+
+// A link to a puzzle takes the place of whichever was open last.
+pub var puzzle_id =
+  PuzzleId.parse(router.query("level"), router.query("herd")) else @saved.value.latest()
+
+pub var board = saved_board(generate(@puzzle_id.level, @puzzle_id.number))
 pub var brush = Brush.cycle
 
 // The run that was pressed in the checklist, and the one that the mouse is over.
@@ -29,6 +40,43 @@ pub live shown_standing = if @hint is none {
   (@previewed_run else @chosen_run).map(run => standing_of(@board, run))
 } else {
   none
+}
+
+// The address always names the open puzzle, so it can be sent to a friend as it is.
+task remember_puzzle {
+  restart on @puzzle_id
+
+  id = @puzzle_id
+  router.replace("?level={id.level.name}&herd={id.number}")
+  @saved.change(it => it.visit(id))
+}
+
+pub fn open_level(level: Level) {
+  if level != @puzzle_id.level { open(@saved.value.latest_at(level)) }
+}
+
+pub fn move_on(steps: Int) {
+  if @puzzle_id.moved(steps) is some(id) { open(id) }
+}
+
+fn open(id: PuzzleId) {
+  @puzzle_id = id
+  @board = saved_board(generate(id.level, id.number))
+  @hint = none
+  @chosen_run = none
+}
+
+fn saved_board(puzzle: Puzzle) -> Board {
+  plates = @saved.value.plates.get(@puzzle_id.name()) else return Board(puzzle)
+  Board.resume(puzzle, plates)
+}
+
+// Another tab has saved, and it may have been playing this puzzle.
+fn catch_up() {
+  latest = saved_board(@board.puzzle)
+  if latest == @board { return }
+  @board = latest
+  @hint = none
 }
 
 pub fn choose_brush(chosen: Brush) { @brush = chosen }
@@ -67,4 +115,6 @@ fn change(make_change: fn(edit Board)) {
   if changed == @board { return }
   @board = changed
   @hint = none
+  (name, plates) = (@puzzle_id.name(), @board.plates)
+  @saved.change(it => it.plates[name] = plates)
 }

@@ -2,3 +2,4 @@
 .guide { min-height: 7.25rem; }
 .guide :global(p) { margin: 0.25rem 0 0; line-height: 1.45; color: var(--soft); }
 .guide :global(.alarm) { color: var(--alarm); }
+.guide :global(button) { margin-top: 0.5rem; }

@@ -11,6 +11,9 @@ pub view Guide() {
     if game.is_solved {
       <h2>"Every flush, just once!"</h2>
       <p>"All 27 runs have found their homes."</p>
+      if game.puzzle_id.moved(1) is not none {
+        <button class="primary small" on.click={game.move_on(1)}>"Next herd"</button>
+      }
     } else if game.hint is some(hint) {
       <HintCard hint={hint}/>
     } else if game.chosen_run is some(run) {

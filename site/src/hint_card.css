@@ -13,5 +13,3 @@ li { position: relative; margin: 0.2rem 0 0; color: var(--soft); line-height: 1.
   font: 700 0.8rem / 1.2rem var(--font-sans);
   text-align: center;
 }
-
-button { margin-top: 0.5rem; }

@@ -1,3 +1,4 @@
+import json { Json }
 import ./herd { Animal }
 
 // A harder level allows steps that take more explaining. It also drafts more puzzles, to keep one
@@ -7,6 +8,8 @@ pub table Level | title: Str | max_reasons: Int | drafts: Int {
   medium        | "Medium"   | 4                | 4
   hard          | "Hard"     | 7                | 8
 }
+
+Level is Json
 
 // An animal has two fewer homes than plates, and each of these herds has twenty-seven homes.
 pub fn Level.animals(self) -> List<Animal> {

@@ -1,6 +1,8 @@
 // The three colors, and the twenty-seven runs that can be made of them.
+import json { Json }
 
 pub type Color = red | gold | blue
+Color is Json
 
 // The colors of three neighboring plates, read from head to tail.
 pub data Run { first: Color, second: Color, third: Color }

@@ -1,0 +1,89 @@
+import test_tabs { css, open_tab }
+import ./page_helpers { first_answer, first_givens, guide, paint, shows_plates }
+
+with test_tabs
+
+const fourth_hard_givens = "..G........ ........R.. ....GBBR..."
+const first_with_a_red = "BBR..G. ...RR.R. ...B... ..B..R.. .G..B.."
+
+test "a link opens its puzzle, and the address follows the one that's open" {
+  tab = open_tab("/?level=hard&herd=4")
+  expect shows_plates(tab, fourth_hard_givens) and tab.is_visible("Herd 4")
+  tab.click("Previous herd")
+  expect tab.address() == "/?level=hard&herd=3"
+}
+
+test "a link that makes no sense opens the first puzzle" {
+  tab = open_tab(
+    each("/?level=hard&herd=0", "/?level=epic&herd=2", "/?herd=x", "/?level=hard&herd=10000")
+  )
+  expect shows_plates(tab, first_givens) and tab.is_disabled("Previous herd")
+}
+
+test "each level remembers its herd, and each herd its colors" {
+  tab = open_tab("/?level=hard&herd=4")
+  tab.click("Easy")
+  paint(tab, "..R")
+  tab.click("Following herd")
+  expect shows_plates(tab, "....BB. .B....G. .G.GB.. ...RB... G....R.")
+  tab.click("Previous herd")
+  tab.click("Hard")
+  expect shows_plates(tab, fourth_hard_givens)
+  tab.click("Easy")
+  expect shows_plates(tab, first_with_a_red)
+}
+
+test "a later visit picks up where the last left off" {
+  tab = open_tab("/?level=hard&herd=4")
+  paint(tab, "B")
+  tab.close()
+  expect shows_plates(open_tab("/"), "B.G........ ........R.. ....GBBR...")
+}
+
+test "a hint or a chosen run doesn't carry over to a smaller herd" {
+  tab = open_tab("/")
+  tab.click(each("Hint", css("[data-run='blue-blue-blue']")))
+  tab.click("Hard")
+  expect guide(tab)[0] == "Press a plate to color it"
+  expect tab.count(css(".hint")) == 0 and tab.count(css(".plate")) == 33
+}
+
+test "a solved herd leads on to the next, and stays solved" {
+  tab = open_tab("/")
+  paint(tab, first_answer)
+  tab.click("Next herd")
+  expect tab.is_visible("Herd 2") and tab.is_visible("0 of 27 placed")
+  tab.click("Previous herd")
+  expect guide(tab)[0] == "Every flush, just once!"
+}
+
+test "two tabs share a puzzle's colors, and keep to their own puzzles" {
+  (first, second, third) = (open_tab("/"), open_tab("/"), open_tab("/?level=hard&herd=4"))
+  second.click("Hint")
+  paint(first, "..R")
+  expect not second.is_visible("Color it in")
+  paint(third, "B")
+  paint(second, "...G")
+  expect shows_plates(first, "BBRG.G. ...RR.R. ...B... ..B..R.. .G..B..")
+  third.reload()
+  expect shows_plates(third, "B.G........ ........R.. ....GBBR...")
+}
+
+test "a saved game that doesn't fit its puzzle is ignored" {
+  tab = open_tab("/")
+  all_red = List.filled(37, `"red"`).join(",")
+  tab.store(
+    :local,
+    "progress",
+    each("nonsense", `{"plates":{"easy-1":["red"]}}`, `{"plates":{"easy-1":[` + all_red + `]}}`),
+  )
+  tab.reload()
+  expect shows_plates(tab, first_givens)
+}
+
+test "the game goes on when nothing can be saved" {
+  tab = open_tab("/")
+  tab.set_storage_full(true)
+  paint(tab, "..RG")
+  expect shows_plates(tab, "BBRG.G. ...RR.R. ...B... ..B..R.. .G..B..")
+}
