@@ -1,6 +1,7 @@
 // The game that's being played, and everything that the player can do to it.
 import router
 import storage
+import extra/undo { History }
 import ./board { Board }
 import ./brushes { Brush }
 import ./generator { generate }
@@ -19,6 +20,7 @@ pub var puzzle_id =
   PuzzleId.parse(router.query("level"), router.query("herd")) else @saved.value.latest()
 
 pub var board = saved_board(generate(@puzzle_id.level, @puzzle_id.number))
+var history = History<Board>.new()
 pub var brush = Brush.cycle
 
 // The run that was pressed in the checklist, and the one that the mouse is over.
@@ -28,6 +30,8 @@ var previewed_run: Run? = none
 // A hint lasts until the board changes.
 pub var hint: Hint? = none
 
+pub live can_undo = @history.can_undo()
+pub live can_redo = @history.can_redo()
 pub live herd = @board.puzzle.herd
 pub live is_solved = @board.is_solved()
 pub live repeated_homes = @board.repeated_homes()
@@ -61,8 +65,7 @@ pub fn move_on(steps: Int) {
 
 fn open(id: PuzzleId) {
   @puzzle_id = id
-  @board = saved_board(generate(id.level, id.number))
-  @hint = none
+  load(saved_board(generate(id.level, id.number)))
   @chosen_run = none
 }
 
@@ -74,8 +77,12 @@ fn saved_board(puzzle: Puzzle) -> Board {
 // Another tab has saved, and it may have been playing this puzzle.
 fn catch_up() {
   latest = saved_board(@board.puzzle)
-  if latest == @board { return }
-  @board = latest
+  if latest != @board { load(latest) }
+}
+
+fn load(take loaded: Board) {
+  @board = loaded
+  @history.clear()
   @hint = none
 }
 
@@ -107,13 +114,31 @@ pub fn make(move: Move) {
   @chosen_run = none
 }
 
+pub fn start_over() { commit(Board(@board.puzzle)) }
+
+pub fn undo() {
+  if @history.undo(edit @board) { after_change() }
+}
+
+pub fn redo() {
+  if @history.redo(edit @board) { after_change() }
+}
+
 // A solved herd is left alone, so that a stray tap can't spoil it.
 fn change(make_change: fn(edit Board)) {
   if @is_solved { return }
   var changed = @board
   make_change(edit changed)
+  commit(changed)
+}
+
+fn commit(take changed: Board) {
   if changed == @board { return }
-  @board = changed
+  @history.record(replace(edit @board, changed))
+  after_change()
+}
+
+fn after_change() {
   @hint = none
   (name, plates) = (@puzzle_id.name(), @board.plates)
   @saved.change(it => it.plates[name] = plates)

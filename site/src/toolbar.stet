@@ -7,7 +7,7 @@ import ./runs { Color }
 
 pub view Toolbar() {
   <div class="toolbar">
-    <div class="brushes" role="group" aria-label="What pressing a plate does">
+    <div class="tray" role="group" aria-label="What pressing a plate does">
       <BrushButton brush={:cycle} label="Cycle through the colors"><CycleIcon/></BrushButton>
       for color in Color.all {
         <BrushButton brush={:paint(color)} label="Paint {color.name}">
@@ -15,6 +15,21 @@ pub view Toolbar() {
         </BrushButton>
       }
       <BrushButton brush={:erase} label="Erase"><Icon name={icons.eraser}/></BrushButton>
+    </div>
+    <div class="tray">
+      <Tool label="Undo" is_enabled={game.can_undo} on.use={game.undo()}>
+        <Icon name={icons.undo_2}/>
+      </Tool>
+      <Tool label="Redo" is_enabled={game.can_redo} on.use={game.redo()}>
+        <Icon name={icons.redo_2}/>
+      </Tool>
+      <Tool
+        label="Start over"
+        is_enabled={game.board.plates != game.board.puzzle.givens}
+        on.use={game.start_over()}
+      >
+        <Icon name={icons.rotate_ccw}/>
+      </Tool>
     </div>
     <button class="primary" disabled={game.is_solved} on.click={game.ask_for_hint()}>
       <Icon name={icons.lightbulb}/>"Hint"
@@ -25,11 +40,23 @@ pub view Toolbar() {
 
 view BrushButton(brush: Brush, label: Str, children: view()) {
   <button
-    class="plain brush"
+    class="plain tool"
     aria-label={label}
     data-tip={label}
     aria-pressed={game.brush == brush}
     on.click={game.choose_brush(brush)}
+  >
+    children()
+  </button>
+}
+
+view Tool(label: Str, is_enabled: Bool, on.use, children: view()) {
+  <button
+    class="plain tool"
+    aria-label={label}
+    data-tip={label}
+    disabled={not is_enabled}
+    on.click={on.use()}
   >
     children()
   </button>
