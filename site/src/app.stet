@@ -2,13 +2,14 @@ import widgets/tabs
 import ./game
 import ./checklist { Checklist }
 import ./guide { Guide }
+import ./keyboard
 import ./meadow { Meadow }
 import ./picker { Picker }
 import ./scenery { Scenery }
 import ./toolbar { Toolbar }
 
 view Page() {
-  <div class="page dark">
+  <div class="page dark" on.keydown={keyboard.hear(event, keyboard.page_commands)}>
     <Scenery/>
     <header>
       <hgroup>

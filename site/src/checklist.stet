@@ -25,13 +25,21 @@ pub view Checklist() {
 }
 
 view Entry(standing: Standing) {
+  // A press by keyboard counts no clicks. It leads to the tags, which are many tab stops away.
+  fn choose(press: PointerEvent) {
+    game.toggle_run(standing.run)
+    if press.click_count == 0 and standing.status == :unused and game.chosen_run is not none {
+      Window.focus("offer-{standing.homes[0]}")
+    }
+  }
+
   <button
     class="plain entry"
     data-run={standing.run.name()}
     data-status={standing.status.name}
     aria-label={wording.standing_label(standing)}
     aria-pressed={game.chosen_run == standing.run}
-    on.click={game.toggle_run(standing.run)}
+    on.click={choose(event)}
     on.pointerenter={if not event.touch { game.preview_run(standing.run) }}
     on.pointerleave={game.preview_run(none)}
   >

@@ -100,6 +100,11 @@ pub fn ask_for_hint() {
   @chosen_run = none
 }
 
+pub fn dismiss() {
+  @hint = none
+  @chosen_run = none
+}
+
 pub fn follow_hint() {
   followed = @hint else return
   change(it => follow(edit it, followed))

@@ -19,3 +19,6 @@ svg {
 @media (hover: hover) {
   .plate[aria-disabled="false"]:hover .mover { filter: brightness(1.18); }
 }
+
+.focus-ring { display: none; fill: #ffffff26; stroke: white; stroke-width: 3.5; stroke-dasharray: 7 5; pointer-events: none; }
+.plate:focus-visible .focus-ring { display: inline; }

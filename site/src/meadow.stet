@@ -2,6 +2,7 @@
 import ./game
 import ./geometry { plate_transform, view_box }
 import ./hint_pins { HintPins }
+import ./keyboard
 import ./marks { Mark }
 import ./plate { PlateShape }
 import ./spotlight { Bands, Offer }
@@ -41,15 +42,18 @@ view Plate(plate: Int) {
     id="plate-{plate}"
     class="plate"
     role="button"
-    tabindex="0"
+    tabindex={if plate == keyboard.cursor { 0 } else { -1 }}
     aria-label={wording.plate_label(game.board, plate)}
     aria-disabled={is_given or game.is_solved}
     transform={plate_transform(game.herd, plate)}
     on.click={game.use_brush(game.brush, plate)}
     on.keydown.enter={game.use_brush(game.brush, plate)}
+    on.keydown={keyboard.hear(event, keyboard.plate_commands)}
+    on.focus={keyboard.note_focus(plate)}
     on.contextmenu.prevent={game.use_brush(:erase, plate)}
   >
     <rect class="target" x="-32" y="-68" width="64" height="92"/>
+    <circle class="focus-ring" cy="-29" r="39"/>
     <g class="mover"><PlateShape color={game.board.plates[plate]} is_given={is_given}/></g>
   </g>
 }

@@ -43,15 +43,22 @@ view Band(home: Int, kind: Literal) {
 
 // A small copy of a run under the middle plate of a home where it could go, which puts it there.
 pub view Offer(run: Run, home: Int) {
+  // The tag goes away once it's pressed, so the focus needs somewhere to go.
+  fn accept() {
+    game.make(:place_run(home, run))
+    Window.focus("plate-{home + 1}")
+  }
+
   <g
+    id="offer-{home}"
     class="offer"
     data-home={home}
     role="button"
     tabindex="0"
     aria-label={wording.offer_label(game.herd, run, home)}
-    on.click={game.make(:place_run(home, run))}
-    on.keydown.enter={game.make(:place_run(home, run))}
-    on.keydown.space.prevent={game.make(:place_run(home, run))}
+    on.click={accept()}
+    on.keydown.enter={accept()}
+    on.keydown.space.prevent={accept()}
   >
     <Band home={home} kind="preview"/>
     <Token run={run} home={home}/>

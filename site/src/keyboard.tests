@@ -1,0 +1,60 @@
+import test_tabs { css, open_tab }
+import ./page_helpers { drawn_color, first_givens, shows_plates }
+
+with test_tabs
+
+test "the arrows walk the herd, and stop at its edges" {
+  tab = open_tab("/")
+  tab.focus(css("#plate-0"))
+  for (key, plate) in [("left", 0), ("up", 0), ("down", 7), ("down", 15), ("up", 8), ("right", 9)] {
+    tab.press(key)
+    expect tab.is_focused(css("#plate-{plate}"))
+  }
+
+  expect tab.count(css(".plate[tabindex='0']")) == 1
+}
+
+test "keys color the plate that has the focus" {
+  tab = open_tab("/")
+  tab.focus(css("#plate-2"))
+  steps = [
+    ("b", "blue"), ("r", "red"), ("space", "gold"), ("enter", "blue"), ("backspace", "blank"),
+    ("g", "gold"),
+  ]
+  for (key, color) in steps {
+    tab.press(key)
+    expect drawn_color(tab, 2) == color
+  }
+
+  tab.focus("Hint")
+  tab.press("r")
+  expect drawn_color(tab, 2) == "gold"
+}
+
+test "a hint can be asked for, put away, followed and undone" {
+  tab = open_tab("/")
+  for key in ["h", "escape", "f"] { tab.press(key) }
+  expect shows_plates(tab, first_givens)
+
+  for key in ["h", "f"] { tab.press(key) }
+  expect drawn_color(tab, 7) == "blue"
+  tab.press("ctrl+z")
+  expect drawn_color(tab, 7) == "blank"
+  tab.press("ctrl+shift+z")
+  expect drawn_color(tab, 7) == "blue"
+}
+
+test "choosing a run by keyboard leads to its tags, and then to where it was put" {
+  tab = open_tab("/")
+  tab.press_in(css("[data-run='blue-blue-blue']"), "enter")
+  expect tab.is_focused("Put blue-blue-blue at plates 1–3 of animal 1")
+  tab.press("enter")
+  expect drawn_color(tab, 2) == "blue" and tab.is_focused(css("#plate-1"))
+}
+
+test "a smaller herd still has a plate to tab to" {
+  tab = open_tab("/")
+  tab.focus(css("#plate-36"))
+  tab.click("Hard")
+  expect tab.count(css(".plate[tabindex='0']")) == 1
+}
