@@ -15,6 +15,7 @@
   --panel: #10241f;
   --glass: #0d1224b3;
   --sky-height: 8.5rem;
+  --ripple-period: 2.8s;
   --radius: 12px;
   --font-heading: "Iowan Old Style", "Palatino Linotype", Palatino, Georgia, serif;
 }

@@ -16,3 +16,4 @@ hgroup p { margin: 0; color: #f6e3d4; }
 .table { display: grid; grid-template-columns: minmax(0, 1fr) 25rem; gap: 1.5rem; padding-block: 0.5rem 1rem; }
 aside { min-height: min(100dvh - var(--sky-height) - 0.5rem, 48rem); align-self: start; }
 .play, aside { display: flex; flex-direction: column; gap: 0.625rem; }
+.menu { display: flex; gap: 0.5rem; }

@@ -2,6 +2,7 @@ import widgets/tabs
 import ./game
 import ./checklist { Checklist }
 import ./guide { Guide }
+import ./help { Help }
 import ./keyboard
 import ./meadow { Meadow }
 import ./picker { Picker }
@@ -16,7 +17,7 @@ view Page() {
         <h1>"Every Flush Just Once"</h1>
         <p>"Color the herd so that every run of three appears exactly once."</p>
       </hgroup>
-      <Picker/>
+      <div class="menu"><Picker/><Help/></div>
     </header>
     <main>
       <tabs.Panel id="levels" class="table">

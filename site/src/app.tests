@@ -71,10 +71,27 @@ test "a pair that goes against its mark, or its lack of one, is pointed out" {
 test "the herd is solved by its last plate, and then left alone" {
   tab = open_tab("/")
   paint(tab, first_answer[..first_answer.size - 1] + "B")
-  expect guide(tab)[0] == "Something clashes"
+  expect guide(tab)[0] == "Something clashes" and tab.count(css(".flush")) == 0
 
   paint(tab, first_answer)
   expect guide(tab)[0] == "Every flush, just once!"
   press_plate(tab, 2)
   expect shows_plates(tab, first_answer)
+}
+
+test "the solved herd ripples with its own colors" {
+  tab = open_tab("/")
+  paint(tab, first_answer)
+  for (color, count) in [("red", 11), ("gold", 13), ("blue", 13)] {
+    expect tab.count(css(".solved .flush[data-color='{color}']")) == count
+  }
+}
+
+test "the help gives the rules, and keeps the game's keys from acting behind it" {
+  tab = open_tab("/")
+  tab.click("How to play")
+  expect tab.has_text(css("dialog"), "Every match is marked.")
+  tab.press("h")
+  tab.click("Back to the herd")
+  expect tab.count(css("dialog")) == 0 and not tab.is_visible("Color it in")
 }

@@ -35,6 +35,7 @@ li { margin: 0; }
 
 [data-status="placed"] { --tone: #6fd3a2; background: none; }
 [data-status="placed"] .run { opacity: 0.38; }
+.solved [data-status="placed"] .run { opacity: 1; }
 
 [data-status="repeated"], [data-status="stranded"] {
   --tone: var(--alarm);

@@ -8,7 +8,7 @@ import ./wording
 const map_step = 10
 
 pub view Checklist() {
-  <section class="panel" aria-labelledby="checklist-title">
+  <section class="panel" class.solved={game.is_solved} aria-labelledby="checklist-title">
     <header>
       <h2 id="checklist-title">"Runs"</h2>
       <progress

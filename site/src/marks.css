@@ -4,5 +4,5 @@
 .no-mark .line { stroke-dasharray: 1 8; }
 .casing { stroke: var(--ink); stroke-width: 8; opacity: 0.6; }
 .line { stroke: var(--cord); stroke-width: 4; }
-circle { fill: var(--cord); stroke: var(--ink); stroke-width: 2; }
+circle { fill: var(--cord, var(--bone)); stroke: var(--ink); stroke-width: 2; }
 .sign { stroke: var(--ink); stroke-width: 3; }

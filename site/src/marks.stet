@@ -16,9 +16,13 @@ pub view Mark(herd: Herd, pair: Pair, tone: Literal = "calm") {
     <path class="casing" d="M {top.text()} L {bottom.text()}"/>
     <path class="line" d="M {top.text()} L {bottom.text()}"/>
     <g transform="translate({mark_center(herd, pair).text()})">
-      <circle r="14"/>
-      <path class="sign" d="M -6 -3.5 h 12 M -6 3.5 h 12"/>
-      if not pair.is_marked { <path class="sign" d="M 4 -8 L -4 8"/> }
+      <Sign is_marked={pair.is_marked}/>
     </g>
   </g>
+}
+
+pub view Sign(is_marked: Bool) {
+  <circle r="14"/>
+  <path class="sign" d="M -6 -3.5 h 12 M -6 3.5 h 12"/>
+  if not is_marked { <path class="sign" d="M 4 -8 L -4 8"/> }
 }

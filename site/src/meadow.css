@@ -22,3 +22,11 @@ svg {
 
 .focus-ring { display: none; fill: #ffffff26; stroke: white; stroke-width: 3.5; stroke-dasharray: 7 5; pointer-events: none; }
 .plate:focus-visible .focus-ring { display: inline; }
+
+.solved .mover { animation: swell var(--ripple-period) infinite ease-in-out; }
+.solved :global(.mark) { opacity: 0; transition: opacity 0.6s; }
+
+@keyframes swell {
+  0%, 40%, 100% { transform: none; filter: none; }
+  16% { transform: scale(1.14, 1.26); filter: brightness(1.25); }
+}

@@ -5,12 +5,20 @@ import ./hint_pins { HintPins }
 import ./keyboard
 import ./marks { Mark }
 import ./plate { PlateShape }
+import ./ripple { Flush, FlushGradients, ripple_delay_ms }
 import ./spotlight { Bands, Offer }
 import ./stegosaurus { Stegosaurus }
 import ./wording
 
 pub view Meadow() {
-  <svg id="herd" viewBox={view_box(game.herd)} role="group" aria-label="The herd">
+  <svg
+    id="herd"
+    class.solved={game.is_solved}
+    viewBox={view_box(game.herd)}
+    role="group"
+    aria-label="The herd"
+  >
+    <FlushGradients/>
     for row in 0..game.herd.animals.size { <Row row={row}/> }
     for pair in game.herd.pairs key pair.upper {
       if game.broken_pairs.has(pair) {
@@ -32,7 +40,8 @@ view Row(row: Int) {
   for plate in 0..game.herd.plate_count() if game.herd.spots[plate].animal == row {
     <Plate plate={plate}/>
   }
-  <Stegosaurus herd={game.herd} row={row}/>
+  <Stegosaurus herd={game.herd} row={row} is_happy={game.is_solved}/>
+  if game.is_solved { <Flush row={row}/> }
 }
 
 view Plate(plate: Int) {
@@ -54,6 +63,8 @@ view Plate(plate: Int) {
   >
     <rect class="target" x="-32" y="-68" width="64" height="92"/>
     <circle class="focus-ring" cy="-29" r="39"/>
-    <g class="mover"><PlateShape color={game.board.plates[plate]} is_given={is_given}/></g>
+    <g class="mover" style.animation-delay="{ripple_delay_ms(plate)}ms">
+      <PlateShape color={game.board.plates[plate]} is_given={is_given}/>
+    </g>
   </g>
 }

@@ -32,3 +32,13 @@
   0%, 96%, 100% { transform: none; }
   98% { transform: scaleY(0.1); }
 }
+
+.nodding {
+  transform-origin: -40px 52px;
+  animation: nod var(--ripple-period) calc(var(--row) * 200ms) infinite ease-in-out;
+}
+
+@keyframes nod {
+  0%, 45%, 100% { transform: none; }
+  15% { transform: rotate(12deg); }
+}

@@ -2,7 +2,7 @@
 import ./geometry { animal_origin, back_length, body_outline }
 import ./herd { Herd }
 
-pub view Stegosaurus(herd: Herd, row: Int) {
+pub view Stegosaurus(herd: Herd, row: Int, is_happy: Bool) {
   animal = herd.animals[row]
   length = back_length(animal)
 
@@ -28,7 +28,7 @@ pub view Stegosaurus(herd: Herd, row: Int) {
     />
     <Leg x={length * 0.27}/>
     <Leg x={length * 0.68}/>
-    <Head/>
+    <Head is_happy={is_happy}/>
   </g>
 }
 
@@ -42,17 +42,21 @@ view Leg(x: F64) {
   </g>
 }
 
-view Head() {
-  <g class="head">
+view Head(is_happy: Bool) {
+  <g class.nodding={is_happy}>
     <path
       class="body"
       d="M -38 37 C -48 26 -72 26 -82 40 C -98 44 -103 56 -97 65 C -90 76 -56 78 -38 67"
     />
     <circle class="cheek" cx="-56" cy="59" r="6.5"/>
-    <g class="eye">
-      <circle cx="-66" cy="45" r="5.5"/>
-      <circle class="glint" cx="-67.8" cy="43" r="1.9"/>
-    </g>
+    if is_happy {
+      <path class="smile" d="M -72 47 q 6 -9 12 0"/>
+    } else {
+      <g class="eye">
+        <circle cx="-66" cy="45" r="5.5"/>
+        <circle class="glint" cx="-67.8" cy="43" r="1.9"/>
+      </g>
+    }
     <path class="smile" d="M -96 62 Q -80 68 -69 61 M -90 51 h 0.5"/>
   </g>
 }
