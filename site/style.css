@@ -15,9 +15,14 @@
   --panel: #10241f;
   --glass: #0d1224b3;
   --sky-height: 8.5rem;
+  --play-height: clamp(30rem, 100dvh - var(--sky-height) - 0.5rem, 52rem);
   --ripple-period: 2.8s;
   --radius: 12px;
   --font-heading: "Iowan Old Style", "Palatino Linotype", Palatino, Georgia, serif;
+}
+
+@media (width < 46rem) {
+  :root { --sky-height: 7.25rem; }
 }
 
 /* Anything that takes a plate's color says which one, and paints with --flush. */

@@ -12,8 +12,23 @@ header {
 
 h1 { font-size: 2rem; line-height: 1.15; letter-spacing: -0.01em; }
 hgroup p { margin: 0; color: #f6e3d4; }
+.menu { display: flex; gap: 0.5rem; }
 
 .table { display: grid; grid-template-columns: minmax(0, 1fr) 25rem; gap: 1.5rem; padding-block: 0.5rem 1rem; }
-aside { min-height: min(100dvh - var(--sky-height) - 0.5rem, 48rem); align-self: start; }
-.play, aside { display: flex; flex-direction: column; gap: 0.625rem; }
-.menu { display: flex; gap: 0.5rem; }
+.play, aside { display: flex; flex-direction: column; align-self: start; gap: 0.625rem; }
+aside { min-height: var(--play-height); }
+
+@media (width < 62rem) {
+  header, main { max-width: 46rem; }
+  .table { grid-template-columns: minmax(0, 1fr); gap: 0.625rem; }
+  h1 { font-size: 1.6rem; line-height: 2.5rem; }
+  hgroup p { display: none; }
+  aside { min-height: 0; }
+}
+
+@media (width < 46rem) {
+  header { flex-direction: column; align-items: center; justify-content: start; padding-top: 0.625rem; }
+  header, main { padding-inline: 0.375rem; }
+  h1 { font-size: 1.45rem; line-height: 1.15; }
+  .menu { gap: 0.25rem; }
+}

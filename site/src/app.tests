@@ -1,4 +1,4 @@
-import test_tabs { css, open_tab }
+import test_tabs { css, open_blank_tab, open_tab }
 import ./page_helpers {
   drawn_color, first_answer, first_givens, guide, homes_with, paint, press_plate, shows_plates,
 }
@@ -94,4 +94,24 @@ test "the help gives the rules, and keeps the game's keys from acting behind it"
   tab.press("h")
   tab.click("Back to the herd")
   expect tab.count(css("dialog")) == 0 and not tab.is_visible("Color it in")
+}
+
+test "the widest herd fits a small phone" {
+  tab = open_tab("/?level=hard&herd=9999")
+  tab.resize(340, 700)
+  expect not tab.overflows_horizontally(css("html"))
+}
+
+test "a finger can color a plate, and choose a run and put it away again" {
+  tab = open_blank_tab()
+  tab.add_touch_screen()
+  tab.resize(390, 800)
+  tab.visit("/")
+  tab.tap(css("#plate-17"))
+  expect drawn_color(tab, 17) == "red"
+
+  tab.tap(css("[data-run='blue-blue-blue']"))
+  expect homes_with(tab, ".offer") == [0, 18, 22, 23, 32, 33, 34]
+  tab.tap(css("[data-run='blue-blue-blue']"))
+  expect homes_with(tab, ".offer").is_empty()
 }

@@ -1,5 +1,5 @@
 /* The rows give up some height when a hint needs it. */
-section { display: flex; flex: 1; flex-direction: column; padding: 0.75rem; }
+.panel { display: flex; flex: 1; flex-direction: column; padding: 0.75rem; }
 header { display: flex; align-items: center; gap: 0.75rem; padding: 0 0.25rem 0.5rem; }
 progress { flex: 1; height: 0.375rem; }
 .tally { color: var(--soft); font-variant-numeric: tabular-nums; white-space: nowrap; }
@@ -40,4 +40,13 @@ li { margin: 0; }
 [data-status="repeated"], [data-status="stranded"] {
   --tone: var(--alarm);
   background: color-mix(in srgb, var(--alarm) 20%, transparent);
+}
+
+/* Below the herd, there's a row for each first color. */
+@media (width < 62rem) {
+  .panel { padding: 0.5rem 0.375rem; }
+  ul { grid-template-columns: repeat(9, minmax(0, 1fr)); gap: 2px; }
+  .entry { grid-template: "run" "map" "count" / minmax(0, 1fr); padding: 0.25rem 2px 0.125rem; border-radius: 7px; }
+  .run { max-width: 3.5rem; }
+  .map { height: clamp(1.25rem, 5vw, 2rem); }
 }

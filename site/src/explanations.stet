@@ -22,7 +22,7 @@ pub fn whereabouts(board: Board, move: Move) -> Text {
 pub fn sentences(board: Board, deduction: Deduction) -> List<Text> {
   deduction.reasons.map(reason => match reason.ruled_out[0] {
     :color_plate(_, color) => against_color(board, reason, color.name)
-    :place_run(_, _) => against_homes(board, reason, is_only_reason: deduction.reasons.size == 1)
+    :place_run(_, _) => against_homes(board, reason)
   })
 }
 
@@ -35,14 +35,13 @@ fn against_color(board: Board, reason: Reason, color: Str) -> Text {
   }
 }
 
-fn against_homes(board: Board, reason: Reason, is_only_reason: Bool = false) -> Text {
+fn against_homes(board: Board, reason: Reason) -> Text {
   match reason.obstacle {
     :breaks(pair) if pair.is_marked =>
       "Here it wouldn't match {neighbor(board, pair)}, despite the mark."
     :breaks(pair) => "Here it would match {neighbor(board, pair)}, with no mark."
     :repeats(run, _) => "Here it would make {run.name()} appear twice."
-    :other_color if is_only_reason => "Every other home has a plate of the wrong color."
-    :other_color => "The rest each have a plate of the wrong color."
+    :other_color => "Every other home has a plate of the wrong color."
   }
 }
 

@@ -7,7 +7,7 @@ import ./wording
 pub view Guide() {
   live problems = wording.problems(game.board)
 
-  <section id="guide" class="panel guide" role="status">
+  <section class="panel guide" role="status">
     if game.is_solved {
       <h2>"Every flush, just once!"</h2>
       <p>"All 27 runs have found their homes."</p>
@@ -26,8 +26,8 @@ pub view Guide() {
     } else {
       <h2>"Press a plate to color it"</h2>
       <p>
-        "Runs read from head to tail, and overlap. Plates above and below each other match where "
-        "there's an = mark, and differ where there isn't."
+        "Make each run of three appear once, reading head to tail. Plates above and below each "
+        "other match where there's an = mark, and differ where there isn't."
       </p>
     }
   </section>

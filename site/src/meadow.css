@@ -1,11 +1,15 @@
 svg {
   display: block;
   width: 100%;
-  max-height: max(22rem, 100dvh - 13rem);
+  height: calc(var(--play-height) - 3.875rem);
   overflow: visible;
   user-select: none;
   touch-action: manipulation;
   -webkit-tap-highlight-color: transparent;
+}
+
+@media (width < 62rem) {
+  svg { height: auto; max-height: max(26rem, 55dvh); }
 }
 
 /* The look fades whatever is disabled, but a given plate has to stay bright. */

@@ -28,3 +28,10 @@ nav :global([role="tab"][aria-selected="true"]) { background: var(--bone); color
 
 .stepper button { width: 2rem; height: 2rem; min-width: 0; min-height: 0; }
 .herd-number { min-width: 3.5rem; font-weight: 500; text-align: center; white-space: nowrap; }
+
+@media (width < 46rem) {
+  nav { gap: 0.25rem; }
+  nav :global([role="tab"]) { padding-inline: clamp(0.25rem, 5vw - 0.75rem, 0.75rem); font-size: 0.875rem; }
+  .stepper button { width: 1.6rem; }
+  .herd-number { font-size: 0.875rem; }
+}

@@ -9,3 +9,11 @@
 .primary { height: 3.25rem; padding-inline: 1.1rem; border-radius: 16px; font-size: 1rem; font-weight: 600; }
 
 .cycle path { fill: none; stroke: var(--flush); stroke-width: 3; stroke-linecap: round; stroke-linejoin: round; }
+
+@media (width < 46rem) {
+  .toolbar { flex-wrap: nowrap; gap: 0.25rem; }
+  .tray { gap: 0; padding: 3px; }
+  .tool { width: min(2.5rem, (100vw - 6.75rem) / 8); min-width: 0; height: 2.5rem; }
+  .primary { flex: none; height: 2.875rem; padding-inline: 0.7rem; }
+  .primary :global(svg) { display: none; }
+}
