@@ -14,7 +14,7 @@
   --meadow: #17302b;
   --panel: #10241f;
   --glass: #0d1224b3;
-  --sky-height: 8.5rem;
+  --sky-height: clamp(8.5rem, 10vw, 14rem);
   --play-height: clamp(30rem, 100dvh - var(--sky-height) - 0.5rem, 52rem);
   --ripple-period: 2.8s;
   --radius: 12px;

@@ -24,7 +24,7 @@ svg {
   .plate[aria-disabled="false"]:hover .mover { filter: brightness(1.18); }
 }
 
-.focus-ring { display: none; fill: #ffffff26; stroke: white; stroke-width: 3.5; stroke-dasharray: 7 5; pointer-events: none; }
+.focus-ring { display: none; fill: #ffffff59; stroke: white; stroke-width: 5; pointer-events: none; }
 .plate:focus-visible .focus-ring { display: inline; }
 
 .solved .mover { animation: swell var(--ripple-period) infinite ease-in-out; }

@@ -3,6 +3,7 @@
 .hide-1 { --hide: #6c9c84; }
 .hide-2 { --hide: #98a26a; }
 
+.fern { fill: #2b5243; }
 .shadow { fill: #04120f; opacity: 0.35; }
 
 .body {

@@ -12,6 +12,8 @@ pub view Stegosaurus(herd: Herd, row: Int, is_happy: Bool) {
     transform="translate({animal_origin(herd, row).text()})"
   >
     <ellipse class="shadow" cx={length * 0.5} cy="108" rx={length * 0.42} ry="9"/>
+    <Fern x={-76.0}/>
+    <Fern x={length + 70.0}/>
     <g class="far">
       <Leg x={length * 0.27 + 34.0}/>
       <Leg x={length * 0.68 + 34.0}/>
@@ -29,6 +31,14 @@ pub view Stegosaurus(herd: Herd, row: Int, is_happy: Bool) {
     <Leg x={length * 0.27}/>
     <Leg x={length * 0.68}/>
     <Head is_happy={is_happy}/>
+  </g>
+}
+
+view Fern(x: F64) {
+  <g class="fern" transform="translate({x} 112)">
+    for angle in [-64, -32, 0, 32, 64] {
+      <path transform="rotate({angle})" d="M 0 0 Q -7 -16 0 -29 Q 6 -16 0 0"/>
+    }
   </g>
 }
 

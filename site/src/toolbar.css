@@ -5,7 +5,7 @@
 .tool:enabled:hover { background: #ffffff12; }
 .tool[aria-pressed="true"] { background: #ffffff1f; box-shadow: inset 0 0 0 2px var(--bone); }
 .tool :global(svg) { width: 1.25rem; height: 1.25rem; }
-.tool svg { width: 1.8rem; height: 1.8rem; }
+.tool svg { width: min(1.8rem, 80%); height: 1.8rem; }
 .primary { height: 3.25rem; padding-inline: 1.1rem; border-radius: 16px; font-size: 1rem; font-weight: 600; }
 
 .cycle path { fill: none; stroke: var(--flush); stroke-width: 3; stroke-linecap: round; stroke-linejoin: round; }
