@@ -115,3 +115,8 @@ test "a finger can color a plate, and choose a run and put it away again" {
   tab.tap(css("[data-run='blue-blue-blue']"))
   expect homes_with(tab, ".offer").is_empty()
 }
+
+test "pressing things at random never breaks the page" {
+  set_time_limit(120s)
+  open_tab(each("/", "/?level=hard&herd=2")).run_random_steps(60)
+}

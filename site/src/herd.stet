@@ -21,7 +21,18 @@ pub type Herd {
 }
   // Any three plates in a row on one animal are a home, and no home continues onto the next animal.
   claim every home: Int { @homes.has(home) == starts_run(@spots, home) }
+  // The pairs are just the plates that stand side by side, so no match can go without its mark.
   claim every pair in @pairs { are_side_by_side(@spots, pair.upper, pair.lower) }
+  claim every upper: Int {
+    every lower: Int {
+      if are_side_by_side(@spots, upper, lower) { has_pair(@pairs, upper, lower) }
+    }
+  }
+
+spec fn has_pair(pairs: [Pair], upper: Int, lower: Int) -> Bool {
+  pairs.has(Pair { upper, lower, is_marked: false })
+    or pairs.has(Pair { upper, lower, is_marked: true })
+}
 
 spec fn starts_run(spots: [Spot], plate: Int) -> Bool {
   0 <= plate
@@ -67,11 +78,29 @@ fn find_homes(spots: [Spot]) -> List<Int> {
   homes
 }
 
+spec fn is_new_pair(spots: [Spot], pair: Pair) -> Bool {
+  not pair.is_marked and are_side_by_side(spots, pair.upper, pair.lower)
+}
+
 fn find_pairs(spots: [Spot]) -> List<Pair> {
+  claim every pair: Pair { result.has(pair) == is_new_pair(spots, pair) }
+
   var pairs = List<Pair>()
   for upper, spot in spots {
+    invariant every pair: Pair {
+      pairs.has(pair) == (pair.upper < upper and is_new_pair(spots, pair))
+    }
+
     below = Spot { animal: spot.animal + 1, column: spot.column }
-    if spots.find(below) is some(lower) { pairs.push(Pair { upper, lower }) }
+    for lower, other in spots {
+      invariant every pair: Pair {
+        pairs.has(pair)
+          == ((pair.upper < upper or (pair.upper == upper and pair.lower < lower))
+            and is_new_pair(spots, pair))
+      }
+
+      if other == below { pairs.push(Pair { upper, lower }) }
+    }
   }
 
   pairs

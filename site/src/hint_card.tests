@@ -44,6 +44,24 @@ test "a run is hinted when that takes less explaining" {
   expect shows_plates(tab, "BBRGGGB BGGRRGRG GBGBBBG GRBRRRBB RGBRBG.")
 }
 
+test "a run's other homes are crossed out on the herd, each with the number of its reason" {
+  tab = open_tab("/?level=hard&herd=4")
+  paint(tab, "..G..B.RR.. ..G..B.RR.. ..G.GBBR...")
+  tab.click("Hint")
+  expect guide(tab) == [
+    "Blue-blue-blue has only one home",
+    "Here it would make gold-blue-blue appear twice.",
+    "Here it would make blue-blue-red appear twice.",
+    "Here it would match the blue plate below, with no mark.",
+    "Every other home has a plate of the wrong color.",
+  ]
+  expect homes_with(tab, ".only-home") == [30]
+  expect homes_with(tab, ".rejected") == [3, 4, 14, 15]
+  for (home, number) in [(3, "1"), (4, "2"), (14, "1"), (15, "3")] {
+    expect tab.texts(css(".rejected[data-home='{home}'] .pin text")) == [number]
+  }
+}
+
 test "wrong plates are pointed out first, even if nothing clashes yet" {
   tab = open_tab("/")
   paint(tab, "..R...G B....... ....... ........ B")
@@ -69,12 +87,17 @@ test "a hint goes away when the board changes, or a run is chosen" {
   expect not tab.is_visible("Color it in")
 }
 
-test "hints alone solve the herd" {
-  tab = open_tab("/")
+test "hints alone solve a herd at each level" {
+  (address, answer) = each(
+    ("/", first_answer),
+    ("/?level=medium&herd=3", "GGRGBGRRR RRBRRGRB GGBBBRBGG RBBGBRGGG"),
+    ("/?level=hard&herd=4", "BRGBGBRRRGR BBGGRBGRRBR GRGGGBBRBBB"),
+  )
+  tab = open_tab(address)
   while not tab.is_disabled("Hint") {
     tab.click("Hint")
     tab.click("Color it in")
   }
 
-  expect shows_plates(tab, first_answer)
+  expect shows_plates(tab, answer)
 }

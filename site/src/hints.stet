@@ -8,6 +8,10 @@ pub type Hint = mistakes(plates: List<Int>) | next_step(Deduction)
 pub fn hint_for(board: Board) -> Hint? {
   // Following a hint never takes the player away from the answer.
   claim if result is some(:next_step(deduction)) { is_made(deduction.move, board.puzzle.answer) }
+  claim if result is some(:next_step(deduction)) {
+    simplest_deduction(board.puzzle.herd, board.plates) == some(deduction)
+  }
+
   claim (result is some(:mistakes(_))) == not keeps(board.plates, board.puzzle.answer)
   claim if result is some(:mistakes(plates)) { plates == mistakes_on(board) }
 

@@ -12,7 +12,6 @@ import ./wording
 
 pub view Meadow() {
   <svg
-    id="herd"
     class.solved={game.is_solved}
     viewBox={view_box(game.herd)}
     role="group"

@@ -17,6 +17,9 @@ pub fn standing_of(board: Board, run: Run) -> Standing {
     }
   }
 
+  claim (result.status is :placed | :repeated)
+    == rules.is_used(board.puzzle.herd, board.plates, run)
+
   found = homes_of(board.puzzle.herd, board.plates, run)
   if not found.is_empty() {
     return Standing { run, status: if found.size == 1 { :placed } else { :repeated }, homes: found }
