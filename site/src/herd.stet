@@ -87,10 +87,6 @@ fn find_pairs(spots: [Spot]) -> List<Pair> {
 
   var pairs = List<Pair>()
   for upper, spot in spots {
-    invariant every pair: Pair {
-      pairs.has(pair) == (pair.upper < upper and is_new_pair(spots, pair))
-    }
-
     below = Spot { animal: spot.animal + 1, column: spot.column }
     for lower, other in spots {
       invariant every pair: Pair {
