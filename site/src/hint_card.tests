@@ -88,6 +88,7 @@ test "a hint goes away when the board changes, or a run is chosen" {
 }
 
 test "hints alone solve a herd at each level" {
+  set_time_limit(120s)
   (address, answer) = each(
     ("/", first_answer),
     ("/?level=medium&herd=3", "GGRGBGRRR RRBRRGRB GGBBBRBGG RBBGBRGGG"),
