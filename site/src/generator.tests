@@ -1,3 +1,4 @@
+import crc { crc32 }
 import ./deductions { simplest_deduction }
 import ./helpers { write_plates }
 
@@ -10,6 +11,25 @@ fn givens_of(level: Level, number: Int) -> Text {
 expect givens_of(:easy, 1) == "BB...G. ...RR.R. ...B... ..B..R.. .G..B.."
 expect givens_of(:medium, 3) == ".GR....R. ...R.... ...B.R.G. .B.G....."
 expect givens_of(:hard, 4) == "..G........ ........R.. ....GBBR..."
+
+// A small change to the deductions alters only some herds, so this pins many more, marks and all.
+fn checksum_of_first_herds(level: Level) -> u32 {
+  var checksum: u32 = 0
+  for number in 1..=40 {
+    puzzle = generate(level, number)
+    marks = puzzle.herd.pairs.map(pair => if pair.is_marked { "=" } else { "." }).join("")
+    checksum = crc32(checksum, write_plates(puzzle.herd, puzzle.givens) + marks)
+  }
+
+  checksum
+}
+
+test "a level and a number go on opening the same herd" {
+  set_time_limit(120s)
+  expect checksum_of_first_herds(:easy) == 1344486506
+  expect checksum_of_first_herds(:medium) == 2314227101
+  expect checksum_of_first_herds(:hard) == 2345690539
+}
 
 expect Level.all.all(level => Herd(level.animals()).homes.size == 27)
 
