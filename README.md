@@ -63,6 +63,6 @@ It's all in site/src, with each file's tests and styles beside it.
 | The herd's picture | meadow, stegosaurus, plate, marks, spotlight, hint_pins, ripple |
 | The rest of the page | app, scenery, picker, toolbar, guide, hint_card, checklist, help |
 
-A puzzle is made again from its level and number each time that it's opened. So a change to the generator or the deductions may change the puzzle behind a link or a saved game, and generator.tests pins three puzzles to catch that.
+A puzzle is made again from its level and number each time that it's opened. So a change to the generator or the deductions may change the puzzle behind a link or a saved game, and generator.tests pins the first forty at each level to catch that. The generator judges a step by `Question.difficulty` and not by its sentences, so explanations are free to change.
 
 The page uses Stet's look, icons, dialog, tabs, tooltips, shortcuts and undo. It has no toasts, since its messages have to stay beside the herd while the player thinks about them.

@@ -113,8 +113,14 @@ pub fn simplest_deduction(herd: Herd, plates: [Color?]) -> Deduction? {
   deductions.min_by(deduction => deduction.reasons.size)
 }
 
-// Colors all that can be deduced by steps that each take no more than `max_reasons` to explain.
-pub fn deduce_all(herd: Herd, givens: [Color?], max_reasons: Int) -> List<Color?> {
+// How hard a step is, which decides the givens that a puzzle needs. It's kept apart from a hint's
+// sentences, since any change to it changes the herds behind links and saved games.
+fn Question.difficulty(self, herd: Herd, plates: [Color?]) -> Int {
+  Set.of(@options(herd).filter_map(option => obstacle_to(herd, plates, option))).size
+}
+
+// Colors all that can be deduced by steps that are each no harder than `max_difficulty`.
+pub fn deduce_all(herd: Herd, givens: [Color?], max_difficulty: Int) -> List<Color?> {
   require givens.size == herd.spots.size
   claim moves.keeps(givens, result)
   claim every solution: List<Color?> {
@@ -125,8 +131,8 @@ pub fn deduce_all(herd: Herd, givens: [Color?], max_reasons: Int) -> List<Color?
   loop {
     before = copy plates
     for question in all_questions(herd) {
-      deduction = deduce(herd, plates, question) else continue
-      if deduction.reasons.size <= max_reasons { plates = deduction.move.applied_to(plates) }
+      move = only_option(herd, plates, question) else continue
+      if question.difficulty(herd, plates) <= max_difficulty { plates = move.applied_to(plates) }
     }
 
     if plates == before { return plates }

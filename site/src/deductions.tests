@@ -55,7 +55,7 @@ test "an explanation accounts for each other option, once" (is_colored: [Bool; 3
   }
 }
 
-test "deducing stops at steps that take too long to explain" {
+test "deducing stops at steps that are too hard" {
   givens = read_plates("R.......... ........... B..........")
   expect deduce_all(sample_herd, givens, 1) == givens
   expect deduce_all(sample_herd, givens, 2) == read_plates("R.......... G.......... B..........")

@@ -16,7 +16,7 @@ pub fn generate(level: Level, number: Int) -> Puzzle {
 }
 
 fn is_easy(puzzle: Puzzle) -> Bool {
-  Puzzle.of(puzzle.herd, puzzle.givens, Level.easy.max_reasons) is not none
+  Puzzle.of(puzzle.herd, puzzle.givens, Level.easy.max_difficulty) is not none
 }
 
 fn draft(level: Level, edit rng: Rng) -> Puzzle {
@@ -26,9 +26,9 @@ fn draft(level: Level, edit rng: Rng) -> Puzzle {
 
   var order = List.filled_by(colors.size, plate => plate)
   rng.shuffle(edit order)
-  givens = enough_givens(herd, colors, order, level.max_reasons)
-  puzzle = Puzzle.of(herd, givens, level.max_reasons) else panic("the givens weren't enough")
-  without_spare_givens(puzzle, order, level.max_reasons)
+  givens = enough_givens(herd, colors, order, level.max_difficulty)
+  puzzle = Puzzle.of(herd, givens, level.max_difficulty) else panic("the givens weren't enough")
+  without_spare_givens(puzzle, order, level.max_difficulty)
 }
 
 // A try is so quick that starting over at a dead end is simpler than backing out of it.
@@ -58,27 +58,27 @@ fn try_coloring(herd: Herd, edit rng: Rng) -> List<Color>? {
 }
 
 // Gives each plate in turn, unless it already follows from those before it.
-fn enough_givens(herd: Herd, colors: [Color], order: [Int], max_reasons: Int) -> List<Color?> {
+fn enough_givens(herd: Herd, colors: [Color], order: [Int], max_difficulty: Int) -> List<Color?> {
   var givens: List<Color?> = List.filled(colors.size, none)
   var known = copy givens
   for plate in order {
     if known[plate] is not none { continue }
     givens[plate] = colors[plate]
     known[plate] = colors[plate]
-    known = deduce_all(herd, known, max_reasons)
+    known = deduce_all(herd, known, max_difficulty)
   }
 
   givens
 }
 
 // An early given often follows from the later ones.
-fn without_spare_givens(take puzzle: Puzzle, order: [Int], max_reasons: Int) -> Puzzle {
+fn without_spare_givens(take puzzle: Puzzle, order: [Int], max_difficulty: Int) -> Puzzle {
   var leanest = puzzle
   for plate in order {
     if leanest.givens[plate] is none { continue }
     var fewer = copy leanest.givens
     fewer[plate] = none
-    if Puzzle.of(leanest.herd, fewer, max_reasons) is some(leaner) { leanest = leaner }
+    if Puzzle.of(leanest.herd, fewer, max_difficulty) is some(leaner) { leanest = leaner }
   }
 
   leanest

@@ -16,11 +16,11 @@ pub type Puzzle {
     if completes(@herd, @givens, other) { other == @answer }
   }
 
-// This is none unless the givens lead to the answer in steps of at most `max_reasons` each.
-pub fn Puzzle.of(herd: Herd, givens: [Color?], max_reasons: Int) -> Puzzle? {
+// This is none unless the givens lead to the answer in steps no harder than `max_difficulty`.
+pub fn Puzzle.of(herd: Herd, givens: [Color?], max_difficulty: Int) -> Puzzle? {
   require givens.size == herd.spots.size
 
-  answer = deduce_all(herd, givens, max_reasons)
+  answer = deduce_all(herd, givens, max_difficulty)
   if not is_solved(herd, answer) { return none }
   Puzzle { herd, givens, answer }
 }
