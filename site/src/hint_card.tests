@@ -32,6 +32,32 @@ test "each reason has its number on the herd, and a repeat shows the run that's 
   expect homes_with(tab, ".found") == [17]
 }
 
+test "two colors that would repeat the same run take a sentence each" {
+  (address, letters, plate, twin) = each(
+    ("/?level=medium&herd=12", "...G..... .BB..B.. G.BB..B.. ....R.GBB", "18", 32),
+    ("/?level=easy&herd=16", ".G.B... ....B..R ...BGBB .G.BBG.G ...B...", "24", 19),
+  )
+  tab = open_tab(address)
+  paint(tab, letters)
+  tab.click("Hint")
+  expect guide(tab) == [
+    "This plate can only be red",
+    "It isn't gold, since gold-blue-blue would appear twice.",
+    "It isn't blue, since gold-blue-blue would appear twice.",
+  ]
+  expect tab.attribute(css(".ring"), "data-plate") == plate
+  expect tab.texts(css(".pin text")) == ["1", "2"]
+  expect homes_with(tab, ".found") == [twin] and tab.count(css(".found")) == 1
+}
+
+test "a plate that takes two sentences gives way to a later one that takes one" {
+  tab = open_tab("/?level=medium&herd=20")
+  paint(tab, ".R.R..BG. RBB..BR. GRBR.BB.. .........")
+  tab.click("Hint")
+  expect guide(tab) == ["This plate can only be red", "A mark joins it to the red plate above."]
+  expect tab.attribute(css(".ring"), "data-plate") == "24"
+}
+
 test "a run is hinted when that takes less explaining" {
   tab = open_tab("/")
   paint(tab, "BBRGGGB BGGRRGRG GBGBBBG GRBRRRBB RGBRB..")

@@ -40,6 +40,17 @@ test "a tag hangs under the middle plate of its home" {
   expect are_in_line(tag, plate_at(tab, 19)) and plate_at(tab, 19).y < tag.y < plate_at(tab, 27).y
 }
 
+test "two numbers that point to the same run are both by it, and neither hides the other" {
+  tab = open_tab("/?level=medium&herd=12")
+  paint(tab, "...G..... .BB..B.. G.BB..B.. ....R.GBB")
+  tab.click("Hint")
+  expect tab.texts(css(".pin")) == ["1", "2"]
+  (one, two) = (tab.bounding_box(css(".pin", text: "1")), tab.bounding_box(css(".pin", text: "2")))
+  expect plate_at(tab, 32).x < one.x and one.x + one.width <= two.x
+  expect two.x + two.width < plate_at(tab, 34).x
+  expect [one, two].all(pin => 0.0 < pin.y - plate_at(tab, 33).y < 2.0 * pin.height)
+}
+
 test "the checklist draws a run from head to tail, and its map has a row for each animal" {
   tab = open_tab("/")
   [red, gold, blue] = ["red", "gold", "blue"].map(
