@@ -1,5 +1,9 @@
 // Tests write a herd as letters, with a space between animals and a dot for a blank plate.
+import random
+import ./board { Board }
+import ./generator { generate }
 import ./herd { Animal, Herd }
+import ./levels { Level }
 import ./runs { Color, Run }
 
 // Three animals that have each run exactly once between them.
@@ -34,4 +38,20 @@ pub fn write_plates(herd: Herd, plates: [Color?]) -> Text {
   }
 
   letters
+}
+
+// The boards that a player goes through by coloring a herd correctly, in an order that `seed` picks.
+pub fn states_of_play(number: u16, seed: Int) -> List<Board> {
+  var board = Board(generate(Level.all[number % 3], number)), rng = random.new(seed)
+  var order = List.filled_by(board.plates.size, plate => plate)
+  rng.shuffle(edit order)
+
+  var states = List<Board>()
+  for plate in order {
+    if board.is_given(plate) { continue }
+    states.push(board)
+    board.paint(plate, board.puzzle.answer[plate])
+  }
+
+  states
 }
