@@ -24,6 +24,7 @@ It's written in Stet, whose pages are experimental, and it has only been tried i
 - A repeated run lights up everywhere that it appears. A pair that goes against its mark, or its lack of one, lights up too.
 - A run "could still go" in a home if coloring it in there would recolor no plate, and make no new repeat or broken pair. The checklist looks no further ahead than that.
 - A hint is a plate with one possible color or a run with one possible home, whichever takes fewer sentences to explain. A plate wins a tie.
+- A plate's hint accounts for both of its other colors. A mark does that in one sentence. Otherwise each color takes its own, even if both would repeat the same run, and then the two numbers stand side by side on the herd.
 - Easy herds can be solved by steps of at most two sentences, medium ones four, and hard ones seven.
 - A solved herd ignores presses, until it's started over or the last step is undone.
 

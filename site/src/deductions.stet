@@ -82,10 +82,31 @@ pub fn deduce(herd: Herd, plates: [Color?], question: Question) -> Deduction? {
   claim if result is some(deduction) { is_forced(herd, plates, deduction.move) }
 
   move = try only_option(herd, plates, question)
-  Deduction { move, reasons: reasons_against(herd, plates, question.options(herd)) }
+  others = question.options(herd).filter(option => option != move)
+  reasons = match question {
+    :color_of(_) => reasons_against_colors(herd, plates, others)
+    :home_of(_) => reasons_against_homes(herd, plates, others)
+  }
+
+  Deduction { move, reasons }
 }
 
-fn reasons_against(herd: Herd, plates: [Color?], options: [Move]) -> List<Reason> {
+// A mark says what color a plate is. Any other sentence names just one color that it isn't.
+fn reasons_against_colors(herd: Herd, plates: [Color?], options: [Move]) -> List<Reason> {
+  var reasons = List<Reason>()
+  for option in options {
+    obstacle = obstacle_to(herd, plates, option) else panic("only one color has no obstacle")
+    if obstacle is :breaks(pair) and pair.is_marked {
+      return [Reason { obstacle, ruled_out: options }]
+    }
+
+    reasons.push(Reason { obstacle, ruled_out: [option] })
+  }
+
+  reasons
+}
+
+fn reasons_against_homes(herd: Herd, plates: [Color?], options: [Move]) -> List<Reason> {
   var reasons = List<Reason>()
   for option in options {
     obstacle = obstacle_to(herd, plates, option) else continue

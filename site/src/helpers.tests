@@ -40,7 +40,8 @@ pub fn write_plates(herd: Herd, plates: [Color?]) -> Text {
   letters
 }
 
-// The boards that a player goes through by coloring a herd correctly, in an order that `seed` picks.
+// The boards that a player goes through by coloring a herd correctly, in an order that `seed`
+// picks.
 pub fn states_of_play(number: u16, seed: Int) -> List<Board> {
   var board = Board(generate(Level.all[number % 3], number)), rng = random.new(seed)
   var order = List.filled_by(board.plates.size, plate => plate)

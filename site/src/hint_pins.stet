@@ -1,4 +1,5 @@
 // A hint on the herd: its answer, and a numbered pin wherever one of its reasons applies.
+import ./board { Board }
 import ./deductions { Deduction, Reason }
 import ./game
 import ./geometry { Point, plate_base, plate_center, plate_transform }
@@ -15,8 +16,8 @@ pub view HintPins(hint: Hint) {
       :next_step(deduction) => <Answer move={deduction.move}/>
     }
     if hint is :next_step(deduction) {
-      for index, reason in deduction.reasons key index {
-        <Evidence reason={reason} number={index + 1}/>
+      for index in 0..deduction.reasons.size {
+        <Evidence reasons={deduction.reasons} index={index}/>
       }
     }
   </g>
@@ -39,22 +40,35 @@ view Ring(plate: Int, kind: Literal) {
   <circle class="ring {kind}" data-plate={plate} cx={center.x} cy={center.y} r="40"/>
 }
 
-view Evidence(reason: Reason, number: Int) {
+view Evidence(reasons: [Reason], index: Int) {
+  (reason, number) = (reasons[index], index + 1)
+
   if reason.obstacle is :other_color { return }
   if reason.obstacle is :breaks(pair) { <Mark herd={game.herd} pair={pair} tone="cited"/> }
   match reason.ruled_out[0] {
-    :color_plate(_, _) => <Pin at={source_of(reason)} number={number}/>
-    :place_run(_, _) => for index, move in reason.ruled_out key index {
+    :color_plate(_, _) => <Pin at={pin_points(game.board, reasons)[index]} number={number}/>
+    :place_run(_, _) => for position, move in reason.ruled_out key position {
       <Rejected move={move} number={number}/>
     }
   }
 }
 
+// Where a plate's numbers go. If both point to the same run, they stand side by side.
+fn pin_points(board: Board, reasons: [Reason]) -> List<Point> {
+  sources = reasons.map(reason => source_of(board, reason))
+  if sources is [first, second] and first == second {
+    return [first.moved(-16.0, 0.0), second.moved(16.0, 0.0)]
+  }
+
+  sources
+}
+
 // What rules a color out is either the neighbor across a pair, or the run that would be repeated.
-fn source_of(reason: Reason) -> Point {
+fn source_of(board: Board, reason: Reason) -> Point {
+  herd = board.puzzle.herd
   match reason.obstacle {
-    :breaks(pair) => geometry.mark_center(game.herd, pair).moved(25.0, 0.0)
-    :repeats(_, twin) => plate_base(game.herd, twin + 1).moved(0.0, 16.0)
+    :breaks(pair) => geometry.mark_center(herd, pair).moved(25.0, 0.0)
+    :repeats(_, twin) => plate_base(herd, twin + 1).moved(0.0, 16.0)
     :other_color => panic("only a blank plate is deduced")
   }
 }

@@ -4,9 +4,9 @@ import ./herd { Animal }
 // A harder level allows steps that take more explaining. It also drafts more puzzles, to keep one
 // that has few givens and needs those longer steps.
 pub table Level | title: Str | max_difficulty: Int | drafts: Int {
-  easy          | "Easy"     | 2                | 1
-  medium        | "Medium"   | 4                | 4
-  hard          | "Hard"     | 7                | 8
+  easy          | "Easy"     | 2                   | 1
+  medium        | "Medium"   | 4                   | 4
+  hard          | "Hard"     | 7                   | 8
 }
 
 Level is Json

@@ -20,12 +20,14 @@ pub view Bands(row: Int) {
   }
 }
 
+// Two reasons can point to the same run, which still gets just one glow.
 fn twins_in(deduction: Deduction) -> List<Int> {
-  deduction.reasons.filter_map(reason => if reason.obstacle is :repeats(_, twin) {
-    some(twin)
-  } else {
-    none
-  })
+  var twins = List<Int>()
+  for reason in deduction.reasons {
+    if reason.obstacle is :repeats(_, twin) and not twins.has(twin) { twins.push(twin) }
+  }
+
+  twins
 }
 
 view BandsAt(homes: [Int], row: Int, kind: Literal) {
