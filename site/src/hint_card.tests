@@ -58,6 +58,15 @@ test "a plate that takes two sentences gives way to a later one that takes one" 
   expect tab.attribute(css(".ring"), "data-plate") == "24"
 }
 
+test "a pair's line goes behind the number of an earlier reason" {
+  // Number 1 hangs under the ringed plate, just where the line of reason 2 starts.
+  tab = open_tab("/?level=easy&herd=21")
+  paint(tab, "....B.. ..G.BR.R GG.G.G. ...B..G. ....BR.")
+  tab.click("Hint")
+  expect tab.attribute(css(".cited"), "data-plates") == "17 25"
+  expect tab.texts(css(".cited ~ .pin")) == ["1", "2"]
+}
+
 test "a run is hinted when that takes less explaining" {
   tab = open_tab("/")
   paint(tab, "BBRGGGB BGGRRGRG GBGBBBG GRBRRRBB RGBRB..")
