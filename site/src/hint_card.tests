@@ -97,6 +97,16 @@ test "a run's other homes are crossed out on the herd, each with the number of i
   }
 }
 
+test "a hint's numbers are drawn on top of all else in it" {
+  set_time_limit(120s)
+  tab = open_tab("/?level={each("easy", "medium", "hard")}&herd={each(5, 21)}")
+  while not tab.is_disabled("Hint") {
+    tab.click("Hint")
+    expect tab.count(css(".pin ~ :not(.pin), .rejected ~ :not(.rejected)")) == 0
+    tab.click("Color it in")
+  }
+}
+
 test "wrong plates are pointed out first, even if nothing clashes yet" {
   tab = open_tab("/")
   paint(tab, "..R...G B....... ....... ........ B")
