@@ -15,11 +15,7 @@ pub view HintPins(hint: Hint) {
       :mistakes(plates) => for plate in plates { <Ring plate={plate} kind="wrong"/> }
       :next_step(deduction) => <Answer move={deduction.move}/>
     }
-    if hint is :next_step(deduction) {
-      for index in 0..deduction.reasons.size {
-        <Evidence reasons={deduction.reasons} index={index}/>
-      }
-    }
+    if hint is :next_step(deduction) { <Evidence deduction={deduction}/> }
   </g>
 }
 
@@ -40,15 +36,22 @@ view Ring(plate: Int, kind: Literal) {
   <circle class="ring {kind}" data-plate={plate} cx={center.x} cy={center.y} r="40"/>
 }
 
-view Evidence(reasons: [Reason], index: Int) {
-  (reason, number) = (reasons[index], index + 1)
+view Evidence(deduction: Deduction) {
+  reasons = deduction.reasons
 
-  if reason.obstacle is :other_color { return }
-  if reason.obstacle is :breaks(pair) { <Mark herd={game.herd} pair={pair} tone="cited"/> }
-  match reason.ruled_out[0] {
-    :color_plate(_, _) => <Pin at={pin_points(game.board, reasons)[index]} number={number}/>
-    :place_run(_, _) => for position, move in reason.ruled_out key position {
-      <Rejected move={move} number={number}/>
+  // The lines come first, so that none of them runs through a number.
+  for index, reason in reasons key index {
+    if reason.obstacle is :breaks(pair) { <Mark herd={game.herd} pair={pair} tone="cited"/> }
+  }
+  match deduction.move {
+    :color_plate(_, _) => for index, point in pin_points(game.board, reasons) key index {
+      <Pin at={point} number={index + 1}/>
+    }
+    :place_run(_, _) => for index, reason in reasons key index {
+      if reason.obstacle is :other_color { continue }
+      for position, move in reason.ruled_out key position {
+        <Rejected move={move} number={index + 1}/>
+      }
     }
   }
 }
