@@ -1,4 +1,4 @@
-import test_tabs { css, open_tab }
+import test_tabs { BrowserTab, css, open_tab }
 import ./page_helpers { first_answer, first_givens, guide, homes_with, paint, shows_plates }
 
 with test_tabs
@@ -79,6 +79,12 @@ test "a run is hinted when that takes less explaining" {
   expect shows_plates(tab, "BBRGGGB BGGRRGRG GBGBBBG GRBRRRBB RGBRBG.")
 }
 
+// The number that each crossed-out home carries.
+fn crossed_out(tab: BrowserTab) -> List<(Int, Text)> {
+  homes_with(tab, ".rejected")
+    .map(home => (home, tab.texts(css(".rejected[data-home='{home}'] .pin text")).join(" ")))
+}
+
 test "a run's other homes are crossed out on the herd, each with the number of its reason" {
   tab = open_tab("/?level=hard&herd=4")
   paint(tab, "..G..B.RR.. ..G..B.RR.. ..G.GBBR...")
@@ -87,14 +93,52 @@ test "a run's other homes are crossed out on the herd, each with the number of i
     "Blue-blue-blue has only one home",
     "Here it would make gold-blue-blue appear twice.",
     "Here it would make blue-blue-red appear twice.",
-    "Here it would match the blue plate below, with no mark.",
     "Every other home has a plate of the wrong color.",
   ]
   expect homes_with(tab, ".only-home") == [30]
-  expect homes_with(tab, ".rejected") == [3, 4, 14, 15]
-  for (home, number) in [(3, "1"), (4, "2"), (14, "1"), (15, "3")] {
-    expect tab.texts(css(".rejected[data-home='{home}'] .pin text")) == [number]
-  }
+  expect crossed_out(tab) == [(3, "1"), (4, "2"), (14, "1"), (15, "2")]
+}
+
+test "one sentence serves for all the homes that it's true of" {
+  tab = open_tab("/?level=hard&herd=9")
+  paint(tab, "R...R..GBR. R...RG.G.R. R.RBBGBBBR.")
+  tab.click("Hint")
+  expect guide(tab) == [
+    "Gold-gold-blue has only one home",
+    "Here it would make gold-blue-red appear twice.",
+    "Every other home has a plate of the wrong color.",
+  ]
+  expect homes_with(tab, ".only-home") == [6]
+  expect crossed_out(tab) == [(1, "1"), (12, "1"), (17, "1")]
+}
+
+test "a repeated run is named once, wherever its two copies would be" {
+  tab = open_tab("/?level=hard&herd=5")
+  paint(tab, ".BGRGGBR..B RGRRRGBBBRB R....GGRBR.")
+  tab.click("Hint")
+  expect guide(tab) == [
+    "Gold-gold-gold has only one home",
+    "Here it would match the gold plate above, with no mark.",
+    "Here it would make gold-gold-gold appear twice.",
+    "Every other home has a plate of the wrong color.",
+  ]
+  expect homes_with(tab, ".only-home") == [26]
+  expect crossed_out(tab) == [(23, "1"), (24, "2"), (25, "2")]
+}
+
+test "two pairs take a sentence each, even in the same words" {
+  tab = open_tab("/?level=medium&herd=2904")
+  paint(tab, ".RRRGBGB. R..BRGG. .G..RRBR. .B....G..")
+  tab.click("Hint")
+  expect guide(tab) == [
+    "Gold-red-blue has only one home",
+    "Here it would make red-blue-red appear twice.",
+    "Here it would match the red plate above, with no mark.",
+    "Here it would match the red plate above, with no mark.",
+    "Every other home has a plate of the wrong color.",
+  ]
+  expect homes_with(tab, ".only-home") == [28]
+  expect crossed_out(tab) == [(10, "1"), (18, "1"), (29, "2"), (32, "3")]
 }
 
 test "a hint's numbers are drawn on top of all else in it" {
