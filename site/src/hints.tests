@@ -1,11 +1,13 @@
 // Compares what hints say with a plain model. That follows the rules in README.md, and shares no
 // code with the deductions or their wording.
-import ./deductions { deduce }
+import ./deductions { all_questions, deduce }
 import ./explanations { sentences }
 import ./helpers { states_of_play }
 import ./herd { Herd, Pair }
 import ./moves { Move }
-import ./runs { Color, Run }
+import ./runs { Color, Run, all_runs }
+
+const wrong_color = "Every other home has a plate of the wrong color."
 
 // Two pairs can be put in the same words, and still take a sentence each.
 data Sentence { words: Text, pair: Pair? = none }
@@ -19,9 +21,7 @@ fn true_sentences(board: Board, move: Move) -> List<Sentence> {
 
   var after = copy board.plates
   for step, color in colors {
-    if (after[start + step] else color) != color {
-      return [Sentence { words: "Every other home has a plate of the wrong color." }]
-    }
+    if (after[start + step] else color) != color { return [Sentence { words: wrong_color }] }
 
     after[start + step] = color
   }
@@ -70,6 +70,51 @@ fn runs_on(herd: Herd, plates: [Color?]) -> List<Run> {
   }))
 }
 
+// Every step that's forced, with the number of sentences that it needs, in the order that breaks
+// ties.
+fn plain_steps(board: Board) -> List<(Move, Int)> {
+  herd = board.puzzle.herd
+  var choices = List<List<Move>>()
+  for plate, color in board.plates {
+    if color is none {
+      choices.push(Color.all.map(it => Move.color_plate(plate, it)))
+    }
+  }
+
+  used = runs_on(herd, board.plates)
+  for run in all_runs {
+    if not used.has(run) {
+      choices.push(herd.homes.map(home => Move.place_run(home, run)))
+    }
+  }
+
+  choices.filter_map(options => {
+    against = options.map(option => true_sentences(board, option))
+    if against.count(truths => truths.is_empty()) != 1 { return none }
+    move = options[try against.find_where(truths => truths.is_empty())]
+    some((move, fewest_sentences(against.filter(truths => not truths.is_empty()))))
+  })
+}
+
+// Tries every single sentence, then every two, and so on, until no option is left standing.
+fn fewest_sentences(against: [List<Sentence>]) -> Int {
+  candidates = Set.of(against.flat_map(truths => truths))
+  var outcomes = Set.of([List.filled_by(against.size, option => option)]), count = 0
+  while not outcomes.has([]) {
+    var next = Set<List<Int>>()
+    for standing in outcomes {
+      for sentence in candidates {
+        next.add(standing.filter(option => not against[option].has(sentence)))
+      }
+    }
+
+    outcomes = next
+    count += 1
+  }
+
+  count
+}
+
 test "a plate's sentences are true, and rule out both of its other colors" (
   number: u16,
   seed: Int,
@@ -84,5 +129,46 @@ test "a plate's sentences are true, and rule out both of its other colors" (
       expect against.all(truths => said.any(words => truths.has(words)))
       expect said.all(words => against.any(truths => truths.has(words)))
     }
+  }
+}
+
+test "each of a run's other homes is under one sentence, which is true of it" (
+  number: u16,
+  seed: Int,
+) {
+  for board in states_of_play(number, seed) {
+    herd = board.puzzle.herd
+    for run in all_runs {
+      deduction = deduce(herd, board.plates, :home_of(run)) else continue
+      said = sentences(board, deduction)
+      expect not said[..said.size - 1].has(wrong_color)
+      for home in herd.homes {
+        option = Move.place_run(home, run)
+        if option == deduction.move { continue }
+        expect deduction.reasons.count(reason => reason.ruled_out.has(option)) == 1
+        for index, reason in deduction.reasons {
+          if not reason.ruled_out.has(option) { continue }
+          pair = if reason.obstacle is :breaks(cited) { some(cited) } else { none }
+          expect true_sentences(board, option).has(Sentence { words: said[index], pair })
+        }
+      }
+    }
+  }
+}
+
+test "every step takes the fewest sentences, and the hint is the first of the shortest" (
+  number: u16,
+  seed: Int,
+) {
+  set_time_limit(120s)
+  for board in states_of_play(number, seed) {
+    herd = board.puzzle.herd
+    steps = plain_steps(board)
+    found = all_questions(herd).filter_map(question => deduce(herd, board.plates, question))
+    expect found.map(deduction => (deduction.move, sentences(board, deduction).size)) == steps
+
+    some(:next_step(hinted)) = hint_for(board) else panic("there's no step to hint")
+    shortest = steps.map(step => step.1).min()
+    expect steps.first_where(step => step.1 == shortest) == (hinted.move, hinted.reasons.size)
   }
 }
