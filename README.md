@@ -23,8 +23,9 @@ It's written in Stet, whose pages are experimental, and it has only been tried i
 - Where two animals stand side by side, plates joined by a mark match, and plates with no mark differ. The brief could also mean that only some matches are marked. Marking them all lets a puzzle get by on about ten givens, or eight at the harder levels.
 - A repeated run lights up everywhere that it appears. A pair that goes against its mark, or its lack of one, lights up too.
 - A run "could still go" in a home if coloring it in there would recolor no plate, and make no new repeat or broken pair. The checklist looks no further ahead than that.
-- A hint is a plate with one possible color or a run with one possible home, whichever takes fewer sentences to explain. A plate wins a tie.
+- A hint is a plate with one possible color or a run with one possible home, whichever takes fewer sentences to explain. In a tie, a plate beats a run, an earlier plate beats a later one, and runs go in the checklist's order.
 - A plate's hint accounts for both of its other colors. A mark does that in one sentence. Otherwise each color takes its own, even if both would repeat the same run, and then the two numbers stand side by side on the herd.
+- A run's hint uses the fewest sentences that rule out all of its other homes. One sentence covers the homes that would break one pair, or those that would repeat one run, or, last, those that have a plate of the wrong color. Each crossed-out home carries the number of the first sentence that's true of it.
 - Easy herds can be solved by steps of at most two sentences, medium ones four, and hard ones seven.
 - A solved herd ignores presses, until it's started over or the last step is undone.
 
@@ -57,7 +58,7 @@ It's all in site/src, with each file's tests and styles beside it.
 
 | Part | Files |
 |-|-|
-| The puzzle | runs, herd, rules, moves, deductions, puzzles, levels, generator |
+| The puzzle | runs, herd, rules, moves, covers, deductions, puzzles, levels, generator |
 | A game of it | board, brushes, standings, hints, progress |
 | Words and positions | wording, explanations, geometry |
 | State | game, keyboard |

@@ -1,7 +1,8 @@
 // The two ways to make progress without guessing: a plate that has one possible color, and a run
 // that has one possible home. Both come down to listing the options and ruling out all but one.
+import ./covers { smallest_cover }
 import ./herd { Herd }
-import ./moves { Move, Obstacle, completes, is_made, obstacle_to }
+import ./moves { Move, Obstacle, all_obstacles_to, completes, is_made, obstacle_to }
 import ./rules { is_solution, is_used }
 import ./runs { Color, Run, all_runs }
 
@@ -9,6 +10,11 @@ pub type Question = color_of(plate: Int) | home_of(run: Run)
 
 // One sentence of an explanation. A single obstacle may rule out several options.
 pub data Reason { obstacle: Obstacle, ruled_out: List<Move> }
+
+// For a reason against a color that would repeat a run, this is where the other copy is.
+pub fn Reason.twin(self, herd: Herd, plates: [Color?]) -> Int? {
+  @obstacle.twin(herd, plates, @ruled_out[0])
+}
 
 pub data Deduction { move: Move, reasons: List<Reason> }
 
@@ -106,14 +112,13 @@ fn reasons_against_colors(herd: Herd, plates: [Color?], options: [Move]) -> List
   reasons
 }
 
+// A home may have several obstacles, so this picks the fewest that rule out all of the homes.
 fn reasons_against_homes(herd: Herd, plates: [Color?], options: [Move]) -> List<Reason> {
-  var reasons = List<Reason>()
-  for option in options {
-    obstacle = obstacle_to(herd, plates, option) else continue
-    match reasons.find_where(reason => reason.obstacle == obstacle) {
-      some(index) => reasons[index].ruled_out.push(option)
-      none => reasons.push(Reason { obstacle, ruled_out: [option] })
-    }
+  obstacles = options.map(option => all_obstacles_to(herd, plates, option))
+  var reasons = smallest_cover(obstacles).map(obstacle => Reason { obstacle, ruled_out: [] })
+  for index, option in options {
+    first = reasons.find_where(reason => obstacles[index].has(reason.obstacle))
+    reasons[first else panic("the cover leaves out no home")].ruled_out.push(option)
   }
 
   // "Everywhere else" has to come last to make sense.
@@ -137,7 +142,13 @@ pub fn simplest_deduction(herd: Herd, plates: [Color?]) -> Deduction? {
 // How hard a step is, which decides the givens that a puzzle needs. It's kept apart from a hint's
 // sentences, since any change to it changes the herds behind links and saved games.
 fn Question.difficulty(self, herd: Herd, plates: [Color?]) -> Int {
-  Set.of(@options(herd).filter_map(option => obstacle_to(herd, plates, option))).size
+  var found = Set<(Obstacle, Int?)>()
+  for option in @options(herd) {
+    obstacle = obstacle_to(herd, plates, option) else continue
+    found.add((obstacle, obstacle.twin(herd, plates, option)))
+  }
+
+  found.size
 }
 
 // Colors all that can be deduced by steps that are each no harder than `max_difficulty`.

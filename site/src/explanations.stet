@@ -30,7 +30,7 @@ fn against_color(board: Board, reason: Reason, color: Str) -> Text {
   match reason.obstacle {
     :breaks(pair) if pair.is_marked => "A mark joins it to {neighbor(board, pair)}."
     :breaks(pair) => "It isn't {color}, since no mark joins it to {neighbor(board, pair)}."
-    :repeats(run, _) => "It isn't {color}, since {run.name()} would appear twice."
+    :repeats(run) => "It isn't {color}, since {run.name()} would appear twice."
     :other_color => panic("only a blank plate is deduced")
   }
 }
@@ -40,7 +40,7 @@ fn against_homes(board: Board, reason: Reason) -> Text {
     :breaks(pair) if pair.is_marked =>
       "Here it wouldn't match {neighbor(board, pair)}, despite the mark."
     :breaks(pair) => "Here it would match {neighbor(board, pair)}, with no mark."
-    :repeats(run, _) => "Here it would make {run.name()} appear twice."
+    :repeats(run) => "Here it would make {run.name()} appear twice."
     :other_color => "Every other home has a plate of the wrong color."
   }
 }

@@ -69,11 +69,9 @@ fn pin_points(board: Board, reasons: [Reason]) -> List<Point> {
 // What rules a color out is either the neighbor across a pair, or the run that would be repeated.
 fn source_of(board: Board, reason: Reason) -> Point {
   herd = board.puzzle.herd
-  match reason.obstacle {
-    :breaks(pair) => geometry.mark_center(herd, pair).moved(25.0, 0.0)
-    :repeats(_, twin) => plate_base(herd, twin + 1).moved(0.0, 16.0)
-    :other_color => panic("only a blank plate is deduced")
-  }
+  if reason.obstacle is :breaks(pair) { return geometry.mark_center(herd, pair).moved(25.0, 0.0) }
+  twin = reason.twin(herd, board.plates) else panic("only a blank plate is deduced")
+  plate_base(herd, twin + 1).moved(0.0, 16.0)
 }
 
 view Rejected(move: Move, number: Int) {

@@ -1,14 +1,15 @@
 // What a player might color next, and what would stand in the way.
 import ./herd { Herd, Pair }
-import ./rules { is_broken, is_solution, run_at, twin_of }
-import ./runs { Color, Run }
+import ./rules { homes_of, is_broken, is_solution, run_at, twin_of }
+import ./runs { Color, Run, all_runs }
 
 pub type Move = color_plate(plate: Int, color: Color) | place_run(home: Int, run: Run)
 
+// An obstacle holds just what a hint's sentence names, so one sentence serves for equal obstacles.
 pub type Obstacle =
   | other_color  // One of the move's plates already has another color.
   | breaks(pair: Pair)
-  | repeats(run: Run, twin: Int)  // It would make a second copy of the run that's at `twin`.
+  | repeats(run: Run)  // It would make this run appear twice.
 
 // Whether `solution` solves the herd without changing any plate that has a color so far.
 pub spec fn completes(herd: Herd, plates: [Color?], solution: [Color?]) -> Bool {
@@ -82,24 +83,48 @@ pub fn obstacle_to(herd: Herd, plates: [Color?], move: Move) -> Obstacle? {
 
   if move.needs_other_color(plates) { return :other_color }
   after = move.applied_to(plates)
-  if newly_broken_pair(herd, plates, after) is some(pair) { return :breaks(pair) }
+
+  // A mark is preferred, since one mark rules out two colors and so makes for a shorter hint.
+  broken = newly_broken_pairs(herd, plates, after)
+  if broken.max_by(pair => pair.is_marked) is some(pair) { return :breaks(pair) }
   new_repeat(herd, plates, after)
 }
 
-// A mark is preferred, since one mark rules out two colors and so makes for a shorter hint.
-fn newly_broken_pair(herd: Herd, before: [Color?], after: [Color?]) -> Pair? {
-  broken = herd.pairs.filter(pair => is_broken(pair, after) and not is_broken(pair, before))
-  broken.max_by(pair => pair.is_marked)
+// Finds all the rules that the move would break, where `obstacle_to` stops at one.
+pub fn all_obstacles_to(herd: Herd, plates: [Color?], move: Move) -> List<Obstacle> {
+  require plates.size == herd.spots.size and move.is_within(plates.size)
+
+  if move.needs_other_color(plates) { return [:other_color] }
+  after = move.applied_to(plates)
+  repeated = all_runs.filter(run => new_twin(herd, plates, after, run) is not none)
+  newly_broken_pairs(herd, plates, after).map(pair => Obstacle.breaks(pair))
+    + repeated.map(run => Obstacle.repeats(run))
+}
+
+// If this obstacle is a run that the move would repeat, finds the home of its other copy.
+pub fn Obstacle.twin(self, herd: Herd, plates: [Color?], move: Move) -> Int? {
+  :repeats(run) = self else return none
+  new_twin(herd, plates, move.applied_to(plates), run)
+}
+
+fn newly_broken_pairs(herd: Herd, before: [Color?], after: [Color?]) -> List<Pair> {
+  herd.pairs.filter(pair => is_broken(pair, after) and not is_broken(pair, before))
 }
 
 fn new_repeat(herd: Herd, before: [Color?], after: [Color?]) -> Obstacle? {
   for home in herd.homes {
     if run_at(before, home) is not none { continue }
     run = run_at(after, home) else continue
-    if twin_of(herd, after, home) is some(twin) { return :repeats(run, twin) }
+    if twin_of(herd, after, home) is not none { return :repeats(run) }
   }
 
   none
+}
+
+// If the run has newly appeared somewhere, this is another home that has it too.
+fn new_twin(herd: Herd, before: [Color?], after: [Color?], run: Run) -> Int? {
+  home = try homes_of(herd, after, run).first_where(it => run_at(before, it) is none)
+  twin_of(herd, after, home)
 }
 
 // The homes where an unused run could still go, which the checklist shows.

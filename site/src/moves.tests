@@ -20,11 +20,19 @@ test "a move has to match across a mark, and differ where there's none" {
 }
 
 test "a run can't go where it would repeat another with its neighbors" {
-  herd = herd_for("RRRRRRRR")
-  expect obstacle_to(herd, read_plates("GRG.G..."), :place_run(5, read_run("RGB")))
-    == :repeats(read_run("GRG"), 0)
-  expect obstacle_to(herd, read_plates("RR.R...."), :color_plate(2, :red))
-    == :repeats(read_run("RRR"), 1)
+  (letters, move, run, twin) = each(
+    ("GRG.G...", Move.place_run(5, read_run("RGB")), "GRG", 0),
+    ("RR.R....", Move.color_plate(2, :red), "RRR", 1),
+  )
+  (herd, plates, repeat) =
+    (herd_for("RRRRRRRR"), read_plates(letters), Obstacle.repeats(read_run(run)))
+  expect obstacle_to(herd, plates, move) == repeat
+  expect repeat.twin(herd, plates, move) == twin
+}
+
+test "one move can have several obstacles" {
+  expect all_obstacles_to(small_herd, read_plates("RRR.. R...."), :place_run(5, read_run("RRR")))
+    == [:breaks(Pair { upper: 1, lower: 6 }), :repeats(read_run("RRR"))]
 }
 
 test "a mistake elsewhere doesn't rule a run out" {

@@ -24,7 +24,8 @@ pub view Bands(row: Int) {
 fn twins_in(deduction: Deduction) -> List<Int> {
   var twins = List<Int>()
   for reason in deduction.reasons {
-    if reason.obstacle is :repeats(_, twin) and not twins.has(twin) { twins.push(twin) }
+    twin = reason.twin(game.herd, game.board.plates) else continue
+    if not twins.has(twin) { twins.push(twin) }
   }
 
   twins
