@@ -39,6 +39,13 @@ test "a puzzle has few givens, and one solution" {
   expect count_solutions(puzzle, []) == 1
 }
 
+test "a herd opens even if its first givens get less far together than they did one by one" {
+  (level, number) = each((Level.easy, 1977), (Level.medium, 821), (Level.hard, 765))
+  puzzle = generate(level, number)
+  expect puzzle.given_count() <= 14
+  expect count_solutions(puzzle, []) == 1
+}
+
 test "the first hard puzzles need longer steps than the easy ones" {
   expect not is_easy(generate(:hard, each(1..=8)))
 }
