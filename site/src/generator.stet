@@ -26,9 +26,17 @@ fn draft(level: Level, edit rng: Rng) -> Puzzle {
 
   var order = List.filled_by(colors.size, plate => plate)
   rng.shuffle(edit order)
-  givens = enough_givens(herd, colors, order, level.max_difficulty)
-  puzzle = Puzzle.of(herd, givens, level.max_difficulty) else panic("the givens weren't enough")
-  without_spare_givens(puzzle, order, level.max_difficulty)
+  var givens = first_givens(herd, colors, order, level.max_difficulty)
+  loop {
+    if Puzzle.of(herd, givens, level.max_difficulty) is some(puzzle) {
+      return without_spare_givens(puzzle, order, level.max_difficulty)
+    }
+
+    // Coloring a plate can make another step harder, so on rare occasions givens that were enough
+    // one by one aren't enough together.
+    plate = order.first_where(it => givens[it] is none) else panic("the coloring breaks a rule")
+    givens[plate] = colors[plate]
+  }
 }
 
 // A try is so quick that starting over at a dead end is simpler than backing out of it.
@@ -58,7 +66,7 @@ fn try_coloring(herd: Herd, edit rng: Rng) -> List<Color>? {
 }
 
 // Gives each plate in turn, unless it already follows from those before it.
-fn enough_givens(herd: Herd, colors: [Color], order: [Int], max_difficulty: Int) -> List<Color?> {
+fn first_givens(herd: Herd, colors: [Color], order: [Int], max_difficulty: Int) -> List<Color?> {
   var givens: List<Color?> = List.filled(colors.size, none)
   var known = copy givens
   for plate in order {
