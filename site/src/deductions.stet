@@ -2,7 +2,7 @@
 // that has one possible home. Both come down to listing the options and ruling out all but one.
 import ./covers { smallest_cover }
 import ./herd { Herd }
-import ./moves { Move, Obstacle, all_obstacles_to, completes, is_made, obstacle_to }
+import ./moves { Move, Obstacle, all_obstacles_to, completes, is_made, obstacle_to, rules_out }
 import ./rules { is_solution, is_used }
 import ./runs { Color, Run, all_runs }
 
@@ -22,6 +22,27 @@ pub data Deduction { move: Move, reasons: List<Reason> }
 pub spec fn is_forced(herd: Herd, plates: [Color?], move: Move) -> Bool {
   every solution: List<Color?> {
     if completes(herd, plates, solution) { is_made(move, solution) }
+  }
+}
+
+// Each reason is true of all that it's said of, and between them they rule out all these options.
+spec fn explains(herd: Herd, plates: [Color?], reasons: [Reason], options: [Move]) -> Bool {
+  (every reason in reasons {
+    every option in reason.ruled_out { rules_out(herd, plates, reason.obstacle, option) }
+  })
+    and every option in options {
+      any reason in reasons { reason.ruled_out.has(option) }
+    }
+}
+
+// No set of true sentences that rules out all these options is smaller than `count`.
+spec fn needs_at_least(herd: Herd, plates: [Color?], count: Int, options: [Move]) -> Bool {
+  every obstacles: List<Obstacle> {
+    if (every option in options {
+      any obstacle in obstacles { rules_out(herd, plates, obstacle, option) }
+    }) {
+      count <= obstacles.size
+    }
   }
 }
 
@@ -56,6 +77,11 @@ fn Question.options(self, herd: Herd) -> List<Move> {
     }
   }
 
+  claim match self {
+    :color_of(plate) => every color: Color { result.has(:color_plate(plate, color)) }
+    :home_of(run) => every home in herd.homes { result.has(:place_run(home, run)) }
+  }
+
   match self {
     :color_of(plate) => Color.all.map(color => Move.color_plate(plate, color))
     :home_of(run) => herd.homes.map(home => Move.place_run(home, run))
@@ -86,6 +112,20 @@ pub fn only_option(herd: Herd, plates: [Color?], question: Question) -> Move? {
 pub fn deduce(herd: Herd, plates: [Color?], question: Question) -> Deduction? {
   require plates.size == herd.spots.size and question.is_within(herd)
   claim if result is some(deduction) { is_forced(herd, plates, deduction.move) }
+  claim if result is some(deduction) {
+    others = question.options(herd).filter(option => option != deduction.move)
+    explains(herd, plates, deduction.reasons, others)
+  }
+
+  claim if result is some(deduction) and question is :home_of(_) {
+    others = question.options(herd).filter(option => option != deduction.move)
+    needs_at_least(herd, plates, deduction.reasons.size, others)
+  }
+
+  // A sentence about a plate names one color, unless it's about a mark.
+  claim if result is some(deduction) and question is :color_of(_) {
+    every reason in deduction.reasons { reason.ruled_out.size == 1 or reason.obstacle.is_mark() }
+  }
 
   move = try only_option(herd, plates, question)
   others = question.options(herd).filter(option => option != move)
@@ -99,14 +139,17 @@ pub fn deduce(herd: Herd, plates: [Color?], question: Question) -> Deduction? {
 
 // A mark says what color a plate is. Any other sentence names just one color that it isn't.
 fn reasons_against_colors(herd: Herd, plates: [Color?], options: [Move]) -> List<Reason> {
-  var reasons = List<Reason>()
-  for option in options {
-    obstacle = obstacle_to(herd, plates, option) else panic("only one color has no obstacle")
-    if obstacle is :breaks(pair) and pair.is_marked {
-      return [Reason { obstacle, ruled_out: options }]
-    }
+  claim explains(herd, plates, result, options)
+  claim every reason in result { reason.ruled_out.size == 1 or reason.obstacle.is_mark() }
 
-    reasons.push(Reason { obstacle, ruled_out: [option] })
+  reasons = options.map(option => Reason {
+    obstacle: obstacle_to(herd, plates, option) else panic("only one color has no obstacle"),
+    ruled_out: [option],
+  })
+
+  obstacle = reasons[0].obstacle
+  if obstacle.is_mark() and reasons.all(reason => reason.obstacle == obstacle) {
+    return [Reason { obstacle, ruled_out: options }]
   }
 
   reasons
@@ -114,6 +157,9 @@ fn reasons_against_colors(herd: Herd, plates: [Color?], options: [Move]) -> List
 
 // A home may have several obstacles, so this picks the fewest that rule out all of the homes.
 fn reasons_against_homes(herd: Herd, plates: [Color?], options: [Move]) -> List<Reason> {
+  claim explains(herd, plates, result, options)
+  claim needs_at_least(herd, plates, result.size, options)
+
   obstacles = options.map(option => all_obstacles_to(herd, plates, option))
   var reasons = smallest_cover(obstacles).map(obstacle => Reason { obstacle, ruled_out: [] })
   for index, option in options {

@@ -29,6 +29,26 @@ pub spec fn is_made(move: Move, plates: [Color?]) -> Bool {
   }
 }
 
+// Whether the sentence that names this obstacle is true of the move.
+pub spec fn rules_out(herd: Herd, plates: [Color?], obstacle: Obstacle, move: Move) -> Bool {
+  after = move.applied_to(plates)
+  if not is_made(move, after) { return obstacle is :other_color }
+  match obstacle {
+    :other_color => false
+    :breaks(pair) => herd.pairs.has(pair) and is_broken(pair, after) and not is_broken(pair, plates)
+    :repeats(run) => is_newly_repeated(herd, plates, after, run)
+  }
+}
+
+spec fn is_newly_repeated(herd: Herd, before: [Color?], after: [Color?], run: Run) -> Bool {
+  opaque
+  any home in herd.homes {
+    rules.holds(after, home, run)
+      and not rules.holds(before, home, run)
+      and rules.is_repeat(herd, after, home)
+  }
+}
+
 pub fn Move.is_within(self, plate_count: Size) -> Bool {
   match self {
     :color_plate(plate, _) => 0 <= plate < plate_count
@@ -75,6 +95,7 @@ fn has_other_color(plate: Color?, color: Color) -> Bool { plate is not none and 
 // Finds a rule that the move itself would break. What's wrong already isn't held against it.
 pub fn obstacle_to(herd: Herd, plates: [Color?], move: Move) -> Obstacle? {
   require plates.size == herd.spots.size and move.is_within(plates.size)
+  claim if result is some(obstacle) { rules_out(herd, plates, obstacle, move) }
 
   // A move that leads to a solution is never ruled out.
   claim every solution: List<Color?> {
@@ -93,13 +114,36 @@ pub fn obstacle_to(herd: Herd, plates: [Color?], move: Move) -> Obstacle? {
 // Finds all the rules that the move would break, where `obstacle_to` stops at one.
 pub fn all_obstacles_to(herd: Herd, plates: [Color?], move: Move) -> List<Obstacle> {
   require plates.size == herd.spots.size and move.is_within(plates.size)
+  claim every obstacle: Obstacle {
+    result.has(obstacle) == rules_out(herd, plates, obstacle, move)
+  }
 
   if move.needs_other_color(plates) { return [:other_color] }
   after = move.applied_to(plates)
+  prove is_made(move, after) and keeps(plates, after)
   repeated = all_runs.filter(run => new_twin(herd, plates, after, run) is not none)
-  newly_broken_pairs(herd, plates, after).map(pair => Obstacle.breaks(pair))
-    + repeated.map(run => Obstacle.repeats(run))
+  prove every run: Run {
+    repeated.has(run) == is_newly_repeated(herd, plates, after, run)
+  }
+
+  breaks = newly_broken_pairs(herd, plates, after).map(pair => Obstacle.breaks(pair))
+  repeats = repeated.map(run => Obstacle.repeats(run))
+  prove every pair: Pair {
+    breaks.has(:breaks(pair)) == rules_out(herd, plates, :breaks(pair), move)
+  }
+
+  prove every run: Run { repeats.has(:repeats(run)) == repeated.has(run) }
+  prove every obstacle: Obstacle {
+    if rules_out(herd, plates, obstacle, move) { breaks.has(obstacle) or repeats.has(obstacle) }
+  } by {
+    if obstacle is :breaks(pair) { prove breaks.has(:breaks(pair)) }
+    if obstacle is :repeats(run) { prove repeated.has(run) }
+  }
+
+  breaks + repeats
 }
+
+pub fn Obstacle.is_mark(self) -> Bool { self is :breaks(pair) and pair.is_marked }
 
 // If this obstacle is a run that the move would repeat, finds the home of its other copy.
 pub fn Obstacle.twin(self, herd: Herd, plates: [Color?], move: Move) -> Int? {
@@ -123,6 +167,11 @@ fn new_repeat(herd: Herd, before: [Color?], after: [Color?]) -> Obstacle? {
 
 // If the run has newly appeared somewhere, this is another home that has it too.
 fn new_twin(herd: Herd, before: [Color?], after: [Color?], run: Run) -> Int? {
+  require before.size == after.size == herd.spots.size
+  claim if keeps(before, after) {
+    (result is not none) == is_newly_repeated(herd, before, after, run)
+  }
+
   home = try homes_of(herd, after, run).first_where(it => run_at(before, it) is none)
   twin_of(herd, after, home)
 }
