@@ -42,12 +42,16 @@ These hold for every herd and every coloring. They're about the rules' functions
 | No move, and no saved game, can change a given plate. | board.stet |
 | A player who has made no mistake is never told of a repeat or a broken pair, and the checklist's entry for each run includes its true home. | board.stet, standings.stet |
 | A hint reports wrong plates just when there are some, and leaves none out. Any other hint agrees with the solution. | hints.stet |
-| No plate or run can be deduced with fewer reasons than the one that's hinted. Finding and counting the reasons is only tested. | deductions.stet, hints.stet |
+| Each reason is true of the colors or homes that it's given for, and between them a hint's reasons rule out every other color of its plate, or every other home of its run. Only a mark stands for two colors. Putting a reason into words is only tested. | deductions.stet, moves.stet |
+| No smaller set of true reasons rules out all of a run's other homes. | deductions.stet, covers.stet |
+| No plate or run is deduced with fewer reasons than the one that's hinted. That none is overlooked, that a plate's mark is used whenever it can be, and the order of ties are only tested. | deductions.stet, hints.stet |
 
 ## What's only tested
 
-- That the generator always comes up with a puzzle, and with few givens. A plain search also counts the solutions of the first eight at each level.
-- That there's always a hint until the herd is solved, whichever plates were colored first, and that its sentences are right.
+- That every level and number opens, and with the same givens and marks as ever. The tests pin the first forty at each level, and slow/every_herd.stet pins them all.
+- That puzzles have few givens. A plain search also counts the solutions of the first eight at each level.
+- That there's always a hint until the herd is solved, whichever plates were colored first.
+- A hint's words, and which step it picks. They're compared with a plain model over drawn games.
 - That the checklist offers no home where the run would break a rule. It's compared with a plain version.
 - That each animal gets the plates and columns that its level lists.
 - Everything on the page: what's drawn and where, the brushes, undo, the keys, saving, two tabs at once, and fitting a phone. The animations were only looked at.
@@ -65,6 +69,6 @@ It's all in site/src, with each file's tests and styles beside it.
 | The herd's picture | meadow, stegosaurus, plate, marks, spotlight, hint_pins, ripple |
 | The rest of the page | app, scenery, picker, toolbar, guide, hint_card, checklist, help |
 
-A puzzle is made again from its level and number each time that it's opened. So a change to the generator or the deductions may change the puzzle behind a link or a saved game, and generator.tests pins the first forty at each level to catch that. The generator judges a step by `Question.difficulty` and not by its sentences, so explanations are free to change.
+A puzzle is made again from its level and number each time that it's opened. So a change to the generator or the deductions may change the puzzle behind a link or a saved game. After such a change, run `stet run slow/every_herd.stet`, which takes a few minutes. The generator judges a step by `Question.difficulty` and not by its sentences, so explanations are free to change.
 
 The page uses Stet's look, icons, dialog, tabs, tooltips, shortcuts and undo. It has no toasts, since its messages have to stay beside the herd while the player thinks about them.
