@@ -1,8 +1,8 @@
 import json { Json }
 import ./herd { Animal }
 
-// A harder level allows more difficult steps. It also drafts more puzzles, to keep one
-// that has few givens and needs such steps.
+// A harder level allows more difficult steps. It also drafts more puzzles, to keep one that has few
+// givens and needs such steps.
 pub table Level | title: Str | max_difficulty: Int | drafts: Int {
   easy          | "Easy"     | 2                   | 1
   medium        | "Medium"   | 4                   | 4
