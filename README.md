@@ -20,7 +20,7 @@ It's written in Stet, whose pages are experimental, and it has only been tried i
 ## The rules
 
 - A run is three neighboring plates, read from head to tail. Runs overlap within an animal, and never continue onto the next.
-- Where two animals stand side by side, plates joined by a mark match, and plates with no mark differ. The brief could also mean that only some matches are marked. Marking them all lets a puzzle get by on about ten givens, or eight at the harder levels.
+- Where two animals stand side by side, plates joined by a mark match, and plates with no mark differ. Marking every match lets a puzzle get by on about ten givens, or eight at the harder levels.
 - A repeated run lights up everywhere that it appears. A pair that goes against its mark, or its lack of one, lights up too.
 - A run "could still go" in a home if coloring it in there would recolor no plate, and make no new repeat or broken pair. The checklist looks no further ahead than that.
 - A hint is a plate with one possible color or a run with one possible home, whichever takes fewer sentences to explain. In a tie, a plate beats a run, an earlier plate beats a later one, and runs go in the checklist's order.
