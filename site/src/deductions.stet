@@ -1,7 +1,7 @@
 // The two ways to make progress without guessing: a plate that has one possible color, and a run
 // that has one possible home. Both come down to listing the options and ruling out all but one.
 import ./covers { smallest_cover }
-import ./herd { Herd }
+import ./herd { Herd, Pair }
 import ./moves { Move, Obstacle, all_obstacles_to, completes, is_made, obstacle_to, rules_out }
 import ./rules { is_solution, is_used }
 import ./runs { Color, Run, all_runs }
@@ -33,6 +33,10 @@ spec fn explains(herd: Herd, plates: [Color?], reasons: [Reason], options: [Move
     and every option in options {
       any reason in reasons { reason.ruled_out.has(option) }
     }
+}
+
+spec fn cites_mark(reason: Reason) -> Bool {
+  reason.obstacle is :breaks(Pair { is_marked: true, .. })
 }
 
 // No set of true sentences that rules out all these options is smaller than `count`.
@@ -124,7 +128,7 @@ pub fn deduce(herd: Herd, plates: [Color?], question: Question) -> Deduction? {
 
   // A sentence about a plate names one color, unless it's about a mark.
   claim if result is some(deduction) and question is :color_of(_) {
-    every reason in deduction.reasons { reason.ruled_out.size == 1 or reason.obstacle.is_mark() }
+    every reason in deduction.reasons { reason.ruled_out.size == 1 or cites_mark(reason) }
   }
 
   move = try only_option(herd, plates, question)
@@ -140,7 +144,7 @@ pub fn deduce(herd: Herd, plates: [Color?], question: Question) -> Deduction? {
 // A mark says what color a plate is. Any other sentence names just one color that it isn't.
 fn reasons_against_colors(herd: Herd, plates: [Color?], options: [Move]) -> List<Reason> {
   claim explains(herd, plates, result, options)
-  claim every reason in result { reason.ruled_out.size == 1 or reason.obstacle.is_mark() }
+  claim every reason in result { reason.ruled_out.size == 1 or cites_mark(reason) }
 
   reasons = options.map(option => Reason {
     obstacle: obstacle_to(herd, plates, option) else panic("only one color has no obstacle"),

@@ -1,6 +1,6 @@
 // What a player might color next, and what would stand in the way.
 import ./herd { Herd, Pair }
-import ./rules { homes_of, is_broken, is_solution, run_at, twin_of }
+import ./rules { homes_of, is_broken, is_clash, is_solution, run_at, twin_of }
 import ./runs { Color, Run, all_runs }
 
 pub type Move = color_plate(plate: Int, color: Color) | place_run(home: Int, run: Run)
@@ -29,13 +29,35 @@ pub spec fn is_made(move: Move, plates: [Color?]) -> Bool {
   }
 }
 
+// The plates as they'd be if the move's blank ones were colored in.
+pub spec fn after_move(move: Move, plates: [Color?]) -> [Color?] {
+  claim result.size == plates.size
+  claim every plate in 0..plates.size {
+    result[plate] == if plates[plate] is none { wanted_by(move, plate) } else { plates[plate] }
+  }
+
+  range_list(0, plates.size)
+    .map(plate => if plates[plate] is none { wanted_by(move, plate) } else { plates[plate] })
+}
+
+spec fn wanted_by(move: Move, plate: Int) -> Color? {
+  match move {
+    :color_plate(own, color) => if plate == own { some(color) } else { none }
+    :place_run(home, run) => if home <= plate < home + 3 {
+      some([run.first, run.second, run.third][plate - home])
+    } else {
+      none
+    }
+  }
+}
+
 // Whether the sentence that names this obstacle is true of the move.
 pub spec fn rules_out(herd: Herd, plates: [Color?], obstacle: Obstacle, move: Move) -> Bool {
-  after = move.applied_to(plates)
+  after = after_move(move, plates)
   if not is_made(move, after) { return obstacle is :other_color }
   match obstacle {
     :other_color => false
-    :breaks(pair) => herd.pairs.has(pair) and is_broken(pair, after) and not is_broken(pair, plates)
+    :breaks(pair) => herd.pairs.has(pair) and is_clash(pair, after) and not is_clash(pair, plates)
     :repeats(run) => is_newly_repeated(herd, plates, after, run)
   }
 }
@@ -58,6 +80,8 @@ pub fn Move.is_within(self, plate_count: Size) -> Bool {
 
 // The color that this move gives to a plate, if it's one of the move's.
 pub fn Move.color_for(self, plate: Int) -> Color? {
+  claim result == wanted_by(self, plate)
+
   match self {
     :color_plate(own, color) if plate == own => color
     :place_run(home, run) if plate == home => run.first
@@ -69,10 +93,7 @@ pub fn Move.color_for(self, plate: Int) -> Color? {
 
 // Colors the move's blank plates. A plate that has a color keeps it.
 pub fn Move.applied_to(self, plates: [Color?]) -> List<Color?> {
-  claim result.size == plates.size
-  claim every plate in 0..plates.size {
-    result[plate] == if plates[plate] is none { @color_for(plate) } else { plates[plate] }
-  }
+  claim result == after_move(self, plates)
 
   List.filled_by(plates.size, plate => if plates[plate] is none {
     @color_for(plate)

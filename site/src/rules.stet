@@ -30,6 +30,19 @@ pub spec fn is_repeat(herd: Herd, plates: [Color?], home: Int) -> Bool {
   }
 }
 
+// Both plates have a color, and they differ across a mark or match without one.
+pub spec fn is_clash(pair: Pair, plates: [Color?]) -> Bool {
+  0 <= pair.upper < plates.size
+    and 0 <= pair.lower < plates.size
+    and plates[pair.upper] is not none
+    and plates[pair.lower] is not none
+    and if pair.is_marked {
+      plates[pair.upper] != plates[pair.lower]
+    } else {
+      plates[pair.upper] == plates[pair.lower]
+    }
+}
+
 // This is none until all three plates have a color.
 pub fn run_at(plates: [Color?], home: Int) -> Run? {
   require 0 <= home < plates.size - 2
@@ -81,6 +94,8 @@ pub fn repeated_homes(herd: Herd, plates: [Color?]) -> List<Int> {
 
 // Whether two plates differ across a mark, or match without one. A blank plate breaks nothing.
 pub fn is_broken(pair: Pair, plates: [Color?]) -> Bool {
+  claim result == is_clash(pair, plates)
+
   upper = plates[pair.upper] else return false
   lower = plates[pair.lower] else return false
   pair.is_marked != (upper == lower)
