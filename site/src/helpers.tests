@@ -56,3 +56,17 @@ pub fn states_of_play(number: u16, seed: Int) -> List<Board> {
 
   states
 }
+
+// A game in which from none to four plates in every ten are wrong, as `seed` picks.
+pub fn careless_play(number: u16, seed: Int) -> List<Board> {
+  var rng = random.new(seed), states = states_of_play(number, seed)
+  slips_in_ten = rng.below(5)
+  for edit board in states {
+    for plate in 0..board.plates.size {
+      if board.plates[plate] is none or rng.below(10) >= slips_in_ten { continue }
+      board.paint(plate, rng.choice(Color.all.filter(it => it != board.puzzle.answer[plate])))
+    }
+  }
+
+  states
+}

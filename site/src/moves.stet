@@ -1,6 +1,6 @@
 // What a player might color next, and what would stand in the way.
 import ./herd { Herd, Pair }
-import ./rules { homes_of, is_broken, is_clash, is_solution, run_at, twin_of }
+import ./rules { homes_of, is_broken, is_calm, is_clash, is_repeat, is_solution, run_at, twin_of }
 import ./runs { Color, Run, all_runs }
 
 pub type Move = color_plate(plate: Int, color: Color) | place_run(home: Int, run: Run)
@@ -51,6 +51,24 @@ spec fn wanted_by(move: Move, plate: Int) -> Color? {
   }
 }
 
+// Coloring the move in would recolor no plate, break no pair that was whole, and finish no run
+// that also appears somewhere else.
+pub spec fn is_allowed(herd: Herd, plates: [Color?], move: Move) -> Bool {
+  opaque
+  after = after_move(move, plates)
+  is_made(move, after)
+    and (every pair in herd.pairs {
+      if is_clash(pair, after) { is_clash(pair, plates) }
+    })
+    and every home in herd.homes {
+      if is_repeat(herd, after, home) { is_full(plates, home) }
+    }
+}
+
+spec fn is_full(plates: [Color?], home: Int) -> Bool {
+  plates[home] is not none and plates[home + 1] is not none and plates[home + 2] is not none
+}
+
 // Whether the sentence that names this obstacle is true of the move.
 pub spec fn rules_out(herd: Herd, plates: [Color?], obstacle: Obstacle, move: Move) -> Bool {
   after = after_move(move, plates)
@@ -67,7 +85,7 @@ spec fn is_newly_repeated(herd: Herd, before: [Color?], after: [Color?], run: Ru
   any home in herd.homes {
     rules.holds(after, home, run)
       and not rules.holds(before, home, run)
-      and rules.is_repeat(herd, after, home)
+      and is_repeat(herd, after, home)
   }
 }
 
@@ -116,6 +134,7 @@ fn has_other_color(plate: Color?, color: Color) -> Bool { plate is not none and 
 // Finds a rule that the move itself would break. What's wrong already isn't held against it.
 pub fn obstacle_to(herd: Herd, plates: [Color?], move: Move) -> Obstacle? {
   require plates.size == herd.spots.size and move.is_within(plates.size)
+  claim (result is none) == is_allowed(herd, plates, move)
   claim if result is some(obstacle) { rules_out(herd, plates, obstacle, move) }
 
   // A move that leads to a solution is never ruled out.
@@ -173,10 +192,24 @@ pub fn Obstacle.twin(self, herd: Herd, plates: [Color?], move: Move) -> Int? {
 }
 
 fn newly_broken_pairs(herd: Herd, before: [Color?], after: [Color?]) -> List<Pair> {
+  claim every pair: Pair {
+    result.has(pair)
+      == (herd.pairs.has(pair) and is_clash(pair, after) and not is_clash(pair, before))
+  }
+
   herd.pairs.filter(pair => is_broken(pair, after) and not is_broken(pair, before))
 }
 
 fn new_repeat(herd: Herd, before: [Color?], after: [Color?]) -> Obstacle? {
+  require before.size == after.size == herd.spots.size
+  claim (result is none) == every home in herd.homes {
+    if is_repeat(herd, after, home) { is_full(before, home) }
+  }
+
+  claim if result is some(obstacle) {
+    obstacle is :repeats(run) and is_newly_repeated(herd, before, after, run)
+  }
+
   for home in herd.homes {
     if run_at(before, home) is not none { continue }
     run = run_at(after, home) else continue
@@ -200,7 +233,14 @@ fn new_twin(herd: Herd, before: [Color?], after: [Color?], run: Run) -> Int? {
 // The homes where an unused run could still go, which the checklist shows.
 pub fn open_homes(herd: Herd, plates: [Color?], run: Run) -> List<Int> {
   require plates.size == herd.spots.size
-  claim every home in result { herd.homes.has(home) }
+  claim every home: Int {
+    result.has(home) == (herd.homes.has(home) and is_allowed(herd, plates, :place_run(home, run)))
+  }
+
+  // Taking up an offer never lights up a herd on which nothing was lit.
+  claim if is_calm(herd, plates) {
+    every home in result { is_calm(herd, after_move(:place_run(home, run), plates)) }
+  }
 
   // The home that the run has in a solution is never left out.
   claim every solution: List<Color?> {

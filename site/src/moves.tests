@@ -1,4 +1,4 @@
-import ./helpers { herd_for, read_plates, read_run, sample_answer }
+import ./helpers { careless_play, herd_for, read_plates, read_run, sample_answer }
 import ./rules { repeated_homes }
 import ./runs { all_runs }
 
@@ -58,4 +58,42 @@ fn fits(herd: Herd, plates: [Color?], home: Int, run: Run) -> Bool {
   }
 
   repeated_homes(herd, after).is_empty() and herd.pairs.all(pair => not is_broken(pair, after))
+}
+
+test "at every level, and among mistakes, a run could go just where it adds no clash" (
+  number: u16,
+  seed: Int,
+) {
+  set_time_limit(120s)
+  for board in careless_play(number, seed) {
+    herd = board.puzzle.herd
+    for run in all_runs {
+      expect open_homes(herd, board.plates, run)
+        == herd.homes.filter(home => adds_no_clash(herd, board.plates, home, run))
+    }
+  }
+}
+
+// This goes by counting, and calls none of the rules.
+fn adds_no_clash(herd: Herd, before: [Color?], home: Int, run: Run) -> Bool {
+  var after: List<Color?> = before
+  for step, color in run.colors() {
+    if (after[home + step] else color) != color { return false }
+    after[home + step] = color
+  }
+
+  if clash_count(herd, after) > clash_count(herd, before) { return false }
+  herd.homes.all(start => {
+    three = after[start..start + 3]
+    three.has(none)
+      or three == before[start..start + 3]
+      or herd.homes.count(other => after[other..other + 3] == three) == 1
+  })
+}
+
+fn clash_count(herd: Herd, plates: [Color?]) -> Int {
+  herd.pairs.count(pair => {
+    (upper, lower) = (plates[pair.upper], plates[pair.lower])
+    upper is not none and lower is not none and pair.is_marked != (upper == lower)
+  })
 }

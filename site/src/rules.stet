@@ -43,6 +43,12 @@ pub spec fn is_clash(pair: Pair, plates: [Color?]) -> Bool {
     }
 }
 
+// Nothing lights up: no run is repeated, and no pair goes against its mark or its lack of one.
+pub spec fn is_calm(herd: Herd, plates: [Color?]) -> Bool {
+  (every home in herd.homes { not is_repeat(herd, plates, home) })
+    and every pair in herd.pairs { not is_clash(pair, plates) }
+}
+
 // This is none until all three plates have a color.
 pub fn run_at(plates: [Color?], home: Int) -> Run? {
   require 0 <= home < plates.size - 2
