@@ -58,6 +58,15 @@ test "a repeated run isn't counted as placed" {
   expect tab.is_visible("1 of 27 placed")
 }
 
+test "a run that appears three times is counted, and lit in all three places" {
+  tab = open_tab("/")
+  paint(tab, "..R.... ........ ...BBR. ...BR...")
+  tab.click("Blue-blue-red appears 3 times")
+  expect count_of(tab, "blue-blue-red") == "×3"
+  expect homes_with(tab, ".repeat") == [0, 18, 24] and homes_with(tab, ".found") == [0, 18, 24]
+  expect guide(tab) == ["Blue-blue-red appears 3 times", "It can only have one home."]
+}
+
 test "a run that's left with no home says so" {
   tab = open_tab("/")
   paint(tab, first_answer[..first_answer.size - 1] + "B")

@@ -21,6 +21,7 @@ pub type Herd {
 }
   // Any three plates in a row on one animal are a home, and no home continues onto the next animal.
   claim every home: Int { @homes.has(home) == starts_run(@spots, home) }
+  claim is_ascending(@homes)
   // The pairs are just the plates that stand side by side, so no match can go without its mark.
   claim every pair in @pairs { are_side_by_side(@spots, pair.upper, pair.lower) }
   claim every upper: Int {
@@ -28,6 +29,12 @@ pub type Herd {
       if are_side_by_side(@spots, upper, lower) { has_pair(@pairs, upper, lower) }
     }
   }
+
+pub spec fn is_ascending(homes: [Int]) -> Bool {
+  every later in 0..homes.size {
+    every earlier in 0..later { homes[earlier] < homes[later] }
+  }
+}
 
 spec fn has_pair(pairs: [Pair], upper: Int, lower: Int) -> Bool {
   pairs.has(Pair { upper, lower, is_marked: false })
@@ -62,6 +69,7 @@ pub fn Herd.new(animals: [Animal]) -> Herd {
 
 fn find_homes(spots: [Spot]) -> List<Int> {
   claim every home: Int { result.has(home) == starts_run(spots, home) }
+  claim is_ascending(result)
 
   var homes = List<Int>()
   for plate in 0..spots.size {

@@ -1,6 +1,6 @@
 import ./board { Board }
 import ./deductions { Deduction, simplest_deduction }
-import ./moves { is_made, keeps }
+import ./moves { after_move, is_made, keeps }
 
 // Reasoning from a wrong plate could lead anywhere, so mistakes are pointed out first.
 pub type Hint = mistakes(plates: List<Int>) | next_step(Deduction)
@@ -35,6 +35,15 @@ fn mistakes_on(board: Board) -> List<Int> {
 }
 
 pub fn follow(edit board: Board, hint: Hint) {
+  claim board.puzzle == old board.puzzle
+  claim match hint {
+    :mistakes(plates) => every plate in 0..board.plates.size {
+      board.plates[plate]
+        == if plates.has(plate) { board.puzzle.givens[plate] } else { old board.plates[plate] }
+    }
+    :next_step(deduction) => board.plates == after_move(deduction.move, old board.plates)
+  }
+
   match hint {
     :mistakes(plates) => for plate in plates { board.paint(plate, none) }
     :next_step(deduction) => board.make(deduction.move)
