@@ -2,8 +2,10 @@
 // that has one possible home. Both come down to listing the options and ruling out all but one.
 import ./covers { smallest_cover }
 import ./herd { Herd, Pair }
-import ./moves { Move, Obstacle, all_obstacles_to, completes, is_made, obstacle_to, rules_out }
-import ./rules { is_solution, is_used }
+import ./moves {
+  Move, Obstacle, all_obstacles_to, completes, is_allowed, is_made, obstacle_to, rules_out,
+}
+import ./rules { holds, is_solution, is_used }
 import ./runs { Color, Run, all_runs }
 
 pub type Question = color_of(plate: Int) | home_of(run: Run)
@@ -22,6 +24,30 @@ pub data Deduction { move: Move, reasons: List<Reason> }
 pub spec fn is_forced(herd: Herd, plates: [Color?], move: Move) -> Bool {
   every solution: List<Color?> {
     if completes(herd, plates, solution) { is_made(move, solution) }
+  }
+}
+
+// The move gives a blank plate its one possible color, or an unused run its one possible home.
+pub spec fn is_step(herd: Herd, plates: [Color?], move: Move) -> Bool {
+  opaque
+  match move {
+    :color_plate(plate, color) => 0 <= plate < plates.size
+      and plates[plate] is none
+      and every other: Color {
+        is_allowed(herd, plates, :color_plate(plate, other)) == (other == color)
+      }
+    :place_run(home, run) => herd.homes.has(home)
+      and (every other in herd.homes { not holds(plates, other, run) })
+      and every other in herd.homes {
+        is_allowed(herd, plates, :place_run(other, run)) == (other == home)
+      }
+  }
+}
+
+pub spec fn question_of(move: Move) -> Question {
+  match move {
+    :color_plate(plate, _) => :color_of(plate)
+    :place_run(_, run) => :home_of(run)
   }
 }
 
@@ -86,6 +112,14 @@ fn Question.options(self, herd: Herd) -> List<Move> {
     :home_of(run) => every home in herd.homes { result.has(:place_run(home, run)) }
   }
 
+  claim every option in result {
+    question_of(option) == self and if option is :place_run(home, _) { herd.homes.has(home) }
+  }
+
+  claim every later in 0..result.size {
+    every earlier in 0..later { result[earlier] != result[later] }
+  }
+
   match self {
     :color_of(plate) => Color.all.map(color => Move.color_plate(plate, color))
     :home_of(run) => herd.homes.map(home => Move.place_run(home, run))
@@ -95,6 +129,10 @@ fn Question.options(self, herd: Herd) -> List<Move> {
 // The answer to an open question, if just one of its options has no obstacle.
 pub fn only_option(herd: Herd, plates: [Color?], question: Question) -> Move? {
   require plates.size == herd.spots.size and question.is_within(herd)
+  claim every move: Move {
+    (result == some(move)) == (question_of(move) == question and is_step(herd, plates, move))
+  }
+
   claim if result is some(move) { is_forced(herd, plates, move) }
 
   if not question.is_open(herd, plates) { return none }
@@ -102,12 +140,26 @@ pub fn only_option(herd: Herd, plates: [Color?], question: Question) -> Move? {
   options = question.options(herd)
   for index, option in options {
     invariant every earlier in options[..index] {
-      found == some(earlier) or obstacle_to(herd, plates, earlier) is not none
+      found == some(earlier) or not is_allowed(herd, plates, earlier)
+    }
+
+    invariant if found is some(move) {
+      options[..index].has(move) and is_allowed(herd, plates, move)
     }
 
     if obstacle_to(herd, plates, option) is not none { continue }
     if found is not none { return none }
     found = option
+  }
+
+  prove every solution: List<Color?> {
+    if completes(herd, plates, solution) { found is some(move) and is_made(move, solution) }
+  } by {
+    prove every option in options {
+      if is_made(option, solution) { found == some(option) }
+    } by {
+      moves.solution_allows(herd, plates, solution, option)
+    }
   }
 
   found

@@ -253,3 +253,16 @@ pub fn open_homes(herd: Herd, plates: [Color?], run: Run) -> List<Int> {
 
   herd.homes.filter(home => obstacle_to(herd, plates, :place_run(home, run)) is none)
 }
+
+// Taking colors away can't light anything up.
+proof fn part_is_calm(herd: Herd, part: [Color?], whole: [Color?]) {
+  require whole.size == herd.spots.size and keeps(part, whole) and is_calm(herd, whole)
+  claim is_calm(herd, part)
+}
+
+pub proof fn solution_allows(herd: Herd, plates: [Color?], solution: [Color?], move: Move) {
+  require completes(herd, plates, solution) and is_made(move, solution)
+  claim is_allowed(herd, plates, move)
+
+  part_is_calm(herd, after_move(move, plates), solution)
+}
