@@ -3,10 +3,13 @@
 import ./covers { smallest_cover }
 import ./herd { Herd, Pair }
 import ./moves {
-  Move, Obstacle, all_obstacles_to, completes, is_allowed, is_made, obstacle_to, rules_out,
+  Move, Obstacle, all_obstacles_to, completes, first_mark_against, is_allowed, is_made, obstacle_to,
+  rules_out,
 }
 import ./rules { holds, is_solution, is_used }
 import ./runs { Color, Run, all_runs }
+
+part proofs/deductions
 
 pub type Question = color_of(plate: Int) | home_of(run: Run)
 
@@ -65,6 +68,15 @@ spec fn cites_mark(reason: Reason) -> Bool {
   reason.obstacle is :breaks(Pair { is_marked: true, .. })
 }
 
+// A mark joins the plate to one that has a color, and so rules out both of the others.
+spec fn is_settled_by_mark(herd: Herd, plates: [Color?], plate: Int, color: Color) -> Bool {
+  any pair in herd.pairs {
+    pair.is_marked and every other: Color {
+      other == color or rules_out(herd, plates, :breaks(pair), :color_plate(plate, other))
+    }
+  }
+}
+
 // No set of true sentences that rules out all these options is smaller than `count`.
 spec fn needs_at_least(herd: Herd, plates: [Color?], count: Int, options: [Move]) -> Bool {
   every obstacles: List<Obstacle> {
@@ -114,6 +126,11 @@ fn Question.options(self, herd: Herd) -> List<Move> {
 
   claim every option in result {
     question_of(option) == self and if option is :place_run(home, _) { herd.homes.has(home) }
+  }
+
+  claim if self is :color_of(plate) {
+    result
+      == [Move.color_plate(plate, :red), :color_plate(plate, :gold), :color_plate(plate, :blue)]
   }
 
   claim every later in 0..result.size {
@@ -183,6 +200,10 @@ pub fn deduce(herd: Herd, plates: [Color?], question: Question) -> Deduction? {
     every reason in deduction.reasons { reason.ruled_out.size == 1 or cites_mark(reason) }
   }
 
+  claim if result is some(deduction) and deduction.move is :color_plate(plate, color) {
+    deduction.reasons.size == if is_settled_by_mark(herd, plates, plate, color) { 1 } else { 2 }
+  }
+
   move = try only_option(herd, plates, question)
   others = question.options(herd).filter(option => option != move)
   reasons = match question {
@@ -190,6 +211,7 @@ pub fn deduce(herd: Herd, plates: [Color?], question: Question) -> Deduction? {
     :home_of(_) => reasons_against_homes(herd, plates, others)
   }
 
+  proof marks_agree(herd, plates, move)
   Deduction { move, reasons }
 }
 
@@ -197,6 +219,12 @@ pub fn deduce(herd: Herd, plates: [Color?], question: Question) -> Deduction? {
 fn reasons_against_colors(herd: Herd, plates: [Color?], options: [Move]) -> List<Reason> {
   claim explains(herd, plates, result, options)
   claim every reason in result { reason.ruled_out.size == 1 or cites_mark(reason) }
+  claim result.size == options.size or (result.size == 1 and cites_mark(result[0]))
+  claim every pair: Pair {
+    if every option in options { first_mark_against(herd, plates, option) == some(pair) } {
+      result.size == 1
+    }
+  }
 
   reasons = options.map(option => Reason {
     obstacle: obstacle_to(herd, plates, option) else panic("only one color has no obstacle"),

@@ -80,6 +80,11 @@ pub spec fn rules_out(herd: Herd, plates: [Color?], obstacle: Obstacle, move: Mo
   }
 }
 
+// The first mark that the move would go against.
+pub spec fn first_mark_against(herd: Herd, plates: [Color?], move: Move) -> Pair? {
+  herd.pairs.first_where(pair => pair.is_marked and rules_out(herd, plates, :breaks(pair), move))
+}
+
 spec fn is_newly_repeated(herd: Herd, before: [Color?], after: [Color?], run: Run) -> Bool {
   opaque
   any home in herd.homes {
@@ -136,6 +141,7 @@ pub fn obstacle_to(herd: Herd, plates: [Color?], move: Move) -> Obstacle? {
   require plates.size == herd.spots.size and move.is_within(plates.size)
   claim (result is none) == is_allowed(herd, plates, move)
   claim if result is some(obstacle) { rules_out(herd, plates, obstacle, move) }
+  claim if first_mark_against(herd, plates, move) is some(pair) { result == :breaks(pair) }
 
   // A move that leads to a solution is never ruled out.
   claim every solution: List<Color?> {
