@@ -7,7 +7,7 @@ import ./moves {
   rules_out,
 }
 import ./rules { holds, is_solution, is_used }
-import ./runs { Color, Run, all_runs }
+import ./runs { Color, Run, all_runs, checklist_position }
 
 part proofs/deductions
 
@@ -88,10 +88,64 @@ spec fn needs_at_least(herd: Herd, plates: [Color?], count: Int, options: [Move]
   }
 }
 
+// The other colors of the move's plate, or the other homes of its run.
+spec fn rivals(herd: Herd, move: Move) -> [Move] {
+  match move {
+    :color_plate(plate, _) =>
+      Color.all.map(color => Move.color_plate(plate, color)).filter(it => it != move)
+    :place_run(_, run) => herd.homes.map(home => Move.place_run(home, run)).filter(it => it != move)
+  }
+}
+
+// This step can't be explained in fewer than `count` sentences.
+spec fn takes_at_least(herd: Herd, plates: [Color?], move: Move, count: Int) -> Bool {
+  match move {
+    :color_plate(plate, color) => count
+      <= if is_settled_by_mark(herd, plates, plate, color) { 1 } else { 2 }
+    :place_run(_, _) => needs_at_least(herd, plates, count, rivals(herd, move))
+  }
+}
+
+// The reasons are true, rule out every rival, and are as few as can be. A sentence about a plate
+// names one color, unless it's about a mark.
+pub spec fn is_well_explained(herd: Herd, plates: [Color?], deduction: Deduction) -> Bool {
+  opaque
+  explains(herd, plates, deduction.reasons, rivals(herd, deduction.move))
+    and takes_at_least(herd, plates, deduction.move, deduction.reasons.size)
+    and if deduction.move is :color_plate(_, _) {
+      every reason in deduction.reasons { reason.ruled_out.size == 1 or cites_mark(reason) }
+    }
+}
+
+// In a tie, a plate beats a run, an earlier plate beats a later one, and runs go in the checklist's
+// order.
+spec fn turn_of(herd: Herd, question: Question) -> Int {
+  match question {
+    :color_of(plate) => plate
+    :home_of(run) => herd.spots.size + checklist_position(run)
+  }
+}
+
+// No step at all is quicker to explain, and none that wins a tie is as quick.
+pub spec fn is_simplest(herd: Herd, plates: [Color?], chosen: Deduction) -> Bool {
+  opaque
+  is_step(herd, plates, chosen.move) and every other: Move {
+    if is_step(herd, plates, other) {
+      wins_tie = turn_of(herd, question_of(other)) < turn_of(herd, question_of(chosen.move))
+      takes_at_least(herd, plates, other, chosen.reasons.size + if wins_tie { 1 } else { 0 })
+    }
+  }
+}
+
+pub spec fn has_step(herd: Herd, plates: [Color?]) -> Bool {
+  any move: Move { is_step(herd, plates, move) }
+}
+
 // The plates come first, so a plate wins a tie with a run.
 pub fn all_questions(herd: Herd) -> List<Question> {
   claim every plate in 0..herd.spots.size { result.has(:color_of(plate)) }
   claim every run: Run { result.has(:home_of(run)) }
+  claim every turn, question in result { turn_of(herd, question) == turn }
 
   List.filled_by(herd.spots.size, plate => Question.color_of(plate))
     + all_runs.map(run => Question.home_of(run))
@@ -184,25 +238,13 @@ pub fn only_option(herd: Herd, plates: [Color?], question: Question) -> Move? {
 
 pub fn deduce(herd: Herd, plates: [Color?], question: Question) -> Deduction? {
   require plates.size == herd.spots.size and question.is_within(herd)
+  claim every move: Move {
+    (result is some(deduction) and deduction.move == move)
+      == (question_of(move) == question and is_step(herd, plates, move))
+  }
+
   claim if result is some(deduction) { is_forced(herd, plates, deduction.move) }
-  claim if result is some(deduction) {
-    others = question.options(herd).filter(option => option != deduction.move)
-    explains(herd, plates, deduction.reasons, others)
-  }
-
-  claim if result is some(deduction) and question is :home_of(_) {
-    others = question.options(herd).filter(option => option != deduction.move)
-    needs_at_least(herd, plates, deduction.reasons.size, others)
-  }
-
-  // A sentence about a plate names one color, unless it's about a mark.
-  claim if result is some(deduction) and question is :color_of(_) {
-    every reason in deduction.reasons { reason.ruled_out.size == 1 or cites_mark(reason) }
-  }
-
-  claim if result is some(deduction) and deduction.move is :color_plate(plate, color) {
-    deduction.reasons.size == if is_settled_by_mark(herd, plates, plate, color) { 1 } else { 2 }
-  }
+  claim if result is some(deduction) { is_well_explained(herd, plates, deduction) }
 
   move = try only_option(herd, plates, question)
   others = question.options(herd).filter(option => option != move)
@@ -211,6 +253,7 @@ pub fn deduce(herd: Herd, plates: [Color?], question: Question) -> Deduction? {
     :home_of(_) => reasons_against_homes(herd, plates, others)
   }
 
+  prove others == rivals(herd, move)
   proof marks_agree(herd, plates, move)
   Deduction { move, reasons }
 }
@@ -259,13 +302,33 @@ fn reasons_against_homes(herd: Herd, plates: [Color?], options: [Move]) -> List<
 pub fn simplest_deduction(herd: Herd, plates: [Color?]) -> Deduction? {
   require plates.size == herd.spots.size
   claim if result is some(chosen) { is_forced(herd, plates, chosen.move) }
-  claim every question in all_questions(herd) {
-    if deduce(herd, plates, question) is some(other) {
-      result is some(chosen) and chosen.reasons.size <= other.reasons.size
+  claim (result is not none) == has_step(herd, plates)
+  claim if result is some(chosen) { is_well_explained(herd, plates, chosen) }
+  claim if result is some(chosen) { is_simplest(herd, plates, chosen) }
+
+  deductions = all_questions(herd).filter_map(question => deduce(herd, plates, question))
+  prove every deduction in deductions {
+    is_step(herd, plates, deduction.move) and is_well_explained(herd, plates, deduction)
+  }
+
+  prove every move: Move {
+    if is_step(herd, plates, move) {
+      any deduction in deductions { deduction.move == move }
+    }
+  } by {
+    prove all_questions(herd).has(question_of(move))
+    prove deduce(herd, plates, question_of(move)) is some(found)
+      and found.move == move
+      and deductions.has(found)
+  }
+
+  prove every later in 0..deductions.size {
+    every earlier in 0..later {
+      turn_of(herd, question_of(deductions[earlier].move))
+        < turn_of(herd, question_of(deductions[later].move))
     }
   }
 
-  deductions = all_questions(herd).filter_map(question => deduce(herd, plates, question))
   deductions.min_by(deduction => deduction.reasons.size)
 }
 

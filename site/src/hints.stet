@@ -1,5 +1,5 @@
 import ./board { Board }
-import ./deductions { Deduction, simplest_deduction }
+import ./deductions { Deduction, is_simplest, is_well_explained, simplest_deduction }
 import ./moves { after_move, is_made, keeps }
 
 // Reasoning from a wrong plate could lead anywhere, so mistakes are pointed out first.
@@ -9,7 +9,8 @@ pub fn hint_for(board: Board) -> Hint? {
   // Following a hint never takes the player away from the answer.
   claim if result is some(:next_step(deduction)) { is_made(deduction.move, board.puzzle.answer) }
   claim if result is some(:next_step(deduction)) {
-    simplest_deduction(board.puzzle.herd, board.plates) == some(deduction)
+    is_well_explained(board.puzzle.herd, board.plates, deduction)
+      and is_simplest(board.puzzle.herd, board.plates, deduction)
   }
 
   claim (result is some(:mistakes(_))) == not keeps(board.plates, board.puzzle.answer)

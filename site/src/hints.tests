@@ -132,7 +132,7 @@ test "a plate's sentences are true, and rule out both of its other colors" (
   }
 }
 
-test "each of a run's other homes is under one sentence, which is true of it" (
+test "each of a run's other homes is under one sentence, the first that's true of it" (
   number: u16,
   seed: Int,
 ) {
@@ -146,10 +146,12 @@ test "each of a run's other homes is under one sentence, which is true of it" (
         option = Move.place_run(home, run)
         if option == deduction.move { continue }
         expect deduction.reasons.count(reason => reason.ruled_out.has(option)) == 1
+        truths = true_sentences(board, option)
         for index, reason in deduction.reasons {
-          if not reason.ruled_out.has(option) { continue }
           pair = if reason.obstacle is :breaks(cited) { some(cited) } else { none }
-          expect true_sentences(board, option).has(Sentence { words: said[index], pair })
+          is_true = truths.has(Sentence { words: said[index], pair })
+          expect is_true == reason.ruled_out.has(option)
+          if is_true { break }
         }
       }
     }

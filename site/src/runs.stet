@@ -12,6 +12,11 @@ pub const all_runs: List<Run> = List.filled_by(27, nth_run)
 
 claim all_runs.size == 27
 claim every run: Run { all_runs.has(run) }
+claim every index, run in all_runs { checklist_position(run) == index }
+
+pub spec fn checklist_position(run: Run) -> Int {
+  9 * Int(run.first) + 3 * Int(run.second) + Int(run.third)
+}
 
 fn nth_run(index: Int) -> Run {
   Run { first: Color.all[index / 9], second: Color.all[index / 3 % 3], third: Color.all[index % 3] }

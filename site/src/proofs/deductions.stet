@@ -4,7 +4,7 @@ part of deductions
 proof fn marks_agree(herd: Herd, plates: [Color?], move: Move) {
   require plates.size == herd.spots.size and is_step(herd, plates, move)
   claim if move is :color_plate(plate, color) {
-    others = Question.color_of(plate).options(herd).filter(option => option != move)
+    others = rivals(herd, move)
     others.size == 2
       and first_mark_against(herd, plates, others[0]) == first_mark_against(herd, plates, others[1])
       and (first_mark_against(herd, plates, others[0]) is not none)
@@ -14,8 +14,7 @@ proof fn marks_agree(herd: Herd, plates: [Color?], move: Move) {
   :color_plate(plate, color) = move else return
   one = if color == :red { Color.gold } else { Color.red }
   two = if color == :blue { Color.gold } else { Color.blue }
-  prove Question.color_of(plate).options(herd).filter(option => option != move)
-    == [Move.color_plate(plate, one), :color_plate(plate, two)]
+  prove rivals(herd, move) == [Move.color_plate(plate, one), :color_plate(plate, two)]
   prove every pair in herd.pairs {
     if pair.is_marked {
       rules_out(herd, plates, :breaks(pair), :color_plate(plate, one))
