@@ -3,8 +3,8 @@
 import ./covers { smallest_cover }
 import ./herd { Herd, Pair }
 import ./moves {
-  Move, Obstacle, all_obstacles_to, completes, first_mark_against, is_allowed, is_made, obstacle_to,
-  rules_out,
+  Move, Obstacle, after_move, all_obstacles_to, completes, first_mark_against, is_allowed, is_made,
+  keeps, obstacle_to, rules_out,
 }
 import ./rules { holds, is_solution, is_used }
 import ./runs { Color, Run, all_runs, checklist_position }
@@ -139,6 +139,12 @@ pub spec fn is_simplest(herd: Herd, plates: [Color?], chosen: Deduction) -> Bool
 
 pub spec fn has_step(herd: Herd, plates: [Color?]) -> Bool {
   any move: Move { is_step(herd, plates, move) }
+}
+
+// The puzzle could still be finished from here, but no step is left to take.
+pub spec fn is_at_rest(herd: Herd, plates: [Color?]) -> Bool {
+  opaque
+  (any solution: List<Color?> { completes(herd, plates, solution) }) and not has_step(herd, plates)
 }
 
 // The plates come first, so a plate wins a tie with a run.
@@ -347,9 +353,14 @@ fn Question.difficulty(self, herd: Herd, plates: [Color?]) -> Int {
 // Colors all that can be deduced by steps that are each no harder than `max_difficulty`.
 pub fn deduce_all(herd: Herd, givens: [Color?], max_difficulty: Int) -> List<Color?> {
   require givens.size == herd.spots.size
-  claim moves.keeps(givens, result)
+  claim keeps(givens, result)
   claim every solution: List<Color?> {
     if completes(herd, givens, solution) { completes(herd, result, solution) }
+  }
+
+  // A player who colors the plates in another order doesn't run out of steps any sooner.
+  claim every rest: List<Color?> {
+    if keeps(givens, rest) and is_at_rest(herd, rest) { keeps(result, rest) }
   }
 
   var plates: List<Color?> = givens
@@ -357,6 +368,7 @@ pub fn deduce_all(herd: Herd, givens: [Color?], max_difficulty: Int) -> List<Col
     before = copy plates
     for question in all_questions(herd) {
       move = only_option(herd, plates, question) else continue
+      proof step_is_made_at_rest(herd, plates, move)
       if question.difficulty(herd, plates) <= max_difficulty { plates = move.applied_to(plates) }
     }
 

@@ -6,6 +6,9 @@ import ./moves { after_move, is_made, keeps }
 pub type Hint = mistakes(plates: List<Int>) | next_step(Deduction)
 
 pub fn hint_for(board: Board) -> Hint? {
+  // There's always a hint until the herd is solved.
+  claim (result is none) == (board.plates == board.puzzle.answer)
+
   // Following a hint never takes the player away from the answer.
   claim if result is some(:next_step(deduction)) { is_made(deduction.move, board.puzzle.answer) }
   claim if result is some(:next_step(deduction)) {

@@ -272,3 +272,21 @@ pub proof fn solution_allows(herd: Herd, plates: [Color?], solution: [Color?], m
 
   part_is_calm(herd, after_move(move, plates), solution)
 }
+
+// On the way to a solution, coloring more plates can only rule more moves out.
+pub proof fn allowed_earlier(
+  herd: Herd,
+  plates: [Color?],
+  later: [Color?],
+  solution: [Color?],
+  move: Move,
+) {
+  require keeps(plates, later)
+    and completes(herd, later, solution)
+    and is_allowed(herd, later, move)
+  claim is_allowed(herd, plates, move)
+
+  part_is_calm(herd, later, solution)
+  prove is_calm(herd, after_move(move, later))
+  part_is_calm(herd, after_move(move, plates), after_move(move, later))
+}

@@ -1,8 +1,8 @@
 // A puzzle is only made by deducing its answer from its givens, so it can't have two answers or
 // none.
-import ./deductions { deduce_all }
+import ./deductions { deduce_all, has_step }
 import ./herd { Herd }
-import ./moves { completes }
+import ./moves { completes, keeps }
 import ./rules { is_solved }
 import ./runs { Color }
 
@@ -15,10 +15,17 @@ pub type Puzzle {
   claim every other: List<Color?> {
     if completes(@herd, @givens, other) { other == @answer }
   }
+  // Nobody has to guess. Whichever plates have been colored correctly, there's a step to take.
+  claim every plates: List<Color?> {
+    if keeps(@givens, plates) and keeps(plates, @answer) and plates != @answer {
+      has_step(@herd, plates)
+    }
+  }
 
 // This is none unless the givens lead to the answer in steps no harder than `max_difficulty`.
 pub fn Puzzle.of(herd: Herd, givens: [Color?], max_difficulty: Int) -> Puzzle? {
   require givens.size == herd.spots.size
+  claim if result is some(puzzle) { puzzle.herd == herd and puzzle.givens == givens }
 
   answer = deduce_all(herd, givens, max_difficulty)
   if not is_solved(herd, answer) { return none }

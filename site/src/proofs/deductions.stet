@@ -25,3 +25,33 @@ proof fn marks_agree(herd: Herd, plates: [Color?], move: Move) {
   prove first_mark_against(herd, plates, :color_plate(plate, one))
     == first_mark_against(herd, plates, :color_plate(plate, two))
 }
+
+// Coloring other plates correctly never spoils a step, which stays there until it's taken.
+proof fn step_lasts(herd: Herd, plates: [Color?], later: [Color?], solution: [Color?], move: Move) {
+  require is_step(herd, plates, move) and keeps(plates, later) and completes(herd, later, solution)
+  require is_made(move, solution) and not is_made(move, later)
+  claim is_step(herd, later, move)
+
+  moves.solution_allows(herd, later, solution, move)
+  prove every other: Move {
+    if is_allowed(herd, later, other) { is_allowed(herd, plates, other) }
+  } by {
+    moves.allowed_earlier(herd, plates, later, solution, other)
+  }
+}
+
+proof fn step_is_made_at_rest(herd: Herd, plates: [Color?], move: Move) {
+  require is_step(herd, plates, move) and is_forced(herd, plates, move)
+  claim every rest: List<Color?> {
+    if keeps(plates, rest) and is_at_rest(herd, rest) { keeps(after_move(move, plates), rest) }
+  } by {
+    prove every solution: List<Color?> {
+      if completes(herd, rest, solution) { is_made(move, rest) }
+    } by {
+      prove completes(herd, plates, solution)
+      if not is_made(move, rest) { step_lasts(herd, plates, rest, solution, move) }
+    }
+
+    prove is_made(move, rest)
+  }
+}
