@@ -30,9 +30,10 @@ pub type Herd {
     }
   }
 
-pub spec fn is_ascending(homes: [Int]) -> Bool {
-  every later in 0..homes.size {
-    every earlier in 0..later { homes[earlier] < homes[later] }
+// These plates or homes are in the herd's order, and none is there twice.
+pub spec fn is_ascending(numbers: [Int]) -> Bool {
+  every later in 0..numbers.size {
+    every earlier in 0..later { numbers[earlier] < numbers[later] }
   }
 }
 
