@@ -147,6 +147,26 @@ pub spec fn is_at_rest(herd: Herd, plates: [Color?]) -> Bool {
   (any solution: List<Color?> { completes(herd, plates, solution) }) and not has_step(herd, plates)
 }
 
+pub spec data Trail { moves: List<Move> }
+
+// Steps of at most `sentences` sentences each lead from the givens to these plates.
+pub spec fn is_reachable(herd: Herd, givens: [Color?], plates: [Color?], sentences: Int) -> Bool {
+  opaque
+  any trail: Trail { end_of(herd, givens, trail.moves, sentences) == some(plates) }
+}
+
+// This is none if one of the moves isn't a step, or takes too many sentences.
+spec fn end_of(herd: Herd, givens: [Color?], trail: [Move], sentences: Int) -> [Color?]? {
+  move = trail.last() else return givens
+  plates = try end_of(herd, givens, trail[..trail.size - 1], sentences)
+  if is_short_step(herd, plates, move, sentences) { after_move(move, plates) } else { none }
+}
+
+spec fn is_short_step(herd: Herd, plates: [Color?], move: Move, sentences: Int) -> Bool {
+  opaque
+  is_step(herd, plates, move) and not takes_at_least(herd, plates, move, sentences + 1)
+}
+
 // The plates come first, so a plate wins a tie with a run.
 pub fn all_questions(herd: Herd) -> List<Question> {
   claim every plate in 0..herd.spots.size { result.has(:color_of(plate)) }
@@ -341,10 +361,29 @@ pub fn simplest_deduction(herd: Herd, plates: [Color?]) -> Deduction? {
 // How hard a step is, which decides the givens that a puzzle needs. It's kept apart from a hint's
 // sentences, since any change to it changes the herds behind links and saved games.
 fn Question.difficulty(self, herd: Herd, plates: [Color?]) -> Int {
+  require plates.size == herd.spots.size
+
+  // A run never takes more sentences than this.
+  claim every move: Move {
+    if move is :place_run(_, _) and question_of(move) == self and is_step(herd, plates, move) {
+      not takes_at_least(herd, plates, move, result + 1)
+    }
+  }
+
   var found = Set<(Obstacle, Int?)>()
-  for option in @options(herd) {
+  spec var said = List<Obstacle>()
+  options = @options(herd)
+  for index, option in options {
+    invariant said.size == found.size and every entry in found { said.has(entry.0) }
+    invariant every earlier in options[..index] {
+      is_allowed(herd, plates, earlier)
+        or any obstacle in said { rules_out(herd, plates, obstacle, earlier) }
+    }
+
     obstacle = obstacle_to(herd, plates, option) else continue
-    found.add((obstacle, obstacle.twin(herd, plates, option)))
+    entry = (obstacle, obstacle.twin(herd, plates, option))
+    spec said = if found.has(entry) { said } else { said + [obstacle] }
+    found.add(entry)
   }
 
   found.size
@@ -358,18 +397,25 @@ pub fn deduce_all(herd: Herd, givens: [Color?], max_difficulty: Int) -> List<Col
     if completes(herd, givens, solution) { completes(herd, result, solution) }
   }
 
+  // A plate never takes more than two sentences.
+  claim is_reachable(herd, givens, result, max(2, max_difficulty))
+
   // A player who colors the plates in another order doesn't run out of steps any sooner.
   claim every rest: List<Color?> {
     if keeps(givens, rest) and is_at_rest(herd, rest) { keeps(result, rest) }
   }
 
   var plates: List<Color?> = givens
+  proof trail_starts(herd, givens, max(2, max_difficulty))
   loop {
     before = copy plates
     for question in all_questions(herd) {
       move = only_option(herd, plates, question) else continue
       proof step_is_made_at_rest(herd, plates, move)
-      if question.difficulty(herd, plates) <= max_difficulty { plates = move.applied_to(plates) }
+      if question.difficulty(herd, plates) <= max_difficulty {
+        proof trail_goes_on(herd, givens, plates, move, max(2, max_difficulty))
+        plates = move.applied_to(plates)
+      }
     }
 
     if plates == before { return plates }

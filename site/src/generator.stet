@@ -3,11 +3,17 @@ import random { Rng }
 import ./deductions { deduce_all }
 import ./herd { Herd }
 import ./levels { Level }
-import ./puzzles { Puzzle }
+import ./puzzles { Puzzle, takes_at_most }
 import ./runs { Color, Run }
 
 // The same level and number always give the same puzzle, which links and saved games rely on.
 pub fn generate(level: Level, number: Int) -> Puzzle {
+  claim takes_at_most(result, match level {
+    :easy => 2
+    :medium => 4
+    :hard => 7
+  })
+
   var rng = random.stream(number, Int(level))
   var drafts = List<Puzzle>()
   for _ in 0..level.drafts { drafts.push(draft(level, edit rng)) }
@@ -20,6 +26,8 @@ fn is_easy(puzzle: Puzzle) -> Bool {
 }
 
 fn draft(level: Level, edit rng: Rng) -> Puzzle {
+  claim takes_at_most(result, max(2, level.max_difficulty))
+
   var herd = Herd(level.animals())
   colors = random_coloring(herd, edit rng)
   herd.mark_matches(colors)
@@ -81,6 +89,10 @@ fn first_givens(herd: Herd, colors: [Color], order: [Int], max_difficulty: Int) 
 
 // An early given often follows from the later ones.
 fn without_spare_givens(take puzzle: Puzzle, order: [Int], max_difficulty: Int) -> Puzzle {
+  claim if takes_at_most(puzzle, max(2, max_difficulty)) {
+    takes_at_most(result, max(2, max_difficulty))
+  }
+
   var leanest = puzzle
   for plate in order {
     if leanest.givens[plate] is none { continue }

@@ -2,9 +2,12 @@
 // code with the deductions or their wording.
 import ./deductions { all_questions, deduce }
 import ./explanations { sentences }
+import ./generator { generate }
 import ./helpers { states_of_play }
 import ./herd { Herd, Pair }
+import ./levels { Level }
 import ./moves { Move }
+import ./progress { HerdNumber }
 import ./runs { Color, Run, all_runs }
 
 const wrong_color = "Every other home has a plate of the wrong color."
@@ -172,5 +175,20 @@ test "every step takes the fewest sentences, and the hint is the first of the sh
     some(:next_step(hinted)) = hint_for(board) else panic("there's no step to hint")
     shortest = steps.map(step => step.1).min()
     expect steps.first_where(step => step.1 == shortest) == (hinted.move, hinted.reasons.size)
+  }
+}
+
+// It's proved that some steps this short solve each herd, and these are the ones that Hint gives.
+// slow/every_herd.stet does the same for all herds.
+test "hints solve a herd within its level's two, four or seven sentences" (number: HerdNumber) {
+  set_time_limit(120s)
+  for (level, most_sentences) in [(Level.easy, 2), (Level.medium, 4), (Level.hard, 7)] {
+    var board = Board(generate(level, number))
+    while hint_for(board) is some(:next_step(deduction)) {
+      expect sentences(board, deduction).size <= most_sentences
+      board.make(deduction.move)
+    }
+
+    expect board.is_solved()
   }
 }

@@ -55,3 +55,25 @@ proof fn step_is_made_at_rest(herd: Herd, plates: [Color?], move: Move) {
     prove is_made(move, rest)
   }
 }
+
+proof fn trail_starts(herd: Herd, givens: [Color?], sentences: Int) {
+  claim is_reachable(herd, givens, givens, sentences)
+
+  trail = Trail { moves: [] }
+  prove end_of(herd, givens, trail.moves, sentences) == some(givens)
+}
+
+proof fn trail_goes_on(herd: Herd, givens: [Color?], plates: [Color?], move: Move, sentences: Int) {
+  require is_reachable(herd, givens, plates, sentences)
+    and is_short_step(herd, plates, move, sentences)
+  claim is_reachable(herd, givens, after_move(move, plates), sentences)
+
+  prove every trail: Trail {
+    if end_of(herd, givens, trail.moves, sentences) == some(plates) {
+      is_reachable(herd, givens, after_move(move, plates), sentences)
+    }
+  } by {
+    longer = Trail { moves: trail.moves + [move] }
+    prove end_of(herd, givens, longer.moves, sentences) == some(after_move(move, plates))
+  }
+}
