@@ -10,6 +10,7 @@ pub spec fn is_cover<T: Equal>(items: [T], lists: [List<T>]) -> Bool {
 // The items come in the order of the first list that needs each.
 pub fn smallest_cover<T: Equal + Copy>(lists: [List<T>]) -> List<T> {
   require lists.all(list => not list.is_empty())
+  decreases (lists.size, 1)
   claim is_cover(result, lists)
   claim every other: List<T> {
     if is_cover(other, lists) { result.size <= other.size }
@@ -21,6 +22,8 @@ pub fn smallest_cover<T: Equal + Copy>(lists: [List<T>]) -> List<T> {
 }
 
 fn smallest_cover_with<T: Equal + Copy>(item: T, lists: [List<T>]) -> List<T> {
+  proved require lists.size > 0 and lists[0].has(item) and lists.all(list => not list.is_empty())
+  decreases (lists.size, 0)
   claim is_cover(result, lists)
   claim every other: List<T> {
     if is_cover(other, lists) and other.has(item) { result.size <= other.size }

@@ -274,18 +274,25 @@ pub fn deduce(herd: Herd, plates: [Color?], question: Question) -> Deduction? {
 
   move = try only_option(herd, plates, question)
   others = question.options(herd).filter(option => option != move)
+  prove others == rivals(herd, move)
+  proof marks_agree(herd, plates, move)
   reasons = match question {
     :color_of(_) => reasons_against_colors(herd, plates, others)
     :home_of(_) => reasons_against_homes(herd, plates, others)
   }
 
-  prove others == rivals(herd, move)
-  proof marks_agree(herd, plates, move)
   Deduction { move, reasons }
+}
+
+spec fn are_ruled_out(herd: Herd, plates: [Color?], options: [Move]) -> Bool {
+  plates.size == herd.spots.size and every option in options {
+    option.is_within(plates.size) and not is_allowed(herd, plates, option)
+  }
 }
 
 // A mark says what color a plate is. Any other sentence names just one color that it isn't.
 fn reasons_against_colors(herd: Herd, plates: [Color?], options: [Move]) -> List<Reason> {
+  proved require options.size > 0 and are_ruled_out(herd, plates, options)
   claim explains(herd, plates, result, options)
   claim every reason in result { reason.ruled_out.size == 1 or cites_mark(reason) }
   claim result.size == options.size or (result.size == 1 and cites_mark(result[0]))
@@ -310,6 +317,7 @@ fn reasons_against_colors(herd: Herd, plates: [Color?], options: [Move]) -> List
 
 // A home may have several obstacles, so this picks the fewest that rule out all of the homes.
 fn reasons_against_homes(herd: Herd, plates: [Color?], options: [Move]) -> List<Reason> {
+  proved require are_ruled_out(herd, plates, options)
   claim explains(herd, plates, result, options)
   claim needs_at_least(herd, plates, result.size, options)
 

@@ -27,6 +27,8 @@ spec fn is_wrong(board: Board, plate: Int) -> Bool {
 pub fn hint_for(board: Board) -> Hint? {
   // There's always a hint until the herd is solved.
   claim (result is none) == (board.plates == board.puzzle.answer)
+  claim terminates
+  claim never panics except ["deep recursion"]
 
   claim if result is some(hint) { is_helpful(board, hint) }
   claim if result is some(:next_step(deduction)) {

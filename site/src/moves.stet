@@ -3,6 +3,8 @@ import ./herd { Herd, Pair }
 import ./rules { homes_of, is_broken, is_calm, is_clash, is_repeat, is_solution, run_at, twin_of }
 import ./runs { Color, Run, all_runs }
 
+part proofs/moves
+
 pub type Move = color_plate(plate: Int, color: Color) | place_run(home: Int, run: Run)
 
 // An obstacle holds just what a hint's sentence names, so one sentence serves for equal obstacles.
@@ -164,6 +166,8 @@ pub fn all_obstacles_to(herd: Herd, plates: [Color?], move: Move) -> List<Obstac
     result.has(obstacle) == rules_out(herd, plates, obstacle, move)
   }
 
+  claim result.is_empty() == is_allowed(herd, plates, move)
+
   if move.needs_other_color(plates) { return [:other_color] }
   after = move.applied_to(plates)
   prove is_made(move, after) and keeps(plates, after)
@@ -186,6 +190,8 @@ pub fn all_obstacles_to(herd: Herd, plates: [Color?], move: Move) -> List<Obstac
     if obstacle is :repeats(run) { prove repeated.has(run) }
   }
 
+  proof allowed_unless_ruled_out(herd, plates, move)
+  prove if (breaks + repeats).first() is some(obstacle) { rules_out(herd, plates, obstacle, move) }
   breaks + repeats
 }
 
@@ -258,35 +264,4 @@ pub fn open_homes(herd: Herd, plates: [Color?], run: Run) -> List<Int> {
   }
 
   herd.homes.filter(home => obstacle_to(herd, plates, :place_run(home, run)) is none)
-}
-
-// Taking colors away can't light anything up.
-proof fn part_is_calm(herd: Herd, part: [Color?], whole: [Color?]) {
-  require whole.size == herd.spots.size and keeps(part, whole) and is_calm(herd, whole)
-  claim is_calm(herd, part)
-}
-
-pub proof fn solution_allows(herd: Herd, plates: [Color?], solution: [Color?], move: Move) {
-  require completes(herd, plates, solution) and is_made(move, solution)
-  claim is_allowed(herd, plates, move)
-
-  part_is_calm(herd, after_move(move, plates), solution)
-}
-
-// On the way to a solution, coloring more plates can only rule more moves out.
-pub proof fn allowed_earlier(
-  herd: Herd,
-  plates: [Color?],
-  later: [Color?],
-  solution: [Color?],
-  move: Move,
-) {
-  require keeps(plates, later)
-    and completes(herd, later, solution)
-    and is_allowed(herd, later, move)
-  claim is_allowed(herd, plates, move)
-
-  part_is_calm(herd, later, solution)
-  prove is_calm(herd, after_move(move, later))
-  part_is_calm(herd, after_move(move, plates), after_move(move, later))
 }

@@ -26,6 +26,7 @@ pub fn standing_of(board: Board, run: Run) -> Standing {
 
   spec could_go = any home in herd.homes { is_allowed(herd, board.plates, :place_run(home, run)) }
 
+  claim never panics
   claim result.run == run
   claim match result.status {
     :unused => not is_used and could_go
