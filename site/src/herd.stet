@@ -19,6 +19,9 @@ pub type Herd {
   pub readonly homes: List<Int>,
   pub readonly pairs: List<Pair>,
 }
+  // Each animal has just its own plates, and they're numbered from its head to its tail.
+  claim every spot: Spot { @spots.has(spot) == is_on_animal(@animals, spot) }
+  claim is_in_reading_order(@spots)
   // Any three plates in a row on one animal are a home, and no home continues onto the next animal.
   claim every home: Int { @homes.has(home) == starts_run(@spots, home) }
   claim is_ascending(@homes)
@@ -29,6 +32,23 @@ pub type Herd {
       if are_side_by_side(@spots, upper, lower) { has_pair(@pairs, upper, lower) }
     }
   }
+
+spec fn is_on_animal(animals: [Animal], spot: Spot) -> Bool {
+  0 <= spot.animal < animals.size
+    and 0 <= spot.column - animals[spot.animal].column < animals[spot.animal].plate_count
+}
+
+spec fn is_in_reading_order(spots: [Spot]) -> Bool {
+  every later in 0..spots.size {
+    every earlier in 0..later {
+      comes_before(spots[earlier], spots[later].animal, spots[later].column)
+    }
+  }
+}
+
+spec fn comes_before(spot: Spot, animal: Int, column: Int) -> Bool {
+  spot.animal < animal or (spot.animal == animal and spot.column < column)
+}
 
 // These plates or homes are in the herd's order, and none is there twice.
 pub spec fn is_ascending(numbers: [Int]) -> Bool {
@@ -58,9 +78,22 @@ spec fn are_side_by_side(spots: [Spot], upper: Int, lower: Int) -> Bool {
 
 // A new herd has no marks yet.
 pub fn Herd.new(animals: [Animal]) -> Herd {
+  claim result.animals == animals
+
   var spots = List<Spot>()
   for row, animal in animals {
+    invariant is_in_reading_order(spots)
+    invariant every spot: Spot {
+      spots.has(spot) == (is_on_animal(animals, spot) and spot.animal < row)
+    }
+
     for step in 0..animal.plate_count {
+      invariant is_in_reading_order(spots)
+      invariant every spot: Spot {
+        spots.has(spot)
+          == (is_on_animal(animals, spot) and comes_before(spot, row, animal.column + step))
+      }
+
       spots.push(Spot { animal: row, column: animal.column + step })
     }
   }
@@ -116,6 +149,7 @@ pub fn Herd.plate_count(self) -> Size { @spots.size }
 // Marks every pair that matches when the plates have these colors, and no other.
 pub fn Herd.mark_matches(edit self, colors: [Color]) {
   require colors.size == @spots.size
+  claim @animals == old @animals
   claim every pair in @pairs { pair.is_marked == (colors[pair.upper] == colors[pair.lower]) }
 
   for edit pair in @pairs { pair.is_marked = colors[pair.upper] == colors[pair.lower] }

@@ -25,12 +25,22 @@ pub fn PuzzleId.parse(level: Str?, number: Str?) -> PuzzleId? {
   }
 }
 
+// A link that has a herd's level and number opens that herd.
+pub proof fn link_reads_back(id: PuzzleId) {
+  claim PuzzleId.parse(id.level.name, "{id.number}") == id
+}
+
 // The herd that's `steps` further on at the same level, if there is one.
 pub fn PuzzleId.moved(self, steps: Int) -> PuzzleId? {
   PuzzleId { level: @level, number: try HerdNumber.of(@number + steps) }
 }
 
 pub fn PuzzleId.name(self) -> Text { "{@level.name}-{@number}" }
+
+// Saved games go by these names, so no herd can overwrite another's.
+pub proof fn names_differ(one: PuzzleId, other: PuzzleId) {
+  claim if one != other { one.name() != other.name() }
+}
 
 pub fn Progress.latest(self) -> PuzzleId { @recent.last() else PuzzleId {} }
 
@@ -39,6 +49,13 @@ pub fn Progress.latest_at(self, level: Level) -> PuzzleId {
 }
 
 pub fn Progress.visit(edit self, id: PuzzleId) {
+  claim @latest() == id and @latest_at(id.level) == id
+  claim every level: Level {
+    if level != id.level { @latest_at(level) == (old self).latest_at(level) }
+  }
+
+  claim identical(@plates, old @plates)
+
   @recent.retain(other => other.level != id.level)
   @recent.push(id)
 }
