@@ -82,13 +82,7 @@ pub fn Herd.new(animals: [Animal]) -> Herd {
 
   var spots = List<Spot>()
   for row, animal in animals {
-    invariant is_in_reading_order(spots)
-    invariant every spot: Spot {
-      spots.has(spot) == (is_on_animal(animals, spot) and spot.animal < row)
-    }
-
     for step in 0..animal.plate_count {
-      invariant is_in_reading_order(spots)
       invariant every spot: Spot {
         spots.has(spot)
           == (is_on_animal(animals, spot) and comes_before(spot, row, animal.column + step))

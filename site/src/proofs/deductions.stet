@@ -48,19 +48,13 @@ proof fn step_is_made_at_rest(herd: Herd, plates: [Color?], move: Move) {
     prove every solution: List<Color?> {
       if completes(herd, rest, solution) { is_made(move, rest) }
     } by {
-      prove completes(herd, plates, solution)
       if not is_made(move, rest) { step_lasts(herd, plates, rest, solution, move) }
     }
-
-    prove is_made(move, rest)
   }
 }
 
 proof fn trail_starts(herd: Herd, givens: [Color?], sentences: Int) {
   claim is_reachable(herd, givens, givens, sentences)
-
-  trail = Trail { moves: [] }
-  prove end_of(herd, givens, trail.moves, sentences) == some(givens)
 }
 
 proof fn trail_goes_on(herd: Herd, givens: [Color?], plates: [Color?], move: Move, sentences: Int) {

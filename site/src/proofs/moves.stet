@@ -27,7 +27,6 @@ pub proof fn allowed_earlier(
   claim is_allowed(herd, plates, move)
 
   part_is_calm(herd, later, solution)
-  prove is_calm(herd, after_move(move, later))
   part_is_calm(herd, after_move(move, plates), after_move(move, later))
 }
 
