@@ -96,6 +96,13 @@ spec fn is_newly_repeated(herd: Herd, before: [Color?], after: [Color?], run: Ru
   }
 }
 
+// The run is at `twin`, and has newly appeared in some other home.
+spec fn is_other_copy(herd: Herd, before: [Color?], after: [Color?], run: Run, twin: Int) -> Bool {
+  herd.homes.has(twin) and rules.holds(after, twin, run) and any home in herd.homes {
+    home != twin and rules.holds(after, home, run) and not rules.holds(before, home, run)
+  }
+}
+
 pub fn Move.is_within(self, plate_count: Size) -> Bool {
   match self {
     :color_plate(plate, _) => 0 <= plate < plate_count
@@ -199,6 +206,12 @@ pub fn Obstacle.is_mark(self) -> Bool { self is :breaks(pair) and pair.is_marked
 
 // If this obstacle is a run that the move would repeat, finds the home of its other copy.
 pub fn Obstacle.twin(self, herd: Herd, plates: [Color?], move: Move) -> Int? {
+  claim (result is not none)
+    == (self is :repeats(run) and is_newly_repeated(herd, plates, after_move(move, plates), run))
+  claim if result is some(twin) and self is :repeats(run) {
+    is_other_copy(herd, plates, after_move(move, plates), run, twin)
+  }
+
   :repeats(run) = self else return none
   new_twin(herd, plates, move.applied_to(plates), run)
 }
@@ -237,6 +250,8 @@ fn new_twin(herd: Herd, before: [Color?], after: [Color?], run: Run) -> Int? {
   claim if keeps(before, after) {
     (result is not none) == is_newly_repeated(herd, before, after, run)
   }
+
+  claim if result is some(twin) { is_other_copy(herd, before, after, run, twin) }
 
   home = try homes_of(herd, after, run).first_where(it => run_at(before, it) is none)
   twin_of(herd, after, home)

@@ -83,6 +83,9 @@ pub fn is_used(herd: Herd, plates: [Color?], run: Run) -> Bool {
 pub fn twin_of(herd: Herd, plates: [Color?], home: Int) -> Int? {
   require plates.size == herd.spots.size and 0 <= home < plates.size - 2
   claim (result is not none) == is_repeat(herd, plates, home)
+  claim if result is some(twin) {
+    twin != home and herd.homes.has(twin) and plates[twin..twin + 3] == plates[home..home + 3]
+  }
 
   run = try run_at(plates, home)
   herd.homes.first_where(other => other != home and is_run_at(plates, other, run))
