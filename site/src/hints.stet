@@ -1,7 +1,8 @@
 import ./board { Board }
-import ./deductions { Deduction, is_simplest, is_well_explained, simplest_deduction }
+import ./deductions { Deduction, simplest_deduction }
 import ./herd { is_ascending }
 import ./moves { after_move, is_made, keeps }
+import ./steps { is_simplest, is_well_explained }
 
 // Reasoning from a wrong plate could lead anywhere, so mistakes are pointed out first.
 pub type Hint = mistakes(plates: List<Int>) | next_step(Deduction)

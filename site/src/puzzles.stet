@@ -1,10 +1,11 @@
 // A puzzle is only made by deducing its answer from its givens, so it can't have two answers or
 // none.
-import ./deductions { deduce_all, has_step, is_reachable }
+import ./deductions { deduce_all }
 import ./herd { Herd }
 import ./moves { completes, keeps }
 import ./rules { is_solved }
 import ./runs { Color }
+import ./steps { has_step, is_reachable }
 
 pub type Puzzle {
   pub readonly herd: Herd,

@@ -40,6 +40,7 @@ proof fn step_lasts(herd: Herd, plates: [Color?], later: [Color?], solution: [Co
   }
 }
 
+// So a player who has run out of steps has already taken this one.
 proof fn step_is_made_at_rest(herd: Herd, plates: [Color?], move: Move) {
   require is_step(herd, plates, move) and is_forced(herd, plates, move)
   claim every rest: List<Color?> {
