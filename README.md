@@ -31,30 +31,43 @@ It's written in Stet, whose pages are experimental, and it has only been tried i
 
 ## What's proved
 
-These hold for every herd and every coloring. They're about the rules' functions, and not about what's drawn.
+These hold for every herd and every coloring. They're about the rules' functions, and not about what's drawn. No claim assumes that another of the program's functions returns.
 
 | Rule | Where |
 |-|-|
-| The homes are just the sets of three plates in a row on one animal, and the pairs are just the plates that stand side by side. | herd.stet |
-| A herd counts as solved just when every plate is colored, all 27 runs appear once each, and pairs match where they're marked and nowhere else. | rules.stet |
-| The homes that are reported as repeats are all those, and only those, whose run also appears somewhere else. | rules.stet |
+| Each animal has just its own plates, numbered from head to tail. The homes are just the sets of three plates in a row on one animal, and the pairs are just the plates that stand side by side. | herd.stet |
+| A herd counts as solved just when every plate is colored, all 27 runs appear once each, and pairs match where they're marked and nowhere else. | rules.stet, board.stet |
 | Every puzzle has exactly one solution. A draft only becomes a puzzle if its answer can be deduced from its givens. | puzzles.stet |
-| No move, and no saved game, can change a given plate. | board.stet |
-| A player who has made no mistake is never told of a repeat or a broken pair, and the checklist's entry for each run includes its true home. | board.stet, standings.stet |
-| A hint reports wrong plates just when there are some, and leaves none out. Any other hint agrees with the solution. | hints.stet |
-| Each reason is true of the colors or homes that it's given for, and between them a hint's reasons rule out every other color of its plate, or every other home of its run. Only a mark stands for two colors. Putting a reason into words is only tested. | deductions.stet, moves.stet |
-| No smaller set of true reasons rules out all of a run's other homes. | deductions.stet, covers.stet |
-| No plate or run is deduced with fewer reasons than the one that's hinted. That none is overlooked, that a plate's mark is used whenever it can be, and the order of ties are only tested. | deductions.stet, hints.stet |
+| Easy, Medium and Hard herds can be solved by steps of at most two, four and seven sentences. That the hints from the start keep within that is only tested. | generator.stet |
+| The board reports every repeat and every broken pair, and no others. | board.stet |
+| Painting a plate changes just that plate, and a run that the checklist offers gets colored in. No move, and no saved game, can change a given plate or the puzzle. | board.stet |
+| The checklist calls a run placed if it appears once, and repeated if more often, and lists just those homes. For an unused run it lists just the homes where it could still go, and says so if there are none. No home is listed twice. | standings.stet |
+| Taking up one of the checklist's offers never lights up a herd on which nothing was lit. | moves.stet |
+| A player who has made no mistake is never told of a repeat, a broken pair or a run with nowhere to go, and the checklist's entry for each run includes its true home. | board.stet, standings.stet |
+| There's always a hint until the herd is solved, whichever plates were colored first. | puzzles.stet, hints.stet |
+| A hint reports wrong plates just when there are some, and lists just those. Any other hint agrees with the solution. Following a hint changes something, leaves no plate wrong, and loses none that was right. | hints.stet |
+| Each reason is true of the colors or homes that it's given for, and between them a hint's reasons rule out every other color of its plate, or every other home of its run. Only a mark stands for two colors. The other copy that's found for a repeat really has that run. | deductions.stet, moves.stet |
+| A plate takes one reason if a mark settles it, and otherwise two. No smaller set of true reasons rules out all of a run's other homes. | deductions.stet, covers.stet |
+| No step that the rules allow has fewer reasons than the one that's hinted, and ties go in the order given above. | hints.stet, steps.stet |
+| Working out a hint ends, and neither that nor the checklist panics, unless the stack or memory runs out. | hints.stet, standings.stet |
+| No two herds are saved under one name, and recording a visit doesn't disturb saved colors or another level's place. A herd's level and number are read back from a link as that herd. | progress.stet |
+
+The proofs stop in three places. They don't show that making a puzzle ever ends, or that it doesn't panic. They don't cover putting a reason into words. And they don't cover game.stet, which passes the board to these functions, and has to put a hint away when the board changes.
+
+## What's checked as it runs
+
+A draft is tried by the deductions before it becomes a puzzle, and a saved game is compared with its puzzle's givens before it's used. Any index or `require` that isn't proved is checked on each call.
 
 ## What's only tested
 
 - That every level and number opens, and with the same givens and marks as ever. The tests pin the first forty at each level, and slow/every_herd.stet pins them all.
-- That puzzles have few givens. A plain search also counts the solutions of the first eight at each level.
-- That there's always a hint until the herd is solved, whichever plates were colored first.
-- A hint's words, and which step it picks. They're compared with a plain model over drawn games.
-- That the checklist offers no home where the run would break a rule. It's compared with a plain version.
-- That each animal gets the plates and columns that its level lists.
-- Everything on the page: what's drawn and where, the brushes, undo, the keys, saving, two tabs at once, and fitting a phone. The animations were only looked at.
+- That following hints from the start takes at most two, four or seven sentences a step. The tests draw herds, and slow/every_herd.stet plays them all.
+- That puzzles have few givens, which is tested for nine herds at each level. A plain search also counts their solutions.
+- A hint's words, and that each crossed-out home is under the first sentence that's true of it. They're compared with a plain model over drawn games.
+- That each level has the animals that it lists.
+- That the page draws the board's own marks, repeats, broken pairs and checklist. They're read back from games at each level, with and without mistakes.
+- Saving, undo, putting hints away and leaving a solved herd alone. Two tabs take turns, and are compared with a plain model after each step.
+- Everything else on the page: where things are drawn, the brushes, the keys, and fitting a phone. The animations were only looked at.
 
 ## The code
 
@@ -63,12 +76,13 @@ It's all in site/src, with each file's tests and styles beside it.
 | Part | Files |
 |-|-|
 | The puzzle | runs, herd, rules, moves, covers, deductions, puzzles, levels, generator |
+| What a hint has to be, for the claims | steps, with lemmas in site/src/proofs |
 | A game of it | board, brushes, standings, hints, progress |
 | Words and positions | wording, explanations, geometry |
 | State | game, keyboard |
 | The herd's picture | meadow, stegosaurus, plate, marks, spotlight, hint_pins, ripple |
 | The rest of the page | app, scenery, picker, toolbar, guide, hint_card, checklist, help |
 
-A puzzle is made again from its level and number each time that it's opened. So a change to the generator or the deductions may change the puzzle behind a link or a saved game. After such a change, run `stet run slow/every_herd.stet`, which takes a few minutes. The generator judges a step by `Question.difficulty` and not by its sentences, so explanations are free to change.
+A puzzle is made again from its level and number each time that it's opened. So a change to the generator or the deductions may change the puzzle behind a link or a saved game. After such a change, run `stet run slow/every_herd.stet`, which takes a few minutes. The generator judges a step by `Question.difficulty` and not by its sentences, so explanations are free to change, as long as the claim on each level's sentences still holds.
 
 The page uses Stet's look, icons, dialog, tabs, tooltips, shortcuts and undo. It has no toasts, since its messages have to stay beside the herd while the player thinks about them.
