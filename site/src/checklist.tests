@@ -35,6 +35,14 @@ test "hovering shows a run's homes for as long as the mouse is there" {
   expect homes_with(tab, ".offer").is_empty()
 }
 
+test "a run that's chosen by keyboard gets put down, though the mouse rests on another" {
+  tab = open_tab("/")
+  tab.hover(css(entry("blue-blue-gold")))
+  tab.press_in(css(entry("blue-blue-blue")), "enter")
+  tab.press("enter")
+  expect shows_plates(tab, "BBB..G. ...RR.R. ...B... ..B..R.. .G..B..")
+}
+
 test "pressing a tag puts the run there, and checks it off" {
   tab = open_tab("/")
   tab.click(css(entry("blue-blue-blue")))
