@@ -1,5 +1,7 @@
+import random
 import test_tabs { BrowserTab, css, open_tab }
 import ./page_helpers { first_answer, guide, homes_with, paint, shows_plates }
+import ./runs { Run, all_runs }
 
 with test_tabs
 
@@ -84,4 +86,73 @@ test "a run that's left with no home says so" {
 
   paint(tab, first_answer)
   expect tab.is_visible("27 of 27 placed")
+}
+
+type Gesture = point | point_away | click | press_enter | press_escape | ask_for_hint
+
+// What the player has asked to see.
+data Attention { pointed: Run? = none, chosen: Run? = none, has_hint: Bool = false }
+
+fn Attention.press(edit self, run: Run) {
+  @chosen = if @chosen == run { none } else { run }
+  @has_hint = false
+}
+
+// Makes a gesture on the page and in the model.
+fn Attention.make(edit self, tab: BrowserTab, gesture: Gesture, run: Run) {
+  match gesture {
+    :point => {
+      tab.hover(css(entry(run.name())))
+      @pointed = run
+    }
+    :point_away => {
+      tab.hover(css("h1"))
+      @pointed = none
+    }
+    :click => {
+      tab.click(css(entry(run.name())))
+      @pointed = run
+      @press(run)
+    }
+    :press_enter => {
+      tab.press_in(css(entry(run.name())), "enter")
+      @press(run)
+    }
+    :press_escape => {
+      tab.press("escape")
+      self = Attention { pointed: @pointed }
+    }
+    :ask_for_hint => {
+      tab.press("h")
+      self = Attention { pointed: @pointed, has_hint: true }
+    }
+  }
+}
+
+// There's a tag for each home that the checklist counts for this run, and there are no others.
+fn has_tags_for(tab: BrowserTab, run: Run?) -> Bool {
+  tags = tab.count(css(".offer"))
+  shown = run else return tags == 0
+  tab.count(css(".offer[aria-label^='Put {shown.name()} at']")) == tags
+    and count_of(tab, shown.name()) == "{tags}"
+}
+
+test "however mouse and keys are mixed, the tags are the chosen run's, or else the pointed one's" {
+  set_time_limit(120s)
+  var rng = random.new(each(1..=6)), attention = Attention {}
+  tab = open_tab("/")
+
+  // With just a few runs, the same one often comes up twice.
+  first = rng.below(all_runs.size - 2)
+  for _ in 0..30 {
+    gesture = rng.choice(Gesture.all) else panic("there are gestures")
+    attention.make(tab, gesture, all_runs[first + rng.below(3)])
+
+    if attention.chosen is some(run) {
+      expect guide(tab)[0].lower_ascii().starts_with(run.name())
+      expect has_tags_for(tab, run)
+    } else {
+      expect has_tags_for(tab, if attention.has_hint { none } else { attention.pointed })
+    }
+  }
 }
