@@ -39,9 +39,10 @@ pub live broken_pairs = @board.broken_pairs()
 pub live standings = all_runs.map(run => standing_of(@board, run))
 pub live placed_count = @standings.count(standing => standing.status == :placed)
 
-// The run whose homes are pointed out on the herd. A hint has the herd to itself.
+// The run whose homes are pointed out on the herd. While the card is about a hint or a chosen run,
+// that has the herd to itself, wherever the mouse lies.
 pub live shown_standing = if @hint is none {
-  (@previewed_run else @chosen_run).map(run => standing_of(@board, run))
+  (@chosen_run else @previewed_run).map(run => standing_of(@board, run))
 } else {
   none
 }
