@@ -37,6 +37,18 @@ test "hovering shows a run's homes for as long as the mouse is there" {
   expect homes_with(tab, ".offer").is_empty()
 }
 
+test "a run that was pointed at leaves no tags on the next herd" {
+  // In a narrow window, the taller herd pushes the checklist out from under the mouse.
+  tab = open_tab("/?level=hard&herd=1")
+  tab.resize(700, 1000)
+  tab.hover(css(entry("red-red-red")))
+  expect not homes_with(tab, ".offer").is_empty()
+  tab.press_in("Hard", "right")
+  tab.hover(css("h1"))
+  expect tab.address() == "/?level=easy&herd=1"
+  expect homes_with(tab, ".offer").is_empty()
+}
+
 test "a run that's chosen by keyboard gets put down, though the mouse rests on another" {
   tab = open_tab("/")
   tab.hover(css(entry("blue-blue-gold")))
