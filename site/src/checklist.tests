@@ -100,7 +100,7 @@ test "a run that's left with no home says so" {
   expect tab.is_visible("27 of 27 placed")
 }
 
-type Gesture = point | point_away | click | press_enter | press_escape | ask_for_hint
+type Gesture = point | point_away | click | press_enter | press_escape | ask_for_hint | other_herd
 
 // What the player has asked to see.
 data Attention { pointed: Run? = none, chosen: Run? = none, has_hint: Bool = false }
@@ -137,6 +137,13 @@ fn Attention.make(edit self, tab: BrowserTab, gesture: Gesture, run: Run) {
     :ask_for_hint => {
       tab.press("h")
       self = Attention { pointed: @pointed, has_hint: true }
+    }
+    :other_herd => {
+      // It's one of the first two herds, which both start with every run unused.
+      step = if tab.is_disabled("Previous herd") { "Following herd" } else { "Previous herd" }
+      tab.press_in(step, "enter")
+      tab.hover(css("h1"))
+      self = Attention {}
     }
   }
 }
