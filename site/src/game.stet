@@ -68,6 +68,9 @@ fn open(id: PuzzleId) {
   @puzzle_id = id
   load(saved_board(generate(id.level, id.number)))
   @chosen_run = none
+
+  // The old checklist is removed, so it won't hear the mouse leave.
+  @previewed_run = none
 }
 
 fn saved_board(puzzle: Puzzle) -> Board {
