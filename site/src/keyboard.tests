@@ -1,7 +1,13 @@
-import test_tabs { css, open_tab }
+import test_tabs { BrowserTab, css, open_tab }
 import ./page_helpers { drawn_color, first_givens, shows_plates }
 
 with test_tabs
+
+fn hold(tab: BrowserTab, key: Str, repeats: Int) {
+  tab.key_down(key)
+  for _ in 0..repeats { tab.key_repeat(key) }
+  tab.key_up(key)
+}
 
 test "the arrows walk the herd, and stop at its edges" {
   tab = open_tab("/")
@@ -50,6 +56,15 @@ test "choosing a run by keyboard leads to its tags, and then to where it was put
   expect tab.is_focused("Put blue-blue-blue at plates 1–3 of animal 1")
   tab.press("enter")
   expect drawn_color(tab, 2) == "blue" and tab.is_focused(css("#plate-1"))
+}
+
+test "a key that's held on a tag puts its run there, and doesn't go on to press the plate" {
+  key = each("enter", "space")
+  tab = open_tab("/")
+  tab.click(css("[data-run='red-red-red']"))
+  tab.focus("Put red-red-red at plates 4–6 of animal 4")
+  hold(tab, key, repeats: 1)
+  expect shows_plates(tab, "BB...G. ...RR.R. ...B... ..BRRR.. .G..B..")
 }
 
 test "a smaller herd still has a plate to tab to" {
