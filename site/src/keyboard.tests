@@ -67,6 +67,41 @@ test "a key that's held on a tag puts its run there, and doesn't go on to press 
   expect shows_plates(tab, "BB...G. ...RR.R. ...B... ..BRRR.. .G..B..")
 }
 
+// This has each plate's color, the card and the checklist.
+fn appearance(tab: BrowserTab) -> (List<Text>, Text) {
+  (List.filled_by(tab.count(css(".plate")), plate => drawn_color(tab, plate)), tab.screen())
+}
+
+test "wherever the focus is, a held key does no more than a press, unless it walks or undoes" {
+  set_time_limit(120s)
+  commands = (plate_commands + page_commands).filter(it => it.id is not :walk(_, _) | :undo | :redo)
+  keys = commands.map(command => Text(command.keys)) + ["enter"]
+  key = keys[each(0..keys.size)]
+  tab = open_tab("/")
+  tab.click(css("[data-run='red-red-red']"))
+  tab.focus(css(each("#plate-2", "#offer-25", "[data-run='gold-gold-gold']", ".toolbar .primary")))
+
+  tab.key_down(key)
+  pressed = appearance(tab)
+  tab.key_repeat(key)
+  expect appearance(tab) == pressed
+}
+
+test "a held arrow goes on walking, and a held undo or redo goes on through the steps" {
+  tab = open_tab("/")
+  tab.focus(css("#plate-0"))
+  hold(tab, "right", repeats: 1)
+  expect tab.is_focused(css("#plate-2"))
+
+  for key in ["r", "g", "b"] { tab.press(key) }
+  tab.key_down("ctrl")
+  hold(tab, "z", repeats: 1)
+  expect drawn_color(tab, 2) == "red"
+  tab.key_down("shift")
+  hold(tab, "z", repeats: 1)
+  expect drawn_color(tab, 2) == "blue"
+}
+
 test "a smaller herd still has a plate to tab to" {
   tab = open_tab("/")
   tab.focus(css("#plate-36"))
