@@ -15,7 +15,7 @@ It's written in Stet, whose pages are experimental, and it has only been tried i
 - **The checklist** has every run, with a count and a little map of the homes where it could still go. Point at a run or press it to see those homes on the herd, and press one of its tags to put it there. Once you've pressed a run, pointing at another doesn't take its place.
 - **Hint** finds the step that's quickest to explain, and pins its reasons on the herd. If any plates are wrong, it shows those instead.
 - **There are three levels** of 9,999 herds each. Colors are saved in the browser, and the address always names the open herd, so it can be sent to a friend.
-- **The ? button** has the rules with pictures, and the keys.
+- **The ? button** has the rules with pictures, and the keys. Holding a key counts as one press, apart from the arrows, undo and redo.
 
 ## The rules
 

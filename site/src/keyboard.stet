@@ -45,6 +45,9 @@ pub fn note_focus(plate: Int) { @last_focused = plate }
 
 pub fn hear(key: KeyEvent, commands: [Command<Action>]) {
   pressed = @listener.press(key, commands) else return
+
+  // A held key only goes on walking, undoing or redoing. A second press would change the color.
+  if key.repeat and pressed is not :walk(_, _) | :undo | :redo { return }
   match pressed {
     :walk(down, right) => Window.focus("plate-{next_plate(game.herd, @cursor, down, right)}")
     :press => game.use_brush(game.brush, @cursor)

@@ -55,7 +55,7 @@ view Plate(plate: Int) {
     aria-disabled={is_given or game.is_solved}
     transform={plate_transform(game.herd, plate)}
     on.click={game.use_brush(game.brush, plate)}
-    on.keydown.enter={game.use_brush(game.brush, plate)}
+    on.keydown.enter={if not event.repeat { game.use_brush(game.brush, plate) }}
     on.keydown={keyboard.hear(event, keyboard.plate_commands)}
     on.focus={keyboard.note_focus(plate)}
     on.contextmenu.prevent={game.use_brush(:erase, plate)}

@@ -60,8 +60,8 @@ pub view Offer(run: Run, home: Int) {
     tabindex="0"
     aria-label={wording.offer_label(game.herd, run, home)}
     on.click={accept()}
-    on.keydown.enter={accept()}
-    on.keydown.space.prevent={accept()}
+    on.keydown.enter={if not event.repeat { accept() }}
+    on.keydown.space.prevent={if not event.repeat { accept() }}
   >
     <Band home={home} kind="preview"/>
     <Token run={run} home={home}/>
