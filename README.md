@@ -9,6 +9,15 @@ It's written in Stet, whose pages are experimental, and it has only been tried i
     stet prove          # proves the claims
     stet release        # writes the site to site/dist
 
+## Open questions
+
+The spec doesn't settle these. The first two can't change without changing the herds behind links and saved games.
+
+- **Should a harder level always need longer steps?** A level only sets the longest. Hints of two sentences, as at Easy, solve 442 Medium herds and 296 Hard ones, such as Hard 9.
+- **How many givens are "a few"?** Easy herds have 6 to 18, Medium 4 to 16 and Hard 5 to 11. Easy 4681 has 18 of its 37 plates given.
+- **Should Start over ask first?** It can be undone, but not after a reload or a visit to another herd, and then the colors are gone.
+- **Should a link move the player's place?** Opening a friend's Hard 5000 makes that the herd that Hard opens at. The old herd keeps its colors, but the way back is by the arrows, the browser's history or editing the address.
+
 ## How to play
 
 - **Press a plate** to cycle its color, or pick a brush first. A right click erases. Plates with a white rim are given.
@@ -20,7 +29,7 @@ It's written in Stet, whose pages are experimental, and it has only been tried i
 ## The rules
 
 - A run is three neighboring plates, read from head to tail. Runs overlap within an animal, and never continue onto the next.
-- Where two animals stand side by side, plates joined by a mark match, and plates with no mark differ. Marking every match lets a puzzle get by on about ten givens, or eight at the harder levels.
+- Where two animals stand side by side, plates joined by a mark match, and plates with no mark differ. Marking every match lets most puzzles get by on about ten givens, or eight or nine at the harder levels.
 - A repeated run lights up everywhere that it appears. A pair that goes against its mark, or its lack of one, lights up too.
 - A run "could still go" in a home if coloring it in there would recolor no plate, and make no new repeat or broken pair. The checklist looks no further ahead than that.
 - A hint is a plate with one possible color or a run with one possible home, whichever takes fewer sentences to explain. In a tie, a plate beats a run, an earlier plate beats a later one, and runs go in the checklist's order.
@@ -28,6 +37,8 @@ It's written in Stet, whose pages are experimental, and it has only been tried i
 - A run's hint uses the fewest sentences that rule out all of its other homes. One sentence covers the homes that would break one pair, or those that would repeat one run, or, last, those that have a plate of the wrong color. Each crossed-out home carries the number of the first sentence that's true of it.
 - Easy herds can be solved by steps of at most two sentences, medium ones four, and hard ones seven.
 - A solved herd ignores presses, until it's started over or the last step is undone.
+- Undo goes back no further than when the herd was opened, or last changed in another tab.
+- A link that names no herd opens the one that was open last. If what's saved can't be read, every herd starts afresh.
 
 ## What's proved
 
@@ -38,7 +49,7 @@ These hold for every herd and every coloring. They're about the rules' functions
 | Each animal has just its own plates, numbered from head to tail. The homes are just the sets of three plates in a row on one animal, and the pairs are just the plates that stand side by side. | herd.stet |
 | A herd counts as solved just when every plate is colored, all 27 runs appear once each, and pairs match where they're marked and nowhere else. | rules.stet, board.stet |
 | Every puzzle has exactly one solution. A draft only becomes a puzzle if its answer can be deduced from its givens. | puzzles.stet |
-| Easy, Medium and Hard herds can be solved by steps of at most two, four and seven sentences. That the hints from the start keep within that is only tested. | generator.stet |
+| Easy, Medium and Hard herds can be solved by steps of at most two, four and seven sentences. That the hints from the start keep within that is only tested. Nothing says that a herd needs such long steps. | generator.stet |
 | The board reports every repeat and every broken pair, and no others. | board.stet |
 | Painting a plate changes just that plate, and a run that the checklist offers gets colored in. No move, and no saved game, can change a given plate or the puzzle. | board.stet |
 | The checklist calls a run placed if it appears once, and repeated if more often, and lists just those homes. For an unused run it lists just the homes where it could still go, and says so if there are none. No home is listed twice. | standings.stet |
@@ -52,7 +63,7 @@ These hold for every herd and every coloring. They're about the rules' functions
 | Working out a hint ends, and neither that nor the checklist panics, unless the stack or memory runs out. | hints.stet, standings.stet |
 | No two herds are saved under one name, and recording a visit doesn't disturb saved colors or another level's place. A herd's level and number are read back from a link as that herd. | progress.stet |
 
-The proofs stop in three places. They don't show that making a puzzle ever ends, or that it doesn't panic. They don't cover putting a reason into words. And they don't cover game.stet, which passes the board to these functions, and has to put a hint away when the board changes.
+The proofs stop in three places. They don't show that making a puzzle ever ends, or that it doesn't panic. They don't cover putting a reason into words. And they don't cover the controls or game.stet, which decide which plate or run a press is for, pass the board to these functions, and have to put a hint away when the board changes.
 
 ## What's checked as it runs
 
@@ -67,6 +78,8 @@ A draft is tried by the deductions before it becomes a puzzle, and a saved game 
 - That each level has the animals that it lists.
 - That the page draws the board's own marks, repeats, broken pairs and checklist. They're read back from games at each level, with and without mistakes.
 - Saving, undo, putting hints away and leaving a solved herd alone. Two tabs take turns, and are compared with a plain model after each step.
+- That the tags on the herd are for the run that was chosen, or else the one that's pointed at, over drawn mixes of mouse and keys.
+- That a held key does no more than a press, on a plate, a tag, a checklist entry and the Hint button.
 - Everything else on the page: where things are drawn, the brushes, the keys, and fitting a phone. The animations were only looked at.
 
 ## The code
