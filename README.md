@@ -9,21 +9,13 @@ It's written in Stet, whose pages are experimental, and it has only been tried i
     stet prove          # proves the claims
     stet release        # writes the site to site/dist
 
-## Open questions
-
-The spec doesn't settle these. The first two can't change without changing the herds behind links and saved games.
-
-- **Should a harder level always need longer steps?** A level only sets the longest. Hints of two sentences, as at Easy, solve 442 Medium herds and 296 Hard ones, such as Hard 9.
-- **How many givens are "a few"?** Easy herds have 6 to 18, Medium 4 to 16 and Hard 5 to 11. Easy 4681 has 18 of its 37 plates given.
-- **Should Start over ask first?** It can be undone, but not after a reload or a visit to another herd, and then the colors are gone.
-- **Should a link move the player's place?** Opening a friend's Hard 5000 makes that the herd that Hard opens at. The old herd keeps its colors, but the way back is by the arrows, the browser's history or editing the address.
-
 ## How to play
 
 - **Press a plate** to cycle its color, or pick a brush first. A right click erases. Plates with a white rim are given.
 - **The checklist** has every run, with a count and a little map of the homes where it could still go. Point at a run or press it to see those homes on the herd, and press one of its tags to put it there. Once you've pressed a run, pointing at another doesn't take its place.
-- **Hint** finds the step that's quickest to explain, and pins its reasons on the herd. If any plates are wrong, it shows those instead.
-- **There are three levels** of 9,999 herds each. Colors are saved in the browser, and the address always names the open herd, so it can be sent to a friend.
+- **Notes** pencil in what you've ruled out. Turn them on with the switch by the brushes, or N, and a press crosses out a color on a plate or a home for a run.
+- **Hint** finds the step that's quickest to explain, and pins its reasons on the herd. If any plates are wrong it shows those instead, and failing those, any wrong notes.
+- **There are three levels** of 9,999 herds each. Colors and notes are saved in the browser, and the address always names the open herd, so it can be sent to a friend.
 - **The ? button** has the rules with pictures, and the keys. Holding a key counts as one press, apart from the arrows, undo and redo.
 
 ## The rules
@@ -35,10 +27,27 @@ The spec doesn't settle these. The first two can't change without changing the h
 - A hint is a plate with one possible color or a run with one possible home, whichever takes fewer sentences to explain. In a tie, a plate beats a run, an earlier plate beats a later one, and runs go in the checklist's order.
 - A plate's hint accounts for both of its other colors. A mark does that in one sentence. Otherwise each color takes its own, even if both would repeat the same run, and then the two numbers stand side by side on the herd.
 - A run's hint uses the fewest sentences that rule out all of its other homes. One sentence covers the homes that would break one pair, or those that would repeat one run, or, last, those that have a plate of the wrong color. Each crossed-out home carries the number of the first sentence that's true of it.
-- Easy herds can be solved by steps of at most two sentences, medium ones four, and hard ones seven.
+- Easy herds can be solved by steps of at most two sentences, medium ones four, and hard ones seven. A level only sets the longest step, so a Hard herd may need no long ones.
+- Easy herds have 6 to 18 givens, Medium 4 to 16 and Hard 5 to 11. They stay as they are, so that a link always opens the same herd.
 - A solved herd ignores presses, until it's started over or the last step is undone.
+- Start over doesn't ask first. It can be undone like any other step.
 - Undo goes back no further than when the herd was opened, or last changed in another tab.
+- A link moves the player's place at its level. The herd that they were on keeps its colors and notes.
 - A link that names no herd opens the one that was open last. If what's saved can't be read, every herd starts afresh.
+
+### Notes
+
+- Notes is off when the page loads. While it's on, a color's brush or key crosses that color out on a blank plate, or restores it. Crossing out a plate's last color does nothing.
+- The cycling brush then steps a blank plate through red crossed out, gold instead, blue instead, and none. From two crossed out it goes to none. Neither kind of brush does anything to a colored plate.
+- With Notes on, pressing a run's tag crosses that home out for that run. With Notes on or off, pressing a crossed-out tag restores it. Either way, the run stays chosen.
+- With Notes on or off, erasing clears a plate's color or, if it's blank, its notes.
+- A plate's notes sleep while it's colored, and a run's while it appears on the herd. Sleeping notes aren't shown and count for nothing, but come back afterwards.
+- The checklist leaves out of a run's count and map each home that's crossed out for it, or that needs a crossed-out color. A crossed-out home keeps a struck-through tag, if it would otherwise have a tag. One that needs a crossed-out color has none, even if it's crossed out as well.
+- A run that would have homes but for notes says "Your notes leave it nowhere to go", and doesn't blame the plates.
+- A waking note is wrong if it crosses out what the solution has there. If no plate is wrong, Hint points out all the wrong notes, and its button removes just those. Otherwise it's the hint that there would be without notes.
+- Notes never color a plate, or stop the player painting one. They never change what lights up, whether the herd is solved, or which step a hint gives and why. A hint's button colors its step in, even with Notes on.
+- Notes are saved with each herd's colors, and reach other tabs as colors do. A game that was saved without notes opens with its colors. So does one whose notes couldn't have been made on its herd, and those are dropped.
+- Each press that changes notes is one step for undo, and puts a hint away. Start over clears notes too, and a solved herd ignores note presses.
 
 ## What's proved
 
