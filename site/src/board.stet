@@ -1,33 +1,47 @@
-// A puzzle, and the colors that the player has put on it.
+// A puzzle, and the colors and notes that the player has put on it.
 import ./herd { Pair }
 import ./moves { Move, after_move, is_allowed, is_made, keeps }
+import ./notes { are_possible, fit, is_awake, is_waking }
 import ./puzzles { Puzzle }
 import ./rules { is_clash, is_repeat }
 import ./runs { Color }
 
-pub type Board { pub readonly puzzle: Puzzle, pub readonly plates: List<Color?> }
+pub type Board {
+  pub readonly puzzle: Puzzle,
+  pub readonly plates: List<Color?>,
+  pub readonly notes: Set<Move> = Set(),
+}
   // Nothing that the player does can change a given plate.
   claim keeps(@puzzle.givens, @plates)
   // Nor can it swap the puzzle for another.
   claim every method { @puzzle == old @puzzle }
+  // No note is off the herd or on a given, and no plate has all of its colors crossed out.
+  claim fit(@puzzle, @notes)
 
 pub fn Board.new(puzzle: Puzzle) -> Board {
-  claim result.puzzle == puzzle and result.plates == puzzle.givens
+  claim result.puzzle == puzzle and result.plates == puzzle.givens and result.notes.is_empty()
 
   Board { puzzle, plates: puzzle.givens }
 }
 
-// Picks up a saved game. One that doesn't belong to this puzzle is ignored.
-pub fn Board.resume(puzzle: Puzzle, saved: [Color?]) -> Board {
+// Picks up a saved game. One that doesn't belong to this puzzle is ignored, but notes that don't
+// belong cost it none of its colors.
+pub fn Board.resume(puzzle: Puzzle, saved: [Color?], notes: Set<Move>) -> Board {
   claim result.puzzle == puzzle
   claim result.plates == if keeps(puzzle.givens, saved) { saved } else { puzzle.givens }
+  claim if keeps(puzzle.givens, saved) and fit(puzzle, notes) {
+    result.notes == notes
+  } else {
+    result.notes.is_empty()
+  }
 
   if saved.size != puzzle.givens.size { return Board(puzzle) }
   for plate, given in puzzle.givens {
     if given is not none and given != saved[plate] { return Board(puzzle) }
   }
 
-  Board { puzzle, plates: saved }
+  if not are_possible(puzzle, notes) { return Board { puzzle, plates: saved } }
+  Board { puzzle, plates: saved, notes }
 }
 
 pub fn Board.is_given(self, plate: Int) -> Bool { @puzzle.givens[plate] is not none }
@@ -36,6 +50,7 @@ pub fn Board.paint(edit self, plate: Int, color: Color?) {
   require 0 <= plate < @plates.size
   claim @plates[plate] == (@puzzle.givens[plate] else color)
   claim every other in 0..@plates.size { other == plate or @plates[other] == old @plates[other] }
+  claim identical(@notes, old @notes)
 
   if not @is_given(plate) { @plates[plate] = color }
 }
@@ -43,11 +58,53 @@ pub fn Board.paint(edit self, plate: Int, color: Color?) {
 pub fn Board.make(edit self, move: Move) {
   claim @plates == after_move(move, old @plates)
   claim keeps(old @plates, @plates)
+  claim identical(@notes, old @notes)
 
   // Any move that the checklist offers gets made in full.
   claim if is_allowed(@puzzle.herd, old @plates, move) { is_made(move, @plates) }
 
   @plates = move.applied_to(@plates)
+}
+
+// The colors that are shown crossed out on a plate. Sleeping notes aren't among them.
+pub fn Board.crossed_colors(self, plate: Int) -> List<Color> {
+  require 0 <= plate < @plates.size
+  claim every color: Color {
+    result.has(color) == (@plates[plate] is none and @notes.has(:color_plate(plate, color)))
+  }
+
+  Color.all.filter(color => @plates[plate] is none and @notes.has(:color_plate(plate, color)))
+}
+
+// This does nothing to a colored plate, a plate's last color, or a run that's on the herd.
+pub fn Board.cross_out(edit self, note: Move) {
+  require note.is_within(@plates.size)
+  spec is_possible = match note {
+    :color_plate(plate, color) => any other: Color {
+      other != color and not (old @notes).has(:color_plate(plate, other))
+    }
+    :place_run(home, _) => (old @puzzle).herd.homes.has(home)
+  }
+
+  claim @plates == old @plates
+  claim every move: Move {
+    @notes.has(move)
+      == ((old @notes).has(move)
+        or (move == note and is_possible and is_waking(@puzzle.herd, @plates, note)))
+  }
+
+  var added = copy @notes
+  added.add(note)
+  if is_awake(@puzzle.herd, @plates, note) and are_possible(@puzzle, added) { @notes = added }
+}
+
+pub fn Board.restore(edit self, note: Move) {
+  claim @plates == old @plates
+  claim every move: Move {
+    @notes.has(move) == ((old @notes).has(move) and move != note)
+  }
+
+  @notes.swap_remove(note)
 }
 
 pub fn Board.is_solved(self) -> Bool {

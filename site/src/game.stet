@@ -75,7 +75,7 @@ fn open(id: PuzzleId) {
 
 fn saved_board(puzzle: Puzzle) -> Board {
   plates = @saved.value.plates.get(@puzzle_id.name()) else return Board(puzzle)
-  Board.resume(puzzle, plates)
+  Board.resume(puzzle, plates, @saved.value.notes.get(@puzzle_id.name()) else Set())
 }
 
 // Another tab has saved, and it may have been playing this puzzle.
@@ -149,6 +149,9 @@ fn commit(take changed: Board) {
 
 fn after_change() {
   @hint = none
-  (name, plates) = (@puzzle_id.name(), @board.plates)
-  @saved.change(it => it.plates[name] = plates)
+  (name, plates, notes) = (@puzzle_id.name(), @board.plates, @board.notes)
+  @saved.change(it => {
+    it.plates[name] = plates
+    it.notes[name] = notes
+  })
 }

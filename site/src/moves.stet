@@ -1,4 +1,5 @@
 // What a player might color next, and what would stand in the way.
+import json { Json }
 import ./herd { Herd, Pair }
 import ./rules { homes_of, is_broken, is_calm, is_clash, is_repeat, is_solution, run_at, twin_of }
 import ./runs { Color, Run, all_runs }
@@ -6,6 +7,7 @@ import ./runs { Color, Run, all_runs }
 part proofs/moves
 
 pub type Move = color_plate(plate: Int, color: Color) | place_run(home: Int, run: Run)
+Move is Json
 
 // An obstacle holds just what a hint's sentence names, so one sentence serves for equal obstacles.
 pub type Obstacle =

@@ -81,6 +81,17 @@ test "a saved game that doesn't fit its puzzle is ignored" {
   expect shows_plates(tab, first_givens)
 }
 
+test "a game that was saved before there were notes opens with its colors, and no notes" {
+  // This is just what the page wrote then.
+  saved = `{"recent":[{"level":"easy","number":1}],"plates":{"easy-1":["blue","blue","red",null,`
+    + `null,"gold",null,null,null,null,"red","red",null,"red",null,null,null,null,"blue",null,null,`
+    + `null,null,null,"blue",null,null,"red",null,null,null,"gold",null,null,"blue",null,null]}}`
+  tab = open_tab("/")
+  tab.store(:local, "progress", saved)
+  tab.reload()
+  expect shows_plates(tab, first_with_a_red) and tab.count(css(".note")) == 0
+}
+
 test "the game goes on when nothing can be saved" {
   tab = open_tab("/")
   tab.set_storage_full(true)

@@ -1,6 +1,8 @@
-// What's saved between visits. A puzzle is made again from its id, so only the colors are kept.
+// What's saved between visits. A puzzle is made again from its id, so only the colors and
+// notes are kept.
 import json { Json }
 import ./levels { Level }
+import ./moves { Move }
 import ./runs { Color }
 
 pub const last_number = 9999
@@ -12,6 +14,7 @@ pub data Progress {
   // The herd that was last open at each level, with the latest of them at the end.
   recent: List<PuzzleId> = [],
   plates: Map<Text, List<Color?>> = Map(),
+  notes: Map<Text, Set<Move>> = Map(),
 }
 
 PuzzleId is Json
@@ -54,7 +57,7 @@ pub fn Progress.visit(edit self, id: PuzzleId) {
     if level != id.level { @latest_at(level) == (old self).latest_at(level) }
   }
 
-  claim identical(@plates, old @plates)
+  claim identical(@plates, old @plates) and identical(@notes, old @notes)
 
   @recent.retain(other => other.level != id.level)
   @recent.push(id)

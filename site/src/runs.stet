@@ -6,6 +6,7 @@ Color is Json
 
 // The colors of three neighboring plates, read from head to tail.
 pub data Run { first: Color, second: Color, third: Color }
+Run is Json
 
 // They're in the checklist's order, from red-red-red to blue-blue-blue.
 pub const all_runs: List<Run> = List.filled_by(27, nth_run)
