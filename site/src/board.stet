@@ -107,6 +107,13 @@ pub fn Board.restore(edit self, note: Move) {
   @notes.swap_remove(note)
 }
 
+pub fn Board.flip(edit self, note: Move) {
+  require note.is_within(@plates.size)
+  claim @plates == old @plates
+
+  if @notes.has(note) { @restore(note) } else { @cross_out(note) }
+}
+
 pub fn Board.is_solved(self) -> Bool {
   claim result == (@plates == @puzzle.answer)
 

@@ -1,10 +1,55 @@
 // What pressing a plate does to it.
+import ./board { Board }
+import ./moves { Move }
 import ./runs { Color }
 
 pub type Brush = cycle | paint(Color) | erase
 
+pub fn Brush.press(self, edit board: Board, plate: Int, is_noting: Bool) {
+  require 0 <= plate < board.plates.size
+  spec is_blank = old board.plates[plate] is none
+  spec is_for_notes = if self is :erase { is_blank } else { is_noting }
+
+  // A press changes colors or notes, and never both.
+  claim if is_for_notes { board.plates == old board.plates } else { board.notes == old board.notes }
+  claim if not is_blank { board.notes == old board.notes }
+
+  // No note stops the player painting a plate.
+  claim if not is_for_notes and not board.is_given(plate) {
+    board.plates[plate] == @recolor(old board.plates[plate])
+  }
+
+  claim every note: Move {
+    if not (note is :color_plate(own, _) and own == plate) {
+      board.notes.has(note) == (old board.notes).has(note)
+    }
+  }
+
+  is_colored = board.plates[plate] is not none
+  match self {
+    :erase if not is_colored => clear_notes(edit board, plate)
+    :paint(color) if is_noting => if not is_colored { board.flip(:color_plate(plate, color)) }
+    :cycle if is_noting => if not is_colored { cycle_notes(edit board, plate) }
+    else => board.paint(plate, @recolor(board.plates[plate]))
+  }
+}
+
+fn clear_notes(edit board: Board, plate: Int) {
+  board.restore(:color_plate(plate, :red))
+  board.restore(:color_plate(plate, :gold))
+  board.restore(:color_plate(plate, :blue))
+}
+
+fn cycle_notes(edit board: Board, plate: Int) {
+  crossed = board.crossed_colors(plate)
+  clear_notes(edit board, plate)
+  if crossed.size < 2 and next_in_cycle(crossed.first()) is some(color) {
+    board.cross_out(:color_plate(plate, color))
+  }
+}
+
 // Painting a plate with the color that it already has clears it, so a slip takes one press to mend.
-pub fn Brush.recolor(self, color: Color?) -> Color? {
+fn Brush.recolor(self, color: Color?) -> Color? {
   match self {
     :cycle => next_in_cycle(color)
     :paint(own) => if color == own { none } else { own }

@@ -22,6 +22,7 @@ pub var puzzle_id =
 pub var board = saved_board(generate(@puzzle_id.level, @puzzle_id.number))
 var history = History<Board>.new()
 pub var brush = Brush.cycle
+pub var is_noting = false
 
 // The run that was pressed in the checklist, and the one that the mouse is over.
 pub var chosen_run: Run? = none
@@ -32,6 +33,7 @@ pub var hint: Hint? = none
 
 pub live can_undo = @history.can_undo()
 pub live can_redo = @history.can_redo()
+pub live can_start_over = @board != Board(@board.puzzle)
 pub live herd = @board.puzzle.herd
 pub live is_solved = @board.is_solved()
 pub live repeated_homes = @board.repeated_homes()
@@ -92,6 +94,8 @@ fn load(take loaded: Board) {
 
 pub fn choose_brush(chosen: Brush) { @brush = chosen }
 
+pub fn toggle_notes() { @is_noting = not @is_noting }
+
 pub fn toggle_run(run: Run) {
   @chosen_run = if @chosen_run == run { none } else { run }
   @hint = none
@@ -115,7 +119,7 @@ pub fn follow_hint() {
 }
 
 pub fn use_brush(used: Brush, plate: Int) {
-  change(it => it.paint(plate, used.recolor(it.plates[plate])))
+  change(it => used.press(edit it, plate, @is_noting))
 }
 
 pub fn make(move: Move) {

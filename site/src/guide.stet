@@ -23,6 +23,12 @@ pub view Guide() {
     } else if not @problems.is_empty() {
       <h2 class="alarm">"Something clashes"</h2>
       <p>{@problems.join(" ")}</p>
+    } else if game.is_noting {
+      <h2>"Notes are on"</h2>
+      <p>
+        "Press a blank plate to cross out a color, or choose a run and press a tag to cross out "
+        "that home. Turn Notes off to color plates again."
+      </p>
     } else {
       <h2>"Press a plate to color it"</h2>
       <p>

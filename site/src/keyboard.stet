@@ -8,6 +8,7 @@ pub type Action =
   | walk(down: Int, right: Int)
   | press
   | apply(Brush)
+  | toggle_notes
   | hint
   | follow_hint
   | undo
@@ -28,6 +29,7 @@ pub const plate_commands: List<Command<Action>> = [
 ]
 
 pub const page_commands: List<Command<Action>> = [
+  Command { id: :toggle_notes, label: "Notes on or off", keys: "n" },
   Command { id: :hint, label: "Hint", keys: "h" },
   Command { id: :follow_hint, label: "Follow the hint", keys: "f" },
   Command { id: :dismiss, label: "Put a hint or run away", keys: "escape" },
@@ -52,6 +54,7 @@ pub fn hear(key: KeyEvent, commands: [Command<Action>]) {
     :walk(down, right) => Window.focus("plate-{next_plate(game.herd, @cursor, down, right)}")
     :press => game.use_brush(game.brush, @cursor)
     :apply(brush) => game.use_brush(brush, @cursor)
+    :toggle_notes => game.toggle_notes()
     :hint => game.ask_for_hint()
     :follow_hint => game.follow_hint()
     :undo => game.undo()

@@ -1,6 +1,7 @@
 // Steps and readings for page tests. Plates go by their numbers through the whole herd, from 0.
 import test_tabs { BrowserTab, css }
 import ./helpers { read_plates }
+import ./runs { Color }
 
 // The first easy herd, which is the one that the page opens with.
 pub const first_givens = "BB...G. ...RR.R. ...B... ..B..R.. .G..B.."
@@ -20,6 +21,18 @@ pub fn press_plate(tab: BrowserTab, plate: Int) { tab.click(css("#plate-{plate}"
 
 pub fn drawn_color(tab: BrowserTab, plate: Int) -> Text {
   tab.attribute(css("#plate-{plate} .shape"), "data-color") else panic("it has no color")
+}
+
+// Notes has to be on.
+pub fn cross_out(tab: BrowserTab, plate: Int, colors: [Color]) {
+  for color in colors {
+    tab.click("Paint {color.name}")
+    press_plate(tab, plate)
+  }
+}
+
+pub fn drawn_notes(tab: BrowserTab, plate: Int) -> List<Color> {
+  Color.all.filter(color => tab.count(css("#plate-{plate} .note[data-color='{color.name}']")) > 0)
 }
 
 pub fn shows_plates(tab: BrowserTab, letters: Str) -> Bool {

@@ -6,6 +6,8 @@
 .tool[aria-pressed="true"] { background: #ffffff1f; box-shadow: inset 0 0 0 2px var(--bone); }
 .tool :global(svg) { width: 1.25rem; height: 1.25rem; }
 .tool svg { width: min(1.8rem, 80%); height: 1.8rem; }
+.notes { align-content: center; gap: 1px; font-size: 0.6875rem; font-weight: 600; line-height: 1; }
+.notes[aria-checked="true"], .notes[aria-checked="true"]:enabled:hover { background: var(--bone); color: var(--ink); }
 .primary { height: 3.25rem; padding-inline: 1.1rem; border-radius: 16px; font-size: 1rem; font-weight: 600; }
 
 .cycle path { fill: none; stroke: var(--flush); stroke-width: 3; stroke-linecap: round; stroke-linejoin: round; }
@@ -13,7 +15,8 @@
 @media (width < 46rem) {
   .toolbar { flex-wrap: nowrap; gap: 0.25rem; }
   .tray { gap: 0; padding: 3px; }
-  .tool { width: min(2.5rem, (100vw - 6.75rem) / 8); min-width: 0; height: 2.5rem; }
+  .tool { width: min(2.5rem, (100vw - 5.75rem) / 9); min-width: 0; height: 2.5rem; }
+  .notes { font-size: min(0.6875rem, 2.7vw); }
   .primary { flex: none; height: 2.875rem; padding-inline: 0.7rem; }
   .primary :global(svg) { display: none; }
 }

@@ -15,6 +15,7 @@ pub view Toolbar() {
         </BrushButton>
       }
       <BrushButton brush={:erase} label="Erase"><Icon name={icons.eraser}/></BrushButton>
+      <NotesSwitch/>
     </div>
     <div class="tray">
       <Tool label="Undo" is_enabled={game.can_undo} on.use={game.undo()}>
@@ -23,11 +24,7 @@ pub view Toolbar() {
       <Tool label="Redo" is_enabled={game.can_redo} on.use={game.redo()}>
         <Icon name={icons.redo_2}/>
       </Tool>
-      <Tool
-        label="Start over"
-        is_enabled={game.board.plates != game.board.puzzle.givens}
-        on.use={game.start_over()}
-      >
+      <Tool label="Start over" is_enabled={game.can_start_over} on.use={game.start_over()}>
         <Icon name={icons.rotate_ccw}/>
       </Tool>
     </div>
@@ -47,6 +44,18 @@ view BrushButton(brush: Brush, label: Str, children: view()) {
     on.click={game.choose_brush(brush)}
   >
     children()
+  </button>
+}
+
+view NotesSwitch() {
+  <button
+    class="plain tool notes"
+    role="switch"
+    aria-checked={game.is_noting}
+    data-tip="Cross out what you've ruled out"
+    on.click={game.toggle_notes()}
+  >
+    <Icon name={icons.pencil}/>"Notes"
   </button>
 }
 

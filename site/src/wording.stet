@@ -10,6 +10,8 @@ pub fn plate_label(board: Board, plate: Int) -> Text {
   color = board.plates[plate].map(it => it.name) else "blank"
   var label = "Animal {animal_number(herd, plate)}, plate {place_on_back(herd, plate)}: {color}"
   if board.is_given(plate) { label += ", given" }
+  crossed = board.crossed_colors(plate).map(it => it.name)
+  if not crossed.is_empty() { label += ", {crossed.join(" and ")} crossed out" }
   for pair in herd.pairs.filter(pair => pair.is_marked) {
     if pair.lower == plate { label += ", matches above" }
     if pair.upper == plate { label += ", matches below" }
