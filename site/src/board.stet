@@ -18,6 +18,18 @@ pub type Board {
   // No note is off the herd or on a given, and no plate has all of its colors crossed out.
   claim fit(@puzzle, @notes)
 
+// A waking note is wrong if it crosses out what the answer has there.
+pub spec fn is_wrong_note(board: Board, note: Move) -> Bool {
+  board.notes.has(note)
+    and is_waking(board.puzzle.herd, board.plates, note)
+    and is_made(note, board.puzzle.answer)
+}
+
+pub spec fn has_no_mistake(board: Board) -> Bool {
+  keeps(board.plates, board.puzzle.answer)
+    and every note in board.notes { not is_wrong_note(board, note) }
+}
+
 pub fn Board.new(puzzle: Puzzle) -> Board {
   claim result.puzzle == puzzle and result.plates == puzzle.givens and result.notes.is_empty()
 

@@ -42,6 +42,8 @@ li { margin: 0; }
   background: color-mix(in srgb, var(--alarm) 20%, transparent);
 }
 
+[data-status="crossed_out"] { --tone: var(--alarm); border: 1px dashed var(--alarm); }
+
 @media (width >= 62rem) and (height < 47rem) {
   .entry { grid-template: "run count map" auto / 2.9rem 1rem minmax(0, 1fr); gap: 3px; min-height: 1.9rem; padding: 0 0.3rem; }
   .map { height: 1.7rem; }

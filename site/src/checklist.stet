@@ -28,8 +28,10 @@ view Entry(standing: Standing) {
   // A press by keyboard counts no clicks. It leads to the tags, which are many tab stops away.
   fn choose(press: PointerEvent) {
     game.toggle_run(standing.run)
-    if press.click_count == 0 and standing.status == :unused and game.chosen_run is not none {
-      Window.focus("offer-{standing.homes[0]}")
+    if press.click_count == 0
+        and game.chosen_run is not none
+        and standing.tags.first() is some(home) {
+      Window.focus("offer-{home}")
     }
   }
 
@@ -48,7 +50,7 @@ view Entry(standing: Standing) {
     </svg>
     <span class="count">
       match standing.status {
-        :unused | :stranded => "{standing.homes.size}"
+        :unused | :stranded | :crossed_out => "{standing.homes.size}"
         :placed => "✓"
         :repeated => "×{standing.homes.size}"
       }

@@ -1,13 +1,12 @@
 import random
 import test_tabs { BrowserTab, css, open_tab }
-import ./page_helpers { first_answer, guide, homes_with, paint, shows_plates }
+import ./page_helpers {
+  count_of, counts, counts_that_changed, cross_out, drawn_color, entry, first_answer, first_givens,
+  guide, homes_with, paint, shows_plates,
+}
 import ./runs { Run, all_runs }
 
 with test_tabs
-
-fn entry(run: Str) -> Text { "[data-run='{run}']" }
-
-fn count_of(tab: BrowserTab, run: Str) -> Text { tab.texts(css("{entry(run)} .count")).join("") }
 
 // These were worked out apart from the page. Home 7 has blank plates but isn't here, since its
 // second plate would be blue under an unmarked blue.
@@ -98,6 +97,92 @@ test "a run that's left with no home says so" {
 
   paint(tab, first_answer)
   expect tab.is_visible("27 of 27 placed")
+}
+
+test "a crossed-out color takes away just the homes that need it, and their tags" {
+  tab = open_tab("/")
+  before = counts(tab)
+  tab.click("Notes")
+  cross_out(tab, 2, [:blue])
+  expect counts_that_changed(tab, before) == [
+    "blue-gold-gold 9 to 8",
+    "blue-gold-blue 10 to 9",
+    "blue-blue-gold 11 to 10",
+    "blue-blue-blue 9 to 8",
+  ]
+  tab.click(css(entry("blue-blue-blue")))
+  expect homes_with(tab, ".offer") == homes_for_all_blue[1..]
+  expect homes_with(tab, "{entry("blue-blue-blue")} .lit") == homes_for_all_blue[1..]
+
+  cross_out(tab, 2, [:gold])
+  expect count_of(tab, "gold-gold-blue") == "3" and count_of(tab, "blue-blue-gold") == "9"
+  expect drawn_color(tab, 2) == "blank"
+}
+
+test "a tag crosses its home out, keeps its run chosen, and is restored with Notes on or off" {
+  tab = open_tab("/")
+  before = counts(tab)
+  tab.click("Notes")
+  tab.click(css(entry("red-gold-gold")))
+  tab.click("Cross out red-gold-gold at plates 6–8 of animal 4")
+  expect counts_that_changed(tab, before) == ["red-gold-gold 2 to 1"]
+  expect homes_with(tab, ".offer") == [2, 27] and homes_with(tab, ".offer:has(.cross)") == [27]
+  expect homes_with(tab, "{entry("red-gold-gold")} .lit") == [2]
+
+  tab.click("Cross out red-gold-gold at plates 3–5 of animal 1")
+  expect guide(tab) == [
+    "Your notes leave it nowhere to go",
+    "Red-gold-gold needs a home. Press a crossed-out tag to restore it.",
+  ]
+  expect tab.is_visible("Red-gold-gold: Your notes leave it nowhere to go")
+  expect count_of(tab, "red-gold-gold") == "0" and shows_plates(tab, first_givens)
+
+  if each(true, false) { tab.click("Notes") }
+  tab.click("Restore red-gold-gold at plates 3–5 of animal 1, which is crossed out")
+  expect guide(tab)[0] == "Red-gold-gold could go in 1 place" and shows_plates(tab, first_givens)
+  tab.click("Undo")
+  expect homes_with(tab, ".offer:has(.cross)") == [2, 27]
+}
+
+test "a crossed-out home has no tag while it needs a crossed-out color" {
+  tab = open_tab("/")
+  tab.click("Notes")
+  tab.click(css(entry("red-gold-gold")))
+  tab.click(css("#offer-2"))
+  cross_out(tab, 2, [:red])
+  cross_out(tab, 28, [:gold])
+  expect homes_with(tab, ".offer").is_empty()
+  expect guide(tab)
+    == ["Your notes leave it nowhere to go", "Red-gold-gold needs a color that you've crossed out."]
+
+  cross_out(tab, 2, [:red])
+  expect homes_with(tab, ".offer") == [2] and homes_with(tab, ".offer:has(.cross)") == [2]
+}
+
+test "a run's notes sleep while it's on the herd, and plates are still blamed for what they do" {
+  tab = open_tab("/")
+  tab.click("Notes")
+  tab.click(css(entry("red-gold-gold")))
+  for home in [2, 27] { tab.click(css("#offer-{home}")) }
+  tab.click("Notes")
+  paint(tab, "..RGG")
+  expect guide(tab)[0] == "Red-gold-gold is placed" and homes_with(tab, ".offer").is_empty()
+
+  tab.right_click(css("#plate-4"))
+  expect homes_with(tab, ".offer:has(.cross)") == [2, 27]
+  paint(tab, "....B.. ........ ....... ......B.")
+  expect guide(tab)[0] == "Red-gold-gold has nowhere to go"
+}
+
+test "the keyboard reaches a run's tags even if all are crossed out, and stays on the one it presses" {
+  tab = open_tab("/")
+  tab.press("n")
+  tab.press_in(css(entry("red-gold-gold")), "enter")
+  for key in ["enter", "tab", "space"] { tab.press(key) }
+  expect tab.is_focused("Restore red-gold-gold at plates 6–8 of animal 4, which is crossed out")
+  tab.press("escape")
+  tab.press_in(css(entry("red-gold-gold")), "enter")
+  expect tab.is_focused("Restore red-gold-gold at plates 3–5 of animal 1, which is crossed out")
 }
 
 type Gesture = point | point_away | click | press_enter | press_escape | ask_for_hint | other_herd

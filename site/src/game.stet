@@ -122,9 +122,16 @@ pub fn use_brush(used: Brush, plate: Int) {
   change(it => used.press(edit it, plate, @is_noting))
 }
 
-pub fn make(move: Move) {
+// Returns whether that put the run down. If it only changed a note, the run stays chosen.
+pub fn press_tag(move: Move) -> Bool {
+  if @is_noting or @board.notes.has(move) {
+    change(it => it.flip(move))
+    return false
+  }
+
   change(it => it.make(move))
   @chosen_run = none
+  true
 }
 
 pub fn start_over() { commit(Board(@board.puzzle)) }

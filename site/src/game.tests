@@ -67,7 +67,7 @@ test "at any point of a careless game, the marks, lights and checklist are the b
   }
 
   expect tab.texts(css(".entry .count")) == expected.map(standing => match standing.status {
-    :unused | :stranded => "{standing.homes.size}"
+    :unused | :stranded | :crossed_out => "{standing.homes.size}"
     :placed => "✓"
     :repeated => "×{standing.homes.size}"
   })

@@ -18,8 +18,8 @@ pub view Guide() {
       <HintCard hint={hint}/>
     } else if game.chosen_run is some(run) {
       standing = standing_of(game.board, run)
-      <h2>{wording.standing_label(standing)}</h2>
-      <p>{wording.standing_advice(game.herd, standing)}</p>
+      <h2>{wording.standing_headline(standing)}</h2>
+      <p>{wording.standing_advice(game.herd, standing, game.is_noting)}</p>
     } else if not @problems.is_empty() {
       <h2 class="alarm">"Something clashes"</h2>
       <p>{@problems.join(" ")}</p>

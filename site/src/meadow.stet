@@ -27,8 +27,10 @@ pub view Meadow() {
       }
     }
     if game.hint is some(hint) { <HintPins hint={hint}/> }
-    if game.shown_standing is some(standing) and standing.status == :unused {
-      for home in standing.homes { <Offer run={standing.run} home={home}/> }
+    if game.shown_standing is some(standing) {
+      for home in standing.tags {
+        <Offer run={standing.run} home={home} is_crossed={not standing.homes.has(home)}/>
+      }
     }
   </svg>
 }

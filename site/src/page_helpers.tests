@@ -1,7 +1,7 @@
 // Steps and readings for page tests. Plates go by their numbers through the whole herd, from 0.
 import test_tabs { BrowserTab, css }
 import ./helpers { read_plates }
-import ./runs { Color }
+import ./runs { Color, all_runs }
 
 // The first easy herd, which is the one that the page opens with.
 pub const first_givens = "BB...G. ...RR.R. ...B... ..B..R.. .G..B.."
@@ -45,6 +45,22 @@ pub fn homes_with(tab: BrowserTab, selector: Str) -> List<Int> {
   List
     .filled_by(37, home => home)
     .filter(home => tab.count(css("{selector}[data-home='{home}']")) > 0)
+}
+
+pub fn entry(run: Str) -> Text { "[data-run='{run}']" }
+
+pub fn count_of(tab: BrowserTab, run: Str) -> Text { tab.texts(css("{entry(run)} .count")).join("") }
+
+pub fn counts(tab: BrowserTab) -> List<Text> { tab.texts(css(".entry .count")) }
+
+// Each is written as "red-gold-gold 2 to 1".
+pub fn counts_that_changed(tab: BrowserTab, before: [Text]) -> List<Text> {
+  var changes = List<Text>()
+  for index, count in counts(tab) {
+    if count != before[index] { changes.push("{all_runs[index].name()} {before[index]} to {count}") }
+  }
+
+  changes
 }
 
 pub fn guide(tab: BrowserTab) -> List<Text> { tab.texts(css(".guide h2, .guide p, .guide li")) }

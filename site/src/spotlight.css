@@ -24,4 +24,10 @@
 .offer:is(:hover, :focus-visible) .tag { fill: var(--bone); }
 .token { animation: appear 0.2s; }
 
+/* A note's cross isn't the single line, or the color, of a home that a hint rules out. */
+.struck .tag { stroke-dasharray: 5 4; }
+.struck .run { opacity: 0.55; }
+.cross { stroke: var(--bone); stroke-width: 4; stroke-linecap: round; }
+.offer:is(:hover, :focus-visible) .cross { stroke: var(--ink); }
+
 @keyframes appear { from { opacity: 0; } }

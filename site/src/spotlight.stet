@@ -44,12 +44,12 @@ view Band(home: Int, kind: Literal) {
   <polyline class="band {kind}" data-home={home} points={points.join(" ")}/>
 }
 
-// A small copy of a run under the middle plate of a home where it could go, which puts it there.
-pub view Offer(run: Run, home: Int) {
-  // The tag goes away once it's pressed, so the focus needs somewhere to go.
+// A small copy of a run under the middle plate of a home where it could go, which puts it there,
+// crosses that home out or restores it.
+pub view Offer(run: Run, home: Int, is_crossed: Bool) {
+  // The tag goes away once its run is put down, so the focus needs somewhere to go.
   fn accept() {
-    game.make(:place_run(home, run))
-    Window.focus("plate-{home + 1}")
+    if game.press_tag(:place_run(home, run)) { Window.focus("plate-{home + 1}") }
   }
 
   <g
@@ -58,23 +58,24 @@ pub view Offer(run: Run, home: Int) {
     data-home={home}
     role="button"
     tabindex="0"
-    aria-label={wording.offer_label(game.herd, run, home)}
+    aria-label={wording.offer_label(game.herd, run, home, is_crossed, game.is_noting)}
     on.click={accept()}
     on.keydown.enter={if not event.repeat { accept() }}
     on.keydown.space.prevent={if not event.repeat { accept() }}
   >
     <Band home={home} kind="preview"/>
-    <Token run={run} home={home}/>
+    <Token run={run} home={home} is_crossed={is_crossed}/>
   </g>
 }
 
-pub view Token(run: Run, home: Int) {
-  <g class="token" transform="translate({plate_base(game.herd, home + 1).moved(0.0, 22.0).text()})">
+pub view Token(run: Run, home: Int, is_crossed: Bool = false) {
+  <g class="token" class.struck={is_crossed} transform="translate({plate_base(game.herd, home + 1).moved(0.0, 22.0).text()})">
     <rect class="target" x="-33" y="-18" width="66" height="56"/>
     <path
       class="tag"
       d="M -22 -14 H -7 L 0 -22 L 7 -14 H 22 q 9 0 9 9 v 12 q 0 9 -9 9 H -22 q -9 0 -9 -9 v -12 q 0 -9 9 -9 Z"
     />
-    <g transform="translate(0 9) scale(0.28)"><RunShape run={run}/></g>
+    <g class="run" transform="translate(0 9) scale(0.28)"><RunShape run={run}/></g>
+    if is_crossed { <path class="cross" d="M -25 -9 L 25 11 M -25 11 L 25 -9"/> }
   </g>
 }

@@ -5,6 +5,8 @@ import ./rules { homes_of }
 import ./runs { Run, all_runs }
 import ./standings { Standing }
 
+const no_home_for_notes = "Your notes leave it nowhere to go"
+
 pub fn plate_label(board: Board, plate: Int) -> Text {
   herd = board.puzzle.herd
   color = board.plates[plate].map(it => it.name) else "blank"
@@ -20,8 +22,10 @@ pub fn plate_label(board: Board, plate: Int) -> Text {
   label
 }
 
-pub fn offer_label(herd: Herd, run: Run, home: Int) -> Text {
-  "Put {run.name()} at {home_name(herd, home)}"
+pub fn offer_label(herd: Herd, run: Run, home: Int, is_crossed: Bool, is_noting: Bool) -> Text {
+  offer = "{run.name()} at {home_name(herd, home)}"
+  if is_crossed { return "Restore {offer}, which is crossed out" }
+  if is_noting { "Cross out {offer}" } else { "Put {offer}" }
 }
 
 pub fn standing_label(standing: Standing) -> Text {
@@ -29,14 +33,30 @@ pub fn standing_label(standing: Standing) -> Text {
   match standing.status {
     :unused => "{name} could go in {standing.homes.size.with_noun("place", "places")}"
     :stranded => "{name} has nowhere to go"
+    :crossed_out => "{name}: {no_home_for_notes}"
     :placed => "{name} is placed"
     :repeated => "{name} appears {times(standing.homes.size)}"
   }
 }
 
-pub fn standing_advice(herd: Herd, standing: Standing) -> Text {
+// The card has room for one line, so where that can't name the run, its advice does.
+pub fn standing_headline(standing: Standing) -> Text {
+  if standing.status == :crossed_out { no_home_for_notes } else { standing_label(standing) }
+}
+
+pub fn standing_advice(herd: Herd, standing: Standing, is_noting: Bool) -> Text {
+  name = capitalized(standing.run.name())
   match standing.status {
-    :unused => "Each tag points to the middle plate of a home for it. Press a tag to put it there."
+    :unused => {
+      effect = if is_noting { "cross that home out" } else { "put it there" }
+      restoring = if standing.tags != standing.homes { ", or a crossed-out one to restore it" } else { "" }
+      "Each tag points to the middle plate of a home for it. Press a tag to {effect}{restoring}."
+    }
+    :crossed_out => if standing.tags.is_empty() {
+      "{name} needs a color that you've crossed out."
+    } else {
+      "{name} needs a home. Press a crossed-out tag to restore it."
+    }
     :stranded => "Every run needs a home, so one of your plates has to change."
     :placed => "It's at {home_name(herd, standing.homes[0])}."
     :repeated => "It can only have one home."
