@@ -3,11 +3,16 @@ import ./deductions { Deduction }
 import ./explanations
 import ./game
 import ./hints { Hint }
+import ./moves { Move }
 import ./wording
+
+// A longer list of wrong notes would crowd out the checklist, so it's only read aloud.
+const most_notes_listed = 3
 
 pub view HintCard(hint: Hint) {
   match hint {
     :mistakes(plates) => <Mistakes plates={plates}/>
+    :wrong_notes(notes) => <WrongNotes notes={notes}/>
     :next_step(deduction) => <NextStep deduction={deduction}/>
   }
 }
@@ -23,6 +28,20 @@ view Mistakes(plates: [Int]) {
   <div class="sr-only">"That's {names.join(", ")}."</div>
   <button class="primary small" on.click={game.follow_hint()}>
     if is_one { "Clear it" } else { "Clear them" }
+  </button>
+}
+
+view WrongNotes(notes: [Move]) {
+  is_one = notes.size == 1
+  names = notes.map(note => wording.note_name(game.herd, note))
+
+  <h2 class="alarm">
+    if is_one { "One note is wrong" } else { "{notes.size} notes are wrong" }
+  </h2>
+  <p>"The solution needs what's ringed."</p>
+  <p class.sr-only={notes.size > most_notes_listed}>"That's {names.join(", and ")}."</p>
+  <button class="primary small" on.click={game.follow_hint()}>
+    if is_one { "Remove it" } else { "Remove them" }
   </button>
 }
 

@@ -1,5 +1,8 @@
 import test_tabs { BrowserTab, css, open_tab }
-import ./page_helpers { first_answer, first_givens, guide, homes_with, paint, shows_plates }
+import ./page_helpers {
+  count_of, counts, counts_that_changed, cross_out, drawn_notes, entry, first_answer, first_givens,
+  guide, homes_with, paint, shows_plates,
+}
 
 with test_tabs
 
@@ -162,6 +165,107 @@ test "wrong plates are pointed out first, even if nothing clashes yet" {
 
   tab.click("Clear them")
   expect shows_plates(tab, "BBR..G. B..RR.R. ...B... ..B..R.. .G..B..")
+}
+
+const first_step: List<Text> = [
+  "This plate can only be blue",
+  "A mark joins it to the blue plate above.",
+]
+
+test "right notes change no hint, a new note puts it away, and it's colored in with Notes on" {
+  tab = open_tab("/")
+  tab.click("Notes")
+  cross_out(tab, 2, [:blue])
+  tab.click("Hint")
+  expect guide(tab) == first_step and tab.attribute(css(".ring"), "data-plate") == "7"
+
+  // They leave plate 2 just one color, and it comes before plate 7.
+  cross_out(tab, 2, [:gold])
+  expect tab.count(css(".hint")) == 0
+  tab.click("Hint")
+  expect guide(tab) == first_step
+  tab.click("Color it in")
+  expect shows_plates(tab, "BB...G. B..RR.R. ...B... ..B..R.. .G..B..")
+}
+
+test "a wrong note is pointed out, and removed without the right one beside it" {
+  tab = open_tab("/")
+  before = counts(tab)
+  tab.click("Notes")
+  cross_out(tab, 2, [:red, :blue])
+  expect counts_that_changed(tab, before).has("blue-blue-red 5 to 4")
+  expect counts_that_changed(tab, before).has("red-gold-gold 2 to 1")
+  tab.click("Hint")
+  expect guide(tab) == [
+    "One note is wrong",
+    "The solution needs what's ringed.",
+    "That's red on plate 3 of animal 1.",
+  ]
+  expect tab.count(css(".ring")) == 1
+  expect tab.count(css(".ring[data-plate='2'][data-color='red']")) == 1
+
+  tab.click("Remove it")
+  expect drawn_notes(tab, 2) == [:blue] and shows_plates(tab, first_givens)
+  expect counts_that_changed(tab, before) == [
+    "blue-gold-gold 9 to 8",
+    "blue-gold-blue 10 to 9",
+    "blue-blue-gold 11 to 10",
+    "blue-blue-blue 9 to 8",
+  ]
+}
+
+test "a wrong note isn't held against the player while it sleeps" {
+  tab = open_tab("/")
+  tab.click("Notes")
+  cross_out(tab, 2, [:red])
+  tab.click("Notes")
+  paint(tab, "..R")
+  tab.click("Hint")
+  expect tab.count(css(".note")) == 0 and guide(tab) == first_step
+
+  paint(tab, "..B")
+  tab.click("Hint")
+  expect guide(tab) == ["One plate is wrong", "The herd can't be finished with what's ringed."]
+  tab.click("Clear it")
+  tab.click("Hint")
+  expect drawn_notes(tab, 2) == [:red] and guide(tab)[0] == "One note is wrong"
+  tab.right_click(css("#plate-2"))
+  expect tab.count(css(".note")) == 0
+}
+
+test "of a run's two crossed-out homes, just the true one is pointed out" {
+  tab = open_tab("/")
+  tab.click("Notes")
+  tab.click(css(entry("red-gold-gold")))
+  for home in [27, 2] { tab.click(css("#offer-{home}")) }
+  tab.click("Hint")
+  expect guide(tab)[2] == "That's red-gold-gold at plates 3–5 of animal 1."
+  expect tab.count(css(".ring")) == 1 and homes_with(tab, ".ring") == [2]
+
+  tab.press("escape")
+  tab.click("Notes")
+  tab.click(css(entry("red-gold-gold")))
+  tab.click(css("#offer-2"))
+  expect count_of(tab, "red-gold-gold") == "1" and shows_plates(tab, first_givens)
+}
+
+test "wrong notes wait for wrong plates, and are then all removed in one step" {
+  tab = open_tab("/")
+  paint(tab, "....... ........ ....... ........ B")
+  tab.click("Notes")
+  tab.click(css(entry("red-gold-gold")))
+  tab.click(css("#offer-2"))
+  cross_out(tab, 2, [:red])
+  cross_out(tab, 7, [:gold, :blue])
+  tab.click("Hint")
+  expect guide(tab)[0] == "One plate is wrong" and tab.count(css(".ring")) == 1
+
+  for key in ["f", "h"] { tab.press(key) }
+  expect guide(tab)[0] == "3 notes are wrong" and tab.count(css(".ring")) == 3
+  tab.click("Remove them")
+  expect tab.count(css(".note")) == 1 and count_of(tab, "red-gold-gold") == "2"
+  tab.click("Undo")
+  expect tab.count(css(".note")) == 3
 }
 
 test "a hint goes away when the board changes, or a run is chosen" {

@@ -6,13 +6,14 @@ import ./geometry { Point, plate_base, plate_center, plate_transform }
 import ./hints { Hint }
 import ./marks { Mark }
 import ./moves { Move }
-import ./plate { PlateShape }
+import ./plate { PlateShape, note_transform }
 import ./spotlight { Token }
 
 pub view HintPins(hint: Hint) {
   <g class="hint" aria-hidden="true">
     match hint {
       :mistakes(plates) => for plate in plates { <Ring plate={plate} kind="wrong"/> }
+      :wrong_notes(notes) => for index, note in notes key index { <WrongNote note={note}/> }
       :next_step(deduction) => <Answer move={deduction.move}/>
     }
     if hint is :next_step(deduction) { <Evidence deduction={deduction}/> }
@@ -34,6 +35,27 @@ view Ring(plate: Int, kind: Literal) {
   center = plate_center(game.herd, plate)
 
   <circle class="ring {kind}" data-plate={plate} cx={center.x} cy={center.y} r="40"/>
+}
+
+// A plate may have another note that's right, so the ring goes around just the wrong one. A run's
+// tags are put away during a hint, so this draws the one that it rings.
+view WrongNote(note: Move) {
+  match note {
+    :color_plate(plate, color) => <g transform={plate_transform(game.herd, plate)}>
+      <circle
+        class="ring wrong note-ring"
+        data-plate={plate}
+        data-color={color.name}
+        transform={note_transform(game.board.crossed_colors(plate), color)}
+        r="18"
+      />
+    </g>
+    :place_run(home, run) => <g>
+      <Token run={run} home={home} is_crossed={true}/>
+      corner = plate_base(game.herd, home + 1).moved(-33.0, 5.0)
+      <rect class="ring wrong note-ring" data-home={home} x={corner.x} y={corner.y} width="66" height="36" rx="12"/>
+    </g>
+  }
 }
 
 view Evidence(deduction: Deduction) {

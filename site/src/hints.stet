@@ -1,19 +1,24 @@
-import ./board { Board }
+import ./board { Board, has_no_mistake, is_wrong_note }
 import ./deductions { Deduction, simplest_deduction }
 import ./herd { is_ascending }
-import ./moves { after_move, is_made, keeps }
+import ./moves { Move, after_move, is_made, keeps }
+import ./notes { is_awake }
 import ./steps { is_simplest, is_well_explained }
 
 // Reasoning from a wrong plate could lead anywhere, so mistakes are pointed out first.
-pub type Hint = mistakes(plates: List<Int>) | next_step(Deduction)
+pub type Hint = mistakes(plates: List<Int>) | wrong_notes(notes: List<Move>) | next_step(Deduction)
 
-// The hint points out just the wrong plates, or if there are none, colors a blank one correctly.
+// The hint points out just the wrong plates, or failing those just the wrong notes, or if there are
+// none, colors a blank plate correctly.
 pub spec fn is_helpful(board: Board, hint: Hint) -> Bool {
   answer = board.puzzle.answer
   match hint {
     :mistakes(wrong) => not wrong.is_empty()
       and every plate: Int { wrong.has(plate) == is_wrong(board, plate) }
-    :next_step(deduction) => keeps(board.plates, answer)
+    :wrong_notes(wrong) => keeps(board.plates, answer)
+      and not wrong.is_empty()
+      and every note: Move { wrong.has(note) == is_wrong_note(board, note) }
+    :next_step(deduction) => has_no_mistake(board)
       and is_made(deduction.move, answer)
       and not is_made(deduction.move, board.plates)
   }
@@ -40,8 +45,15 @@ pub fn hint_for(board: Board) -> Hint? {
   claim (result is some(:mistakes(_))) == not keeps(board.plates, board.puzzle.answer)
   claim if result is some(:mistakes(plates)) { is_ascending(plates) }
 
+  // Unless one is wrong, notes have no say in the hint, and a careful player is accused of nothing.
+  claim if has_no_mistake(board) {
+    result == simplest_deduction(board.puzzle.herd, board.plates).map(it => Hint.next_step(it))
+  }
+
   wrong = mistakes_on(board)
   if not wrong.is_empty() { return :mistakes(wrong) }
+  wrong_notes = wrong_notes_on(board)
+  if not wrong_notes.is_empty() { return :wrong_notes(wrong_notes) }
   :next_step(try simplest_deduction(board.puzzle.herd, board.plates))
 }
 
@@ -57,6 +69,13 @@ fn mistakes_on(board: Board) -> List<Int> {
   wrong
 }
 
+fn wrong_notes_on(board: Board) -> List<Move> {
+  claim every note: Move { result.has(note) == is_wrong_note(board, note) }
+
+  (herd, answer) = (board.puzzle.herd, board.puzzle.answer)
+  board.notes.keys().filter(note => is_awake(herd, board.plates, note) and note.is_made_on(answer))
+}
+
 pub fn follow(edit board: Board, hint: Hint) {
   claim board.puzzle == old board.puzzle
   claim match hint {
@@ -64,13 +83,20 @@ pub fn follow(edit board: Board, hint: Hint) {
       board.plates[plate]
         == if plates.has(plate) { board.puzzle.givens[plate] } else { old board.plates[plate] }
     }
+    :wrong_notes(_) => board.plates == old board.plates
     :next_step(deduction) => board.plates == after_move(deduction.move, old board.plates)
+  }
+
+  // It removes just the notes that the hint points out.
+  claim every note: Move {
+    board.notes.has(note)
+      == ((old board.notes).has(note) and not (hint is :wrong_notes(wrong) and wrong.has(note)))
   }
 
   // Following a hint always changes something, leaves no plate wrong, and loses none that was
   // right.
   claim if is_helpful(old board, hint) {
-    board.plates != old board.plates
+    (if hint is :wrong_notes(_) { board.notes != old board.notes and has_no_mistake(board) } else { board.plates != old board.plates })
       and keeps(board.plates, board.puzzle.answer)
       and every plate, color in old board.plates {
         if color == board.puzzle.answer[plate] { board.plates[plate] == color }
@@ -79,6 +105,7 @@ pub fn follow(edit board: Board, hint: Hint) {
 
   match hint {
     :mistakes(plates) => for plate in plates { board.paint(plate, none) }
+    :wrong_notes(notes) => for note in notes { board.restore(note) }
     :next_step(deduction) => board.make(deduction.move)
   }
 }

@@ -47,6 +47,7 @@ view Row(row: Int) {
 
 view Plate(plate: Int) {
   is_given = game.board.is_given(plate)
+  is_hinted = game.hint is some(:next_step(step)) and step.move.color_for(plate) is not none
 
   <g
     id="plate-{plate}"
@@ -65,7 +66,7 @@ view Plate(plate: Int) {
     <rect class="target" x="-32" y="-68" width="64" height="92"/>
     <circle class="focus-ring" cy="-29" r="39"/>
     <g class="mover" style.animation-delay="{ripple_delay_ms(plate)}ms">
-      <PlateShape color={game.board.plates[plate]} is_given={is_given} crossed={game.board.crossed_colors(plate)}/>
+      <PlateShape color={game.board.plates[plate]} is_given={is_given} crossed={game.board.crossed_colors(plate)} is_hinted={is_hinted}/>
     </g>
   </g>
 }

@@ -125,6 +125,16 @@ pub fn Move.color_for(self, plate: Int) -> Color? {
   }
 }
 
+pub fn Move.is_made_on(self, plates: [Color?]) -> Bool {
+  require @is_within(plates.size)
+  claim result == is_made(self, plates)
+
+  match self {
+    :color_plate(plate, color) => plates[plate] == color
+    :place_run(home, run) => run_at(plates, home) == run
+  }
+}
+
 // Colors the move's blank plates. A plate that has a color keeps it.
 pub fn Move.applied_to(self, plates: [Color?]) -> List<Color?> {
   claim result == after_move(self, plates)

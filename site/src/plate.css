@@ -17,9 +17,6 @@
 
 /* A plate with notes goes dark, so that they stand out and it can't be taken for a colored one. */
 .noted .face { fill: #0c1a17; }
-.alone { transform: translateY(-27px) scale(1.5); }
-.upper { transform: translateY(-42px) scale(1.08); }
-.lower { transform: translateY(-15px) scale(1.08); }
 .crossed { fill: var(--flush); stroke: var(--flush); stroke-width: 1; stroke-linejoin: round; }
 [data-color="gold"] .crossed, [data-color="red"] .crossed { stroke-width: 2.5; }
 .slash { stroke: var(--bone); stroke-width: 2.5; stroke-linecap: round; }

@@ -11,20 +11,31 @@ table emblem(color: Color) -> Str {
   :blue => "M -13 -38 q 6.5 -6 13 0 t 13 0 v 6 q -6.5 6 -13 0 t -13 0 Z m 0 12 q 6.5 -6 13 0 t 13 0 v 6 q -6.5 6 -13 0 t -13 0 Z"
 }
 
-pub view PlateShape(color: Color?, is_given: Bool = false, crossed: [Color] = []) {
+pub view PlateShape(color: Color?, is_given: Bool = false, crossed: [Color] = [], is_hinted: Bool = false) {
   <g class="shape" class.given={is_given} class.noted={not crossed.is_empty()} data-color={color.map(it => it.name) else "blank"}>
     <path class="face" d={plate_outline}/>
     <path class="shine" d="M 0 8 L -16 8 L -26 -25 Q -28 -30 -24 -34 L -4 -58 Q -2 -60 0 -60 Z"/>
     if color is some(shown) { <path class="emblem" d={emblem(shown)}/> }
-    for index, noted in crossed key noted {
-      <Note color={noted} place={if crossed.size == 1 { "alone" } else if index == 0 { "upper" } else { "lower" }}/>
+    for noted in crossed {
+      <g transform={note_transform(crossed, noted, is_hinted)}><Note color={noted}/></g>
     }
   </g>
 }
 
+// One note fills its plate, and two share it. They move aside for a color that a hint suggests.
+pub fn note_transform(crossed: [Color], color: Color, is_hinted: Bool = false) -> Str {
+  is_first = color == crossed[0]
+  if is_hinted {
+    return if is_first { "translate(-21 -51) scale(0.85)" } else { "translate(21 -51) scale(0.85)" }
+  }
+
+  if crossed.size == 1 { return "translate(0 -27) scale(1.5)" }
+  if is_first { "translate(0 -42) scale(1.08)" } else { "translate(0 -15) scale(1.08)" }
+}
+
 // A color that's crossed out is its emblem with a line through it.
-view Note(color: Color, place: Literal) {
-  <g class="note {place}" data-color={color.name}>
+view Note(color: Color) {
+  <g class="note" data-color={color.name}>
     <g transform="translate(0 29)"><path class="crossed" d={emblem(color)}/></g>
     <path class="slash" d="M -12 11 L 12 -11"/>
   </g>

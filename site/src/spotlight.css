@@ -26,8 +26,8 @@
 
 /* A note's cross isn't the single line, or the color, of a home that a hint rules out. */
 .struck .tag { stroke-dasharray: 5 4; }
-.struck .run { opacity: 0.55; }
-.cross { stroke: var(--bone); stroke-width: 4; stroke-linecap: round; }
+.struck .run { opacity: 0.75; }
+.cross { stroke: var(--bone); stroke-width: 3; stroke-linecap: round; }
 .offer:is(:hover, :focus-visible) .cross { stroke: var(--ink); }
 
 @keyframes appear { from { opacity: 0; } }

@@ -1,6 +1,7 @@
 // The sentences that the page says about a puzzle. People count animals and plates from 1.
 import ./board { Board }
 import ./herd { Herd }
+import ./moves { Move }
 import ./rules { homes_of }
 import ./runs { Run, all_runs }
 import ./standings { Standing }
@@ -23,7 +24,7 @@ pub fn plate_label(board: Board, plate: Int) -> Text {
 }
 
 pub fn offer_label(herd: Herd, run: Run, home: Int, is_crossed: Bool, is_noting: Bool) -> Text {
-  offer = "{run.name()} at {home_name(herd, home)}"
+  offer = note_name(herd, :place_run(home, run))
   if is_crossed { return "Restore {offer}, which is crossed out" }
   if is_noting { "Cross out {offer}" } else { "Put {offer}" }
 }
@@ -80,6 +81,13 @@ pub fn problems(board: Board) -> List<Text> {
   }
 
   sentences
+}
+
+pub fn note_name(herd: Herd, note: Move) -> Text {
+  match note {
+    :color_plate(plate, color) => "{color.name} on {plate_name(herd, plate)}"
+    :place_run(home, run) => "{run.name()} at {home_name(herd, home)}"
+  }
 }
 
 pub fn plate_name(herd: Herd, plate: Int) -> Text {
