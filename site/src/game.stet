@@ -118,9 +118,7 @@ pub fn follow_hint() {
   change(it => follow(edit it, followed))
 }
 
-pub fn use_brush(used: Brush, plate: Int) {
-  change(it => used.press(edit it, plate, @is_noting))
-}
+pub fn use_brush(used: Brush, plate: Int) { change(it => used.press(edit it, plate, @is_noting)) }
 
 // Returns whether that put the run down. If it only changed a note, the run stays chosen.
 pub fn press_tag(move: Move) -> Bool {

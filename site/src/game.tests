@@ -13,9 +13,10 @@ with test_tabs
 // The helpers pick the level by the number.
 fn id_of(number: Int) -> PuzzleId { PuzzleId { level: Level.all[number % 3], number } }
 
-fn open_saved_game(id: PuzzleId, plates: [Color?]) -> BrowserTab {
+fn open_saved_game(id: PuzzleId, played: Board) -> BrowserTab {
   var progress = Progress { recent: [id] }
-  progress.plates[id.name()] = plates
+  progress.plates[id.name()] = played.plates
+  progress.notes[id.name()] = played.notes
   tab = open_blank_tab()
   tab.store(:local, "progress", json.encode(progress))
   tab.visit("/")
@@ -37,6 +38,11 @@ fn shows_board(tab: BrowserTab, shown: Board) -> Bool {
       plate => "#plate-{plate} .shape[data-color='{shown.plates[plate].map(it => it.name) else "blank"}']",
     ),
   )
+    and draws_just(tab, ".note", shown.notes.filter_map(note => match note {
+      :color_plate(plate, color) if shown.plates[plate] is none =>
+        some("#plate-{plate} .note[data-color='{color.name}']")
+      else => none
+    }))
 }
 
 fn draws_pairs(tab: BrowserTab, kind: Str, pairs: [Pair]) -> Bool {
@@ -52,12 +58,49 @@ test "at any point of a careless game, the marks, lights and checklist are the b
   number = each(1..=24)
   states = careless_play(u16(number), number)
   played = states[(states.size - 1) * number / 24]
-  tab = open_saved_game(id_of(number), played.plates)
+  tab = open_saved_game(id_of(number), played)
   expect shows_board(tab, played)
   expect draws_homes(tab, ".repeat", played.repeated_homes())
   expect draws_pairs(tab, ".mark", played.puzzle.herd.pairs.filter(pair => pair.is_marked))
   expect draws_pairs(tab, ".broken", played.broken_pairs())
 
+  expect_checklist(tab, played)
+}
+
+test "with notes all over a careless game, the lights are as ever, and the tags and checklist are the board's" {
+  set_time_limit(120s)
+  number = each(1..=6)
+  states = careless_play(u16(number), number)
+  plain = states[(states.size - 1) * number / 12]
+  var rng = random.new(number), noted = Board(plain.puzzle)
+  for _ in 0..20 {
+    noted.cross_out(:color_plate(rng.below(plain.plates.size), Color.all[rng.below(3)]))
+  }
+
+  for _ in 0..300 {
+    noted.cross_out(:place_run(plain.puzzle.herd.homes[rng.below(27)], all_runs[rng.below(27)]))
+  }
+
+  // The notes were made first, so some of them are asleep.
+  played = Board.resume(plain.puzzle, plain.plates, noted.notes)
+  tab = open_saved_game(id_of(number), played)
+  expect shows_board(tab, played) and not played.notes.is_empty()
+  expect draws_homes(tab, ".repeat", plain.repeated_homes())
+  expect draws_pairs(tab, ".broken", plain.broken_pairs())
+  expect_checklist(tab, played)
+  for run in all_runs {
+    tab.click(css("[data-run='{run.name()}']"))
+    tags = standing_of(played, run).tags
+    expect draws_homes(tab, ".offer", tags)
+    expect draws_homes(
+      tab,
+      ".offer:has(.cross)",
+      tags.filter(home => played.notes.has(:place_run(home, run))),
+    )
+  }
+}
+
+fn expect_checklist(tab: BrowserTab, played: Board) {
   expected = all_runs.map(run => standing_of(played, run))
   expect tab.is_visible("{expected.count(it => it.status == :placed)} of 27 placed")
   for standing in expected {
@@ -84,6 +127,9 @@ type Step =
   | start_over
   | other_herd
   | reload
+  | flip_notes
+  | color_key
+  | ask_and_follow
 
 // What one tab keeps to itself. `herd` is 0 or 1, since the tabs move between two herds.
 data Sitting {
@@ -92,14 +138,46 @@ data Sitting {
   past: List<Board> = [],
   future: List<Board> = [],
   has_hint: Bool = false,
+  is_noting: Bool = false,
+}
+
+// The board with just these colors crossed out on a plate, if that's blank.
+fn with_crossed(before: Board, plate: Int, colors: [Color]) -> Board {
+  if before.plates[plate] is not none { return before }
+  var notes = before.notes.filter(note => not (note is :color_plate(own, _) and own == plate))
+  for color in colors { notes.add(:color_plate(plate, color)) }
+  Board.resume(before.puzzle, before.plates, notes)
 }
 
 // Takes a step on the page and in the model, and returns the board that the herd should now have.
-fn take_step(edit sitting: Sitting, before: Board, step: Step, edit rng: Rng) -> Board {
+fn take_step(edit sitting: Sitting, before: Board, step: Step, plate: Int, edit rng: Rng) -> Board {
   tab = copy sitting.tab
-  plate = rng.below(before.plates.size)
+  crossed = Color.all.filter(color => before.notes.has(:color_plate(plate, color)))
   var after = copy before
   match step {
+    :flip_notes => {
+      tab.press_in(css("#plate-0"), "n")
+      sitting.is_noting = not sitting.is_noting
+    }
+    :color_key => {
+      color = Color.all[rng.below(3)]
+      tab.press_in(css("#plate-{plate}"), color.name[..1])
+      flipped = Color.all.filter(it => crossed.has(it) != (it == color))
+      if sitting.is_noting {
+        if flipped.size < 3 { after = with_crossed(before, plate, flipped) }
+      } else if not before.is_solved() {
+        after.paint(plate, if before.plates[plate] == color { none } else { color })
+      }
+    }
+    :press if sitting.is_noting => {
+      press_plate(tab, plate)
+      after = match crossed {
+        [] => with_crossed(before, plate, [:red])
+        [:red] => with_crossed(before, plate, [:gold])
+        [:gold] => with_crossed(before, plate, [:blue])
+        else => with_crossed(before, plate, [])
+      }
+    }
     :press => {
       press_plate(tab, plate)
       cycle: List<Color?> = [none, :red, :gold, :blue]
@@ -108,15 +186,23 @@ fn take_step(edit sitting: Sitting, before: Board, step: Step, edit rng: Rng) ->
     }
     :erase => {
       tab.press_in(css("#plate-{plate}"), "backspace")
+      after = with_crossed(before, plate, [])
       if not before.is_solved() { after.paint(plate, none) }
     }
     :place_run => {
       entries = all_runs.map(run => standing_of(before, run))
-      chosen = rng.choice(entries.filter(it => it.status == :unused)) else return before
-      home = chosen.homes[rng.below(chosen.homes.size)]
+      chosen = rng.choice(entries.filter(it => not it.tags.is_empty())) else return before
+      home = chosen.tags[rng.below(chosen.tags.size)]
       tab.press_in(css("[data-run='{chosen.run.name()}']"), "enter")
       tab.click(css("#offer-{home}"))
-      after.make(:place_run(home, chosen.run))
+      move = Move.place_run(home, chosen.run)
+      var notes = copy before.notes
+      if notes.swap_remove(move) or (sitting.is_noting and notes.add(move)) {
+        after = Board.resume(before.puzzle, before.plates, notes)
+        tab.press("escape")
+      } else {
+        after.make(move)
+      }
     }
     :ask => {
       tab.press_in(css("#plate-0"), "h")
@@ -128,8 +214,15 @@ fn take_step(edit sitting: Sitting, before: Board, step: Step, edit rng: Rng) ->
         follow(edit after, hint_for(before) else panic("it isn't solved"))
       }
     }
+    :ask_and_follow => {
+      for key in ["h", "f"] { tab.press_in(css("#plate-0"), key) }
+      follow(edit after, hint_for(before) else return before)
+    }
     :start_over => {
-      if before.plates != before.puzzle.givens { tab.click("Start over") }
+      if before.plates != before.puzzle.givens or not before.notes.is_empty() {
+        tab.click("Start over")
+      }
+
       after = Board(before.puzzle)
     }
     :undo => {
@@ -144,7 +237,7 @@ fn take_step(edit sitting: Sitting, before: Board, step: Step, edit rng: Rng) ->
     }
     :other_herd => {
       tab.click(if sitting.herd == 0 { "Following herd" } else { "Previous herd" })
-      sitting = Sitting { tab, herd: 1 - sitting.herd }
+      sitting = Sitting { tab, herd: 1 - sitting.herd, is_noting: sitting.is_noting }
     }
     :reload => {
       tab.reload()
@@ -168,26 +261,55 @@ const common_steps: List<Step> = [:press, :place_run, :ask, :ask, :follow, :foll
 test "two tabs that take turns agree with a plain model of saving, undo and hints" {
   set_time_limit(120s)
   number = each(1..=6)
-  var rng = random.new(number)
 
   // The first herd is one plate from solved, so that games reach the end too.
+  first = states_of_play(u16(number), number).last() else panic("some plate is blank")
+  take_turns(
+    number,
+    first,
+    Step.all.filter(step => step is not :flip_notes | :color_key | :ask_and_follow) + common_steps,
+    none,
+  )
+}
+
+// With a few blank plates, and presses on just two of them, notes pile up, sleep and wake.
+test "two tabs that take turns agree with that model when they make notes too" {
+  set_time_limit(120s)
+  number = each(1..=6)
+  states = states_of_play(u16(number), number)
+  first = states[states.size - 4]
+  blanks = List.filled_by(first.plates.size, plate => plate).filter(it => first.plates[it] is none)
+  noting: List<Step> = [
+    :flip_notes, :flip_notes, :press, :color_key, :color_key, :color_key, :color_key, :erase,
+    :place_run, :ask_and_follow,
+  ]
+  take_turns(number, first, Step.all + common_steps + noting, blanks[..2])
+}
+
+// The steps are on the `pressed` plates, or else on any.
+fn take_turns(number: Int, first: Board, steps: [Step], pressed: [Int]?) {
+  var rng = random.new(number)
   id = id_of(number)
-  var boards = [
-    states_of_play(u16(number), number).last() else panic("some plate is blank"),
-    Board(generate(id.level, number + 1)),
-  ]
-  var sittings = [
-    Sitting { tab: open_saved_game(id, boards[0].plates) },
-    Sitting { tab: open_tab("/") },
-  ]
+  var boards = [first, Board(generate(id.level, number + 1))]
+  var sittings = [Sitting { tab: open_saved_game(id, first) }, Sitting { tab: open_tab("/") }]
   var turn = 0
   for _ in 0..60 {
     if rng.below(4) == 0 { turn = 1 - turn }
-    step = rng.choice(Step.all + common_steps) else panic("there are steps")
+    step = rng.choice(steps) else panic("there are steps")
     (open, other) = (sittings[turn].herd, 1 - turn)
-    after = take_step(edit sittings[turn], boards[open], step, edit rng)
+    plate = if pressed is some(few) {
+      few[rng.below(few.size)]
+    } else {
+      rng.below(first.plates.size)
+    }
+
+    after = take_step(edit sittings[turn], boards[open], step, plate, edit rng)
     if after != boards[open] and sittings[other].herd == open {
-      sittings[other] = Sitting { tab: sittings[other].tab, herd: open }
+      sittings[other] = Sitting {
+        tab: sittings[other].tab,
+        herd: open,
+        is_noting: sittings[other].is_noting,
+      }
     }
 
     boards[open] = after
@@ -198,6 +320,7 @@ test "two tabs that take turns agree with a plain model of saving, undo and hint
       expect tab.is_visible("Every flush, just once!") == expected.is_solved()
       expect tab.count(css(".hint")) == Int(sitting.has_hint)
       expect tab.is_disabled("Undo") == sitting.past.is_empty()
+      expect tab.attribute(css(".notes"), "aria-checked") == "{sitting.is_noting}"
       expect tab.is_disabled("Redo") == sitting.future.is_empty()
     }
   }

@@ -53,7 +53,15 @@ view WrongNote(note: Move) {
     :place_run(home, run) => <g>
       <Token run={run} home={home} is_crossed={true}/>
       corner = plate_base(game.herd, home + 1).moved(-33.0, 5.0)
-      <rect class="ring wrong note-ring" data-home={home} x={corner.x} y={corner.y} width="66" height="36" rx="12"/>
+      <rect
+        class="ring wrong note-ring"
+        data-home={home}
+        x={corner.x}
+        y={corner.y}
+        width="66"
+        height="36"
+        rx="12"
+      />
     </g>
   }
 }

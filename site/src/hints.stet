@@ -96,7 +96,11 @@ pub fn follow(edit board: Board, hint: Hint) {
   // Following a hint always changes something, leaves no plate wrong, and loses none that was
   // right.
   claim if is_helpful(old board, hint) {
-    (if hint is :wrong_notes(_) { board.notes != old board.notes and has_no_mistake(board) } else { board.plates != old board.plates })
+    (if hint is :wrong_notes(_) {
+      board.notes != old board.notes and has_no_mistake(board)
+    } else {
+      board.plates != old board.plates
+    })
       and keeps(board.plates, board.puzzle.answer)
       and every plate, color in old board.plates {
         if color == board.puzzle.answer[plate] { board.plates[plate] == color }

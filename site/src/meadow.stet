@@ -66,7 +66,12 @@ view Plate(plate: Int) {
     <rect class="target" x="-32" y="-68" width="64" height="92"/>
     <circle class="focus-ring" cy="-29" r="39"/>
     <g class="mover" style.animation-delay="{ripple_delay_ms(plate)}ms">
-      <PlateShape color={game.board.plates[plate]} is_given={is_given} crossed={game.board.crossed_colors(plate)} is_hinted={is_hinted}/>
+      <PlateShape
+        color={game.board.plates[plate]}
+        is_given={is_given}
+        crossed={game.board.crossed_colors(plate)}
+        is_hinted={is_hinted}
+      />
     </g>
   </g>
 }

@@ -49,7 +49,9 @@ pub fn homes_with(tab: BrowserTab, selector: Str) -> List<Int> {
 
 pub fn entry(run: Str) -> Text { "[data-run='{run}']" }
 
-pub fn count_of(tab: BrowserTab, run: Str) -> Text { tab.texts(css("{entry(run)} .count")).join("") }
+pub fn count_of(tab: BrowserTab, run: Str) -> Text {
+  tab.texts(css("{entry(run)} .count")).join("")
+}
 
 pub fn counts(tab: BrowserTab) -> List<Text> { tab.texts(css(".entry .count")) }
 
@@ -57,7 +59,9 @@ pub fn counts(tab: BrowserTab) -> List<Text> { tab.texts(css(".entry .count")) }
 pub fn counts_that_changed(tab: BrowserTab, before: [Text]) -> List<Text> {
   var changes = List<Text>()
   for index, count in counts(tab) {
-    if count != before[index] { changes.push("{all_runs[index].name()} {before[index]} to {count}") }
+    if count != before[index] {
+      changes.push("{all_runs[index].name()} {before[index]} to {count}")
+    }
   }
 
   changes

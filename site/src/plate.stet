@@ -11,8 +11,18 @@ table emblem(color: Color) -> Str {
   :blue => "M -13 -38 q 6.5 -6 13 0 t 13 0 v 6 q -6.5 6 -13 0 t -13 0 Z m 0 12 q 6.5 -6 13 0 t 13 0 v 6 q -6.5 6 -13 0 t -13 0 Z"
 }
 
-pub view PlateShape(color: Color?, is_given: Bool = false, crossed: [Color] = [], is_hinted: Bool = false) {
-  <g class="shape" class.given={is_given} class.noted={not crossed.is_empty()} data-color={color.map(it => it.name) else "blank"}>
+pub view PlateShape(
+  color: Color?,
+  is_given: Bool = false,
+  crossed: [Color] = [],
+  is_hinted: Bool = false,
+) {
+  <g
+    class="shape"
+    class.given={is_given}
+    class.noted={not crossed.is_empty()}
+    data-color={color.map(it => it.name) else "blank"}
+  >
     <path class="face" d={plate_outline}/>
     <path class="shine" d="M 0 8 L -16 8 L -26 -25 Q -28 -30 -24 -34 L -4 -58 Q -2 -60 0 -60 Z"/>
     if color is some(shown) { <path class="emblem" d={emblem(shown)}/> }

@@ -69,7 +69,11 @@ pub view Offer(run: Run, home: Int, is_crossed: Bool) {
 }
 
 pub view Token(run: Run, home: Int, is_crossed: Bool = false) {
-  <g class="token" class.struck={is_crossed} transform="translate({plate_base(game.herd, home + 1).moved(0.0, 22.0).text()})">
+  <g
+    class="token"
+    class.struck={is_crossed}
+    transform="translate({plate_base(game.herd, home + 1).moved(0.0, 22.0).text()})"
+  >
     <rect class="target" x="-33" y="-18" width="66" height="56"/>
     <path
       class="tag"

@@ -63,14 +63,12 @@ pub fn standing_of(board: Board, run: Run) -> Standing {
   claim every home: Int {
     result.homes.has(home)
       == (herd.homes.has(home)
-        and if is_used {
-          holds(board.plates, home, run)
-        } else {
-          is_offered(board, home, run)
-        })
+        and if is_used { holds(board.plates, home, run) } else { is_offered(board, home, run) })
   }
 
-  claim every home: Int { result.tags.has(home) == (not is_used and has_tag(board, home, run)) }
+  claim every home: Int {
+    result.tags.has(home) == (not is_used and has_tag(board, home, run))
+  }
 
   // The count that's shown is the number of these homes, since none is listed twice.
   claim is_ascending(result.homes) and is_ascending(result.tags)

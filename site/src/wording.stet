@@ -50,7 +50,12 @@ pub fn standing_advice(herd: Herd, standing: Standing, is_noting: Bool) -> Text 
   match standing.status {
     :unused => {
       effect = if is_noting { "cross that home out" } else { "put it there" }
-      restoring = if standing.tags != standing.homes { ", or a crossed-out one to restore it" } else { "" }
+      restoring = if standing.tags != standing.homes {
+        ", or a crossed-out one to restore it"
+      } else {
+        ""
+      }
+
       "Each tag points to the middle plate of a home for it. Press a tag to {effect}{restoring}."
     }
     :crossed_out => if standing.tags.is_empty() {
