@@ -14,7 +14,8 @@ h1 { font-size: 2rem; line-height: 1.15; letter-spacing: -0.01em; }
 hgroup p { margin: 0; color: #f6e3d4; }
 .menu { display: flex; gap: 0.5rem; }
 
-.table { display: grid; grid-template-columns: minmax(0, 1fr) 25rem; gap: 1.5rem; padding-block: 0.5rem 1rem; }
+/* Where there's room, the card is wide enough for each of a hint's sentences to take one line. */
+.table { display: grid; grid-template-columns: minmax(0, 1fr) clamp(25rem, 34vw, 29rem); gap: 1.5rem; padding-block: 0.5rem 1rem; }
 .play, aside { display: flex; flex-direction: column; align-self: start; gap: 0.625rem; }
 aside { min-height: var(--play-height); }
 

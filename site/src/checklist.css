@@ -42,11 +42,18 @@ li { margin: 0; }
   background: color-mix(in srgb, var(--alarm) 20%, transparent);
 }
 
-[data-status="crossed_out"] { --tone: var(--alarm); border: 1px dashed var(--alarm); }
+[data-status="crossed_out"] { --tone: var(--alarm); }
+[data-status="crossed_out"]:not(:focus-visible) { outline: 1px dashed var(--alarm); outline-offset: -1px; }
 
-@media (width >= 62rem) and (height < 47rem) {
-  .entry { grid-template: "run count map" auto / 2.9rem 1rem minmax(0, 1fr); gap: 3px; min-height: 1.9rem; padding: 0 0.3rem; }
-  .map { height: 1.7rem; }
+/* Beside the herd, the checklist has the height that the card leaves it. */
+@media (width >= 62rem) {
+  .panel { container-type: size; min-height: 20rem; }
+}
+
+@container (height < 27rem) {
+  ul { gap: 2px 4px; }
+  .entry { grid-template: "run count map" auto / 2.9rem 1rem minmax(0, 1fr); gap: 3px; min-height: 0; padding: 0 0.3rem; }
+  .map { height: clamp(1.5rem, (100cqh - 4rem) / 9, 2.25rem); }
 }
 
 /* Below the herd, there's a row for each first color. */

@@ -20,10 +20,6 @@ pub fn Point.text(self) -> Text { "{@x.to_fixed(1)} {@y.to_fixed(1)}" }
 
 pub fn Point.moved(self, right: F64, down: F64) -> Point { Point { x: @x + right, y: @y + down } }
 
-fn Point.halfway_to(self, other: Point) -> Point {
-  Point { x: (@x + other.x) / 2.0, y: (@y + other.y) / 2.0 }
-}
-
 pub fn view_box(herd: Herd) -> Text {
   last_column = herd.spots.map(spot => spot.column).max() else panic("the herd has no plates")
   width = head_room + F64(last_column) * column_width + tail_room
@@ -63,9 +59,9 @@ pub fn plate_tip(herd: Herd, plate: Int) -> Point {
   plate_base(herd, plate).moved(0.0, -plate_height)
 }
 
-// A mark's sign hangs a little low, which leaves room above it for a tag.
+// A mark's sign hangs just low enough to leave room above it for a tag.
 pub fn mark_center(herd: Herd, pair: Pair) -> Point {
-  plate_base(herd, pair.upper).halfway_to(plate_tip(herd, pair.lower)).moved(0.0, 10.0)
+  plate_base(herd, pair.upper).moved(0.0, 59.0)
 }
 
 // Plates fan out a little and get smaller toward the ends, but keep to their columns.

@@ -99,7 +99,7 @@ fn pin_points(board: Board, reasons: [Reason]) -> List<Point> {
 // What rules a color out is either the neighbor across a pair, or the run that would be repeated.
 fn source_of(board: Board, reason: Reason) -> Point {
   herd = board.puzzle.herd
-  if reason.obstacle is :breaks(pair) { return geometry.mark_center(herd, pair).moved(25.0, 0.0) }
+  if reason.obstacle is :breaks(pair) { return geometry.mark_center(herd, pair).moved(31.0, 0.0) }
   twin = reason.twin(herd, board.plates) else panic("only a blank plate is deduced")
   plate_base(herd, twin + 1).moved(0.0, 16.0)
 }
@@ -111,7 +111,8 @@ view Rejected(move: Move, number: Int) {
   <g class="rejected" data-home={home}>
     <Token run={run} home={home}/>
     <path class="strike" d="M {center.moved(-26.0, 11.0).text()} l 52 -22"/>
-    <Pin at={center.moved(22.0, 22.0)} number={number}/>
+    // The number goes on the tag's shoulder, since a mark's sign may hang just below it.
+    <Pin at={center.moved(21.0, -24.0)} number={number}/>
   </g>
 }
 

@@ -51,6 +51,56 @@ test "two numbers that point to the same run are both by it, and neither hides t
   expect [one, two].all(pin => 0.0 < pin.y - plate_at(tab, 33).y < 2.0 * pin.height)
 }
 
+fn expect_marks_clear(tab: BrowserTab) {
+  signs = tab.bounding_boxes(css(".mark circle, .no-mark circle"))
+  covers = tab.bounding_boxes(css(".pin circle, .tag"))
+  expect not signs.is_empty() and not covers.is_empty()
+  expect not covers.any(cover => signs.any(sign => cover.overlaps(sign)))
+}
+
+// No Hard herd's hints from the start have a longer one than Hard 9655's.
+test "at 1366 by 768, a long hint and the whole checklist are in view, and no mark is covered" {
+  (number, letters, sentences) = each(
+    (6, "....G.G..R. .RG.B.G..R. .R..BGGR.R.", 5),
+    (9655, "..RBGR..G.. GBBBRBBGG.. ....R.RG...", 7),
+  )
+  tab = open_tab("/?level=hard&herd={number}")
+  tab.resize(1366, 768)
+  paint(tab, letters)
+  tab.click("Hint")
+  expect number != 6 or tab.is_visible("Gold-gold-gold has only one home")
+
+  boxes = tab.bounding_boxes(css("h1, .guide li, .guide button, .entry, .panel"))
+  expect boxes.size == 1 + sentences + 1 + 27 + 2
+  expect boxes.all(box => 0.0 <= box.y and box.y + box.height <= 768.0)
+  expect_marks_clear(tab)
+}
+
+test "no tag or number covers a mark where the animals are staggered" {
+  set_time_limit(120s)
+  tab = open_tab(each("/", "/?level=medium&herd=3"))
+  for run in ["blue-blue-blue", "gold-blue-gold", "red-gold-red"] {
+    tab.click(css("[data-run='{run}']"))
+    expect_marks_clear(tab)
+  }
+
+  for _ in 0..8 {
+    tab.click("Hint")
+    expect_marks_clear(tab)
+    tab.click("Color it in")
+  }
+}
+
+test "a hint's suggested color doesn't hide the notes on its plate" {
+  tab = open_tab("/")
+  tab.focus(css("#plate-7"))
+  for key in ["n", "r", "g", "h"] { tab.press(key) }
+  ghost = tab.bounding_box(css(".ghost .face"))
+  [red, gold] = tab.bounding_boxes(css(".note .crossed")) else panic("there are two notes")
+  expect red.x < ghost.x and ghost.x + ghost.width < gold.x + gold.width
+  expect [red, gold].all(note => note.y < ghost.y)
+}
+
 test "the checklist draws a run from head to tail, and its map has a row for each animal" {
   tab = open_tab("/")
   [red, gold, blue] = ["red", "gold", "blue"].map(
