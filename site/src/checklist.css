@@ -62,5 +62,12 @@ li { margin: 0; }
   ul { grid-template-columns: repeat(9, minmax(0, 1fr)); gap: 2px; }
   .entry { grid-template: "run" "map" "count" / minmax(0, 1fr); padding: 0.25rem 2px 0.125rem; border-radius: 7px; }
   .run { max-width: 3.5rem; }
-  .map { height: clamp(1.25rem, 5vw, 2rem); }
+  .map { height: 2.5rem; }
+}
+
+/* Nine maps across a phone would be too small to read, so it has three, as beside the herd. */
+@media (width < 40rem) {
+  ul { grid-template-columns: repeat(3, minmax(0, 1fr)); gap: 3px; }
+  .entry { grid-template: "run map" auto "count map" auto / 2.6rem minmax(0, 1fr); gap: 0 3px; padding: 3px; }
+  .dots { stroke: #ffffff40; }
 }

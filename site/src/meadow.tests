@@ -111,3 +111,13 @@ test "the checklist draws a run from head to tail, and its map has a row for eac
   // Home 18 starts in the fifth column, on the third animal.
   expect tab.attribute(css("[data-run='blue-blue-blue'] [data-home='18']"), "d") == "M 40 20 h 0"
 }
+
+test "on a phone, a map's dots are at least seven pixels apart" {
+  (level, columns, rows) = each(("easy", 6.0, 5.0), ("medium", 7.0, 4.0), ("hard", 9.0, 3.0))
+  tab = open_tab("/?level={level}&herd=1")
+  tab.resize(390, 800)
+  maps = tab.bounding_boxes(css(".map"))
+  expect maps.size == 27
+    and maps.all(map => map.width >= 7.0 * columns and map.height >= 7.0 * rows)
+  expect not tab.overflows_horizontally(css("html"))
+}
