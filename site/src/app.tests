@@ -91,6 +91,7 @@ test "the help gives the rules, and keeps the game's keys from acting behind it"
   tab = open_tab("/")
   tab.click("How to play")
   expect tab.has_text(css("dialog"), "Every match is marked.")
+  expect tab.has_text(css("dialog"), "Pencil in what you've ruled out.")
   tab.press("h")
   tab.click("Back to the herd")
   expect tab.count(css("dialog")) == 0 and not tab.is_visible("Color it in")

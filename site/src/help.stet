@@ -62,6 +62,16 @@ view Rules() {
         "counts the homes that each run has left. Press a run to see them on the herd."
       </p>
     </li>
+    <li>
+      <NotesPicture/>
+      <p>
+        <strong>"Pencil in what you've ruled out. "</strong>
+        "Turn Notes on, or press N. A brush then crosses a color out on a blank plate, and pressing "
+        "a run's tag crosses out that home. Press again to restore either, or erase a blank plate "
+        "to clear its notes. The checklist leaves out what you've crossed out, and Hint tells you "
+        "if a note is wrong. Notes hide while their plate is colored or their run is on the herd."
+      </p>
+    </li>
   </ul>
 }
 
@@ -71,6 +81,13 @@ view OverlapPicture() {
       <g transform="translate({step * 64} 0)"><PlateShape color={color}/></g>
     }
     <path class="bracket" d="M -26 -74 v -12 h 180 v 12 M 38 18 v 12 h 180 v -12"/>
+  </svg>
+}
+
+view NotesPicture() {
+  <svg viewBox="-44 -68 164 84" aria-hidden="true">
+    <PlateShape color={none} crossed={[:red]}/>
+    <g transform="translate(76 0)"><PlateShape color={none} crossed={[:gold, :blue]}/></g>
   </svg>
 }
 
