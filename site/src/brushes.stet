@@ -19,6 +19,32 @@ pub fn Brush.press(self, edit board: Board, plate: Int, is_noting: Bool) {
     board.plates[plate] == @recolor(old board.plates[plate])
   }
 
+  // A color's brush crosses that color out or restores it, unless it's the plate's last. The
+  // cycling brush steps through one color at a time, and the eraser restores them all.
+  spec crossed = (old board).crossed_colors(plate)
+  claim if is_blank and is_for_notes {
+    every color: Color {
+      board.notes.has(:color_plate(plate, color)) == match self {
+        :paint(own) => if color != own {
+          crossed.has(color)
+        } else {
+          not crossed.has(own) and crossed.size < 2
+        }
+        :cycle => match color {
+          :red => crossed.is_empty()
+          :gold => crossed == [:red]
+          :blue => crossed == [:gold]
+        }
+        :erase => false
+      }
+    }
+  }
+
+  // Whatever the press does, it's to this plate alone.
+  claim every other in 0..board.plates.size {
+    other == plate or board.plates[other] == old board.plates[other]
+  }
+
   claim every note: Move {
     if not (note is :color_plate(own, _) and own == plate) {
       board.notes.has(note) == (old board.notes).has(note)

@@ -1,6 +1,6 @@
 // What a player might color next, and what would stand in the way.
 import json { Json }
-import ./herd { Herd, Pair }
+import ./herd { Herd, Pair, is_ascending }
 import ./rules { homes_of, is_broken, is_calm, is_clash, is_repeat, is_solution, run_at, twin_of }
 import ./runs { Color, Run, all_runs }
 
@@ -275,6 +275,8 @@ pub fn open_homes(herd: Herd, plates: [Color?], run: Run) -> List<Int> {
   claim every home: Int {
     result.has(home) == (herd.homes.has(home) and is_allowed(herd, plates, :place_run(home, run)))
   }
+
+  claim is_ascending(result)
 
   // Taking up an offer never lights up a herd on which nothing was lit.
   claim if is_calm(herd, plates) {

@@ -1,6 +1,6 @@
 // What makes a coloring right. Here and elsewhere, `plates` has the color of each plate in the
 // herd, or none for one that's still blank.
-import ./herd { Herd, Pair }
+import ./herd { Herd, Pair, is_ascending }
 import ./runs { Color, Run, all_runs }
 
 // The whole puzzle, as the claims see it. Every plate has a color, each run appears in one home and
@@ -68,6 +68,8 @@ pub fn homes_of(herd: Herd, plates: [Color?], run: Run) -> List<Int> {
   claim every home: Int {
     result.has(home) == (herd.homes.has(home) and holds(plates, home, run))
   }
+
+  claim is_ascending(result)
 
   herd.homes.filter(home => is_run_at(plates, home, run))
 }

@@ -81,15 +81,50 @@ pub fn standing_of(board: Board, run: Run) -> Standing {
 
   found = homes_of(board.puzzle.herd, board.plates, run)
   if not found.is_empty() {
+    prove if keeps(board.plates, board.puzzle.answer) { holds(board.puzzle.answer, found[0], run) }
     return Standing { run, status: if found.size == 1 { :placed } else { :repeated }, homes: found }
   }
 
   open = open_homes(board.puzzle.herd, board.plates, run)
   if open.is_empty() { return Standing { run, status: :stranded, homes: [] } }
 
-  tags = open.filter(home => has_colors_left(board, home, run))
-  homes = tags.filter(home => not board.notes.has(:place_run(home, run)))
+  prove is_allowed(herd, board.plates, :place_run(open[0], run)) and herd.homes.has(open[0])
+  tags = with_colors_left(board, run, open)
+  homes = not_crossed_out(board, run, tags)
+  prove if homes.first() is some(home) { is_offered(board, home, run) }
   Standing { run, status: if homes.is_empty() { :crossed_out } else { :unused }, homes, tags }
+}
+
+fn with_colors_left(board: Board, run: Run, homes: [Int]) -> List<Int> {
+  proved require is_ascending(homes) and every home in homes { board.puzzle.herd.homes.has(home) }
+  claim is_ascending(result)
+  claim every home: Int {
+    result.has(home) == (homes.has(home) and not needs_crossed_color(board, home, run))
+  }
+
+  claim if has_no_mistake(board) {
+    every home in homes {
+      if holds(board.puzzle.answer, home, run) { result.has(home) }
+    }
+  }
+
+  homes.filter(home => has_colors_left(board, home, run))
+}
+
+fn not_crossed_out(board: Board, run: Run, homes: [Int]) -> List<Int> {
+  proved require is_ascending(homes)
+  claim is_ascending(result)
+  claim every home: Int {
+    result.has(home) == (homes.has(home) and not board.notes.has(:place_run(home, run)))
+  }
+
+  claim if has_no_mistake(board) and not rules.is_used(board.puzzle.herd, board.plates, run) {
+    every home in homes {
+      if holds(board.puzzle.answer, home, run) { result.has(home) }
+    }
+  }
+
+  homes.filter(home => not board.notes.has(:place_run(home, run)))
 }
 
 fn has_colors_left(board: Board, home: Int, run: Run) -> Bool {
