@@ -100,6 +100,25 @@ test "with notes all over a careless game, the lights are as ever, and the tags 
   }
 }
 
+test "with all that can be crossed out, removing the wrong notes leaves each run its one true home" {
+  var noted = Board(generate(:easy, 1))
+  for plate in 0..noted.plates.size {
+    for color in Color.all { noted.cross_out(:color_plate(plate, color)) }
+  }
+
+  for home in copy noted.puzzle.herd.homes {
+    for run in all_runs { noted.cross_out(:place_run(home, run)) }
+  }
+
+  tab = open_saved_game(PuzzleId {}, noted)
+  tab.click("Hint")
+
+  // Each of the 27 runs has one, and so have the 18 blank plates whose color is red or gold.
+  expect tab.is_visible("45 notes are wrong") and tab.count(css(".ring")) == 45
+  tab.click("Remove them")
+  expect tab.texts(css(".entry .count")) == List.filled(27, Text("1"))
+}
+
 fn expect_checklist(tab: BrowserTab, played: Board) {
   expected = all_runs.map(run => standing_of(played, run))
   expect tab.is_visible("{expected.count(it => it.status == :placed)} of 27 placed")
