@@ -17,7 +17,9 @@ hgroup p { margin: 0; color: #f6e3d4; }
 /* Where there's room, the card is wide enough for each of a hint's sentences to take one line. */
 .table { display: grid; grid-template-columns: minmax(0, 1fr) clamp(25rem, 34vw, 29rem); gap: 1.5rem; padding-block: 0.5rem 1rem; }
 .play, aside { display: flex; flex-direction: column; align-self: start; gap: 0.625rem; }
-aside { min-height: var(--play-height); }
+
+/* In a flex column, the checklist's container query would only see its least height. */
+aside { display: grid; grid-template: auto 1fr / minmax(0, 1fr); min-height: var(--play-height); }
 
 @media (width < 62rem) {
   header, main { max-width: 46rem; }

@@ -1,5 +1,5 @@
 /* The rows give up some height when a hint needs it. */
-.panel { display: flex; flex: 1; flex-direction: column; padding: 0.75rem; }
+.panel { display: flex; flex-direction: column; padding: 0.75rem; }
 header { display: flex; align-items: center; gap: 0.75rem; padding: 0 0.25rem 0.5rem; }
 progress { flex: 1; height: 0.375rem; }
 .tally { color: var(--soft); font-variant-numeric: tabular-nums; white-space: nowrap; }
@@ -53,7 +53,7 @@ li { margin: 0; }
 @container (height < 27rem) {
   ul { gap: 2px 4px; }
   .entry { grid-template: "run count map" auto / 2.9rem 1rem minmax(0, 1fr); gap: 3px; min-height: 0; padding: 0 0.3rem; }
-  .map { height: clamp(1.5rem, (100cqh - 4rem) / 9, 2.25rem); }
+  .map { height: clamp(1.5rem, (100cqh - 6rem) / 9, 2.25rem); }
 }
 
 /* Below the herd, there's a row for each first color. */

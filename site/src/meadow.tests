@@ -121,3 +121,9 @@ test "on a phone, a map's dots are at least seven pixels apart" {
     and maps.all(map => map.width >= 7.0 * columns and map.height >= 7.0 * rows)
   expect not tab.overflows_horizontally(css("html"))
 }
+
+test "beside the herd, the maps keep their full size while the card is short" {
+  tab = open_tab("/")
+  tab.resize(1366, 768)
+  expect tab.bounding_box(css("[data-run='red-red-red'] .map")).height == 36.0
+}
