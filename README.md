@@ -46,12 +46,12 @@ It's written in Stet, whose pages are experimental, and it has only been tried i
 - A run that would have homes but for notes says "Your notes leave it nowhere to go", and doesn't blame the plates.
 - A waking note is wrong if it crosses out what the solution has there. If no plate is wrong, Hint points out all the wrong notes, and its button removes just those. Otherwise it's the hint that there would be without notes.
 - Notes never color a plate, or stop the player painting one. They never change what lights up, whether the herd is solved, or which step a hint gives and why. A hint's button colors its step in, even with Notes on.
-- Notes are saved with each herd's colors, and reach other tabs as colors do. A game that was saved without notes opens with its colors. So does one whose notes couldn't have been made on its herd, and those are dropped.
+- Notes are saved with each herd's colors, and reach other tabs as colors do. A game that was saved without notes opens with its colors. So does one whose notes couldn't have been made on its herd, and those are dropped. A tab that's still running the page from before notes keeps the colors when it saves, but drops every herd's notes.
 - Each press that changes notes is one step for undo, and puts a hint away. Start over clears notes too, and a solved herd ignores note presses.
 
 ## What's proved
 
-These hold for every herd and every coloring. They're about the rules' functions, and not about what's drawn. No claim assumes that another of the program's functions returns.
+These hold for every herd, every coloring and any notes. They're about the rules' functions, and not about what's drawn. No claim assumes that another of the program's functions returns.
 
 | Rule | Where |
 |-|-|
@@ -59,24 +59,27 @@ These hold for every herd and every coloring. They're about the rules' functions
 | A herd counts as solved just when every plate is colored, all 27 runs appear once each, and pairs match where they're marked and nowhere else. | rules.stet, board.stet |
 | Every puzzle has exactly one solution. A draft only becomes a puzzle if its answer can be deduced from its givens. | puzzles.stet |
 | Easy, Medium and Hard herds can be solved by steps of at most two, four and seven sentences. That the hints from the start keep within that is only tested. Nothing says that a herd needs such long steps. | generator.stet |
-| The board reports every repeat and every broken pair, and no others. | board.stet |
+| The board reports every repeat and every broken pair, and no others. Like being solved, those go by the plates alone. | board.stet |
+| A press with a brush changes its own plate's color or notes, never both, and nothing else. The notes change just as the rules above say, and no note stops a plate being painted. | brushes.stet |
+| Crossing out or restoring changes no color and no other note, and coloring changes no note. No plate has all three colors crossed out, and no given has any. | board.stet |
+| A saved game that fits its puzzle is picked up with all of its colors, whatever its notes are, and with its notes if they could have been made. Writing it to the browser and reading it back are only tested. | board.stet |
 | Painting a plate changes just that plate, and a run that the checklist offers gets colored in. No move, and no saved game, can change a given plate or the puzzle. | board.stet |
-| The checklist calls a run placed if it appears once, and repeated if more often, and lists just those homes. For an unused run it lists just the homes where it could still go, and says so if there are none. No home is listed twice. | standings.stet |
+| The checklist calls a run placed if it appears once, and repeated if more often, and lists just those homes. For an unused run it lists just the homes where it could still go that no waking note rules out, and has a tag for just those and the ones that only its own notes took away. If there's no home, it blames the notes just when there would be one without them. No home is listed twice. | standings.stet |
 | Taking up one of the checklist's offers never lights up a herd on which nothing was lit. | moves.stet |
-| A player who has made no mistake is never told of a repeat, a broken pair or a run with nowhere to go, and the checklist's entry for each run includes its true home. | board.stet, standings.stet |
+| A player with no wrong plate is never told of a repeat, a broken pair or a run that the plates leave nowhere to go. If no waking note is wrong either, the checklist's entry for each run includes its true home. | board.stet, standings.stet |
 | There's always a hint until the herd is solved, whichever plates were colored first. | puzzles.stet, hints.stet |
-| A hint reports wrong plates just when there are some, and lists just those. Any other hint agrees with the solution. Following a hint changes something, leaves no plate wrong, and loses none that was right. | hints.stet |
+| A hint reports wrong plates just when there are some, and lists just those. Failing those, it reports wrong notes just when there are some, and lists just those. Any other hint is the step that the plates alone give, and agrees with the solution. Following a hint changes something, leaves no plate wrong, loses none that was right, and removes just the notes that it pointed out. | hints.stet |
 | Each reason is true of the colors or homes that it's given for, and between them a hint's reasons rule out every other color of its plate, or every other home of its run. Only a mark stands for two colors. The other copy that's found for a repeat really has that run. | deductions.stet, moves.stet |
 | A plate takes one reason if a mark settles it, and otherwise two. No smaller set of true reasons rules out all of a run's other homes. | deductions.stet, covers.stet |
 | No step that the rules allow has fewer reasons than the one that's hinted, and ties go in the order given above. | hints.stet, steps.stet |
 | Working out a hint ends, and neither that nor the checklist panics, unless the stack or memory runs out. | hints.stet, standings.stet |
-| No two herds are saved under one name, and recording a visit doesn't disturb saved colors or another level's place. A herd's level and number are read back from a link as that herd. | progress.stet |
+| No two herds are saved under one name, and recording a visit doesn't disturb saved colors, notes or another level's place. A herd's level and number are read back from a link as that herd. | progress.stet |
 
-The proofs stop in three places. They don't show that making a puzzle ever ends, or that it doesn't panic. They don't cover putting a reason into words. And they don't cover the controls or game.stet, which decide which plate or run a press is for, pass the board to these functions, and have to put a hint away when the board changes.
+The proofs stop in three places. They don't show that making a puzzle ever ends, or that it doesn't panic. They don't cover putting a reason into words. And they don't cover the controls or game.stet, which decide which plate or run a press is for and whether a tag puts its run down or changes a note, pass the board to these functions, and have to put a hint away when the board changes.
 
 ## What's checked as it runs
 
-A draft is tried by the deductions before it becomes a puzzle, and a saved game is compared with its puzzle's givens before it's used. Any index or `require` that isn't proved is checked on each call.
+A draft is tried by the deductions before it becomes a puzzle, and a saved game is compared with its puzzle's givens before it's used. A new note, or a saved game's notes, are checked against the herd and for a plate's last color before they're kept. Any index or `require` that isn't proved is checked on each call.
 
 ## What's only tested
 
@@ -85,11 +88,13 @@ A draft is tried by the deductions before it becomes a puzzle, and a saved game 
 - That puzzles have few givens, which is tested for nine herds at each level. A plain search also counts their solutions.
 - A hint's words, and that each crossed-out home is under the first sentence that's true of it. They're compared with a plain model over drawn games.
 - That each level has the animals that it lists.
-- That the page draws the board's own marks, repeats, broken pairs and checklist. They're read back from games at each level, with and without mistakes.
-- Saving, undo, putting hints away and leaving a solved herd alone. Two tabs take turns, and are compared with a plain model after each step.
+- That the page draws the board's own marks, repeats, broken pairs, notes, tags and checklist. They're read back from games at each level, with and without mistakes and notes.
+- Saving, undo, the Notes switch, what a tag does, putting hints away and leaving a solved herd alone. Two tabs take turns, and are compared with a plain model after each step.
+- That a game saved before there were notes opens with its colors.
+- That hints of five and seven sentences fit at 1366 by 768 with the whole checklist, and that their tags and numbers cover no mark's sign. A tag does hang in front of the top of a mark's line.
 - That the tags on the herd are for the run that was chosen, or else the one that's pointed at, over drawn mixes of mouse and keys.
 - That a held key does no more than a press, on a plate, a tag, a checklist entry and the Hint button.
-- Everything else on the page: where things are drawn, the brushes, the keys, and fitting a phone. The animations were only looked at.
+- Everything else on the page: where things are drawn, which brush is used, the keys, and fitting a phone. The animations, and how legible notes are, were only looked at. What a screen reader says was only checked by its labels.
 
 ## The code
 
@@ -99,7 +104,7 @@ It's all in site/src, with each file's tests and styles beside it.
 |-|-|
 | The puzzle | runs, herd, rules, moves, covers, deductions, puzzles, levels, generator |
 | What a hint has to be, for the claims | steps, with lemmas in site/src/proofs |
-| A game of it | board, brushes, standings, hints, progress |
+| A game of it | board, notes, brushes, standings, hints, progress |
 | Words and positions | wording, explanations, geometry |
 | State | game, keyboard |
 | The herd's picture | meadow, stegosaurus, plate, marks, spotlight, hint_pins, ripple |
