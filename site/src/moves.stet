@@ -193,6 +193,10 @@ pub fn all_obstacles_to(herd: Herd, plates: [Color?], move: Move) -> List<Obstac
   repeated = all_runs.filter(run => new_twin(herd, plates, after, run) is not none)
   prove every run: Run {
     repeated.has(run) == is_newly_repeated(herd, plates, after, run)
+  } by {
+    // The claim is proved without this, but only by a long search.
+    prove all_runs.has(run)
+    prove repeated.has(run) == (new_twin(herd, plates, after, run) is not none)
   }
 
   breaks = newly_broken_pairs(herd, plates, after).map(pair => Obstacle.breaks(pair))
