@@ -9,6 +9,14 @@ It's written in Stet, whose pages are experimental, and it has only been tried i
     stet prove          # proves the claims
     stet release        # writes the site to site/dist
 
+## Open questions
+
+The ticket for links with colors doesn't settle these. The rules under Links give today's answers.
+
+- **Should a link ask before it replaces the player's own colors on that herd?** It doesn't ask, but says so, and Undo brings them back. Like any undo, that's lost on a reload or on leaving the herd.
+- **Should it clear their notes too?** They're kept, since a link has none to put in their place.
+- **What if its colors are in the right form, but change or blank a given?** They're all ignored, since they weren't copied from that herd.
+
 ## How to play
 
 - **Press a plate** to cycle its color, or pick a brush first. A right click erases. Plates with a white rim are given.
@@ -16,6 +24,7 @@ It's written in Stet, whose pages are experimental, and it has only been tried i
 - **Notes** pencil in what you've ruled out. Turn them on with the switch by the brushes, or N, and a press crosses out a color on a plate or a home for a run.
 - **Hint** finds the step that's quickest to explain, and pins its reasons on the herd. If any plates are wrong it shows those instead, and failing those, any wrong notes.
 - **There are three levels** of 9,999 herds each. Colors and notes are saved in the browser, and the address always names the open herd, so it can be sent to a friend.
+- **Copy link** copies an address that has your colors too, to ask a friend for help or to carry on elsewhere.
 - **The ? button** has the rules with pictures, and the keys. Holding a key counts as one press, apart from the arrows, undo and redo.
 
 ## The rules
@@ -31,7 +40,7 @@ It's written in Stet, whose pages are experimental, and it has only been tried i
 - Easy herds have 6 to 18 givens, Medium 4 to 16 and Hard 5 to 11. They stay as they are, so that a link always opens the same herd.
 - A solved herd ignores presses, until it's started over or the last step is undone.
 - Start over doesn't ask first. It can be undone like any other step.
-- Undo goes back no further than when the herd was opened, or last changed in another tab.
+- Undo goes back no further than when the herd was opened, or last changed in another tab. The one exception is a link that replaced the player's colors, below.
 - A link moves the player's place at its level. The herd that they were on keeps its colors and notes.
 - A link that names no herd opens the one that was open last. If what's saved can't be read, every herd starts afresh.
 
@@ -48,6 +57,14 @@ It's written in Stet, whose pages are experimental, and it has only been tried i
 - Notes never color a plate, or stop the player painting one. They never change what lights up, whether the herd is solved, or which step a hint gives and why. A hint's button colors its step in, even with Notes on.
 - Notes are saved with each herd's colors, and reach other tabs as colors do. A game that was saved without notes opens with its colors. So does one whose notes couldn't have been made on its herd, and those are dropped. A tab that's still running the page from before notes keeps the colors when it saves, but drops every herd's notes.
 - Each press that changes notes is one step for undo, and puts a hint away. Start over clears notes too, and a solved herd ignores note presses.
+
+### Links
+
+- Copy link copies the page's whole address, with `&colors=` and the plates at the end. Each plate is r, g or b, or x if it's blank. The animals go from the top, each from head to tail, with a hyphen between them. Wrong plates go as they are, and notes don't go.
+- The page then says "Link copied". If the browser refuses, it shows the link, selected, to be copied by hand. Copying works on a solved herd too, and changes no plate, note, hint or step for undo.
+- Opening such a link shows its herd with its colors, which are saved and reach other tabs like any others. The address goes back to naming just the level and herd.
+- The link's colors replace any that the player had on that herd, even if it was solved. The page then says so, and one undo brings theirs back. If they had colored nothing there, or had just the same colors, there's nothing to undo. Their notes stay.
+- Colors are ignored if they aren't in just that form for the herd's level, if they change or blank a given, or if the link names no herd. The link then does what it would without them, so what's saved is left alone.
 
 ## What's proved
 
