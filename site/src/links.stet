@@ -1,0 +1,64 @@
+// A herd's colors as a link carries them, such as "bbrxxgx-xxxrrxrx-xxxbxxx-xxbxxrxx-xgxxbxx".
+import ./herd { Herd }
+import ./runs { Color }
+
+// Each plate is a letter, and there's a hyphen wherever the next plate is on another animal.
+spec fn spelling(herd: Herd, plates: [Color?]) -> [u8] {
+  last = plates.size - 1
+  if last < 0 or last >= herd.spots.size { return [] }
+  letter: u8 = match plates[last] {
+    some(:red) => 'r'
+    some(:gold) => 'g'
+    some(:blue) => 'b'
+    none => 'x'
+  }
+
+  if last == 0 or herd.spots[last - 1].animal == herd.spots[last].animal {
+    spelling(herd, plates[..last]) + [letter]
+  } else {
+    spelling(herd, plates[..last]) + ['-', letter]
+  }
+}
+
+pub fn write_colors(herd: Herd, plates: [Color?]) -> Text {
+  require plates.size == herd.spots.size
+  claim result.bytes == spelling(herd, plates)
+
+  var letters = ""
+  for plate, color in plates {
+    if plate > 0 and herd.spots[plate].animal != herd.spots[plate - 1].animal { letters.push('-') }
+    letters.push(letter_for(color))
+  }
+
+  letters
+}
+
+// This is none unless the letters are just what would be written for some coloring of the herd.
+pub fn read_colors(herd: Herd, letters: Str) -> List<Color?>? {
+  claim every plates: List<Color?> {
+    (result == some(plates))
+      == (plates.size == herd.spots.size and letters.bytes == spelling(herd, plates))
+  }
+
+  plates = colors_in(letters)
+
+  // Writing them out again shows up a stray letter, or a hyphen that's out of place.
+  if plates.size != herd.plate_count() or write_colors(herd, plates) != letters { return none }
+  some(plates)
+}
+
+fn colors_in(letters: [u8]) -> List<Color?> { letters.filter(it => it != '-').map(color_for) }
+
+table letter_for(color: Color?) -> Ascii {
+  some(:red)  => 'r'
+  some(:gold) => 'g'
+  some(:blue) => 'b'
+  none        => 'x'
+}
+
+table color_for(letter: u8) -> Color? {
+  'r'  => :red
+  'g'  => :gold
+  'b'  => :blue
+  else => none
+}
