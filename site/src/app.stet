@@ -1,4 +1,5 @@
 import widgets/tabs
+import widgets/toasts
 import ./game
 import ./checklist { Checklist }
 import ./guide { Guide }
@@ -25,5 +26,6 @@ view Page() {
         <aside><Guide/><Checklist key={game.puzzle_id.name()}/></aside>
       </tabs.Panel>
     </main>
+    <toasts.ToastList/>
   </div>
 }

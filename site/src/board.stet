@@ -47,13 +47,28 @@ pub fn Board.resume(puzzle: Puzzle, saved: [Color?], notes: Set<Move>) -> Board 
     result.notes.is_empty()
   }
 
-  if saved.size != puzzle.givens.size { return Board(puzzle) }
-  for plate, given in puzzle.givens {
-    if given is not none and given != saved[plate] { return Board(puzzle) }
-  }
-
+  if not has_givens(puzzle, saved) { return Board(puzzle) }
   if not are_possible(puzzle, notes) { return Board { puzzle, plates: saved } }
   Board { puzzle, plates: saved, notes }
+}
+
+fn has_givens(puzzle: Puzzle, plates: [Color?]) -> Bool {
+  claim result == keeps(puzzle.givens, plates)
+
+  if plates.size != puzzle.givens.size { return false }
+  for plate, given in puzzle.givens {
+    if given is not none and given != plates[plate] { return false }
+  }
+
+  true
+}
+
+// Colors that don't belong to this puzzle are ignored, and cost the player none of their own.
+pub fn Board.recolor(edit self, plates: [Color?]) {
+  claim @plates == if keeps(@puzzle.givens, plates) { plates } else { old @plates }
+  claim identical(@notes, old @notes)
+
+  if has_givens(@puzzle, plates) { @plates = plates }
 }
 
 pub fn Board.is_given(self, plate: Int) -> Bool { @puzzle.givens[plate] is not none }

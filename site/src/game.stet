@@ -2,11 +2,13 @@
 import router
 import storage
 import extra/undo { History }
+import widgets/toasts
 import ./board { Board }
 import ./brushes { Brush }
 import ./generator { generate }
 import ./hints { Hint, follow, hint_for }
 import ./levels { Level }
+import ./links { after_link }
 import ./moves { Move }
 import ./progress { Progress, PuzzleId }
 import ./puzzles { Puzzle }
@@ -16,8 +18,7 @@ import ./standings { standing_of }
 live saved = storage.slot("progress", Progress {}, on.outside_change: catch_up())
 
 // A link to a puzzle takes the place of whichever was open last.
-pub var puzzle_id =
-  PuzzleId.parse(router.query("level"), router.query("herd")) else @saved.value.latest()
+pub var puzzle_id = linked_id() else @saved.value.latest()
 
 pub var board = saved_board(generate(@puzzle_id.level, @puzzle_id.number))
 var history = History<Board>.new()
@@ -49,13 +50,25 @@ pub live shown_standing = if @hint is none {
   none
 }
 
-// The address always names the open puzzle, so it can be sent to a friend as it is.
+fn linked_id() -> PuzzleId? { PuzzleId.parse(router.query("level"), router.query("herd")) }
+
+// The address always names the open puzzle, so it can be sent to a friend as it is. A link's colors
+// are taken from it first, since they'd give the player's work away.
 task remember_puzzle {
   restart on @puzzle_id
 
   id = @puzzle_id
+  if linked_id() == id and router.query("colors") is some(letters) { take_colors(letters) }
   router.replace("?level={id.level.name}&herd={id.number}")
   @saved.change(it => it.visit(id))
+}
+
+// Undo only reaches back past a link if that replaced colors of the player's own.
+fn take_colors(letters: Str) {
+  had_colors = @board.plates != @board.puzzle.givens
+  commit(after_link(@board, letters))
+  if not had_colors { @history.clear() }
+  if @can_undo { toasts.show("The link's colors replaced yours. Undo brings yours back.", duration: 10s) }
 }
 
 pub fn open_level(level: Level) {

@@ -1,5 +1,7 @@
 // A herd's colors as a link carries them, such as "bbrxxgx-xxxrrxrx-xxxbxxx-xxbxxrxx-xgxxbxx".
+import ./board { Board }
 import ./herd { Herd }
+import ./moves { keeps }
 import ./runs { Color }
 
 // Each plate is a letter, and there's a hyphen wherever the next plate is on another animal.
@@ -45,6 +47,27 @@ pub fn read_colors(herd: Herd, letters: Str) -> List<Color?>? {
   // Writing them out again shows up a stray letter, or a hyphen that's out of place.
   if plates.size != herd.plate_count() or write_colors(herd, plates) != letters { return none }
   some(plates)
+}
+
+// The board that a player has after opening a link to its herd.
+pub fn after_link(own: Board, letters: Str) -> Board {
+  spec herd = own.puzzle.herd
+
+  // It has the colors that the link was made from, whatever they are and whatever it had before.
+  claim every plates: List<Color?> {
+    if keeps(own.puzzle.givens, plates) and letters.bytes == spelling(herd, plates) {
+      result.plates == plates
+    }
+  }
+
+  // A link that couldn't have been copied from this herd costs the player no color, and no link
+  // costs them a note.
+  claim result.plates == own.plates or letters.bytes == spelling(herd, result.plates)
+  claim result.puzzle == own.puzzle and identical(result.notes, own.notes)
+
+  var board = own
+  if read_colors(own.puzzle.herd, letters) is some(plates) { board.recolor(plates) }
+  board
 }
 
 fn colors_in(letters: [u8]) -> List<Color?> { letters.filter(it => it != '-').map(color_for) }
