@@ -4,12 +4,12 @@ header, main { max-width: 84rem; margin-inline: auto; padding-inline: 1.5rem; }
 header {
   display: flex;
   align-items: start;
-  justify-content: space-between;
-  gap: 0.5rem 1rem;
+  gap: 0.5rem;
   height: calc(var(--sky-height) - 1rem);
   padding-top: 1rem;
 }
 
+hgroup { margin-inline-end: auto; }
 h1 { font-size: 2rem; line-height: 1.15; letter-spacing: -0.01em; }
 hgroup p { margin: 0; color: #f6e3d4; }
 .menu { display: flex; gap: 0.5rem; }
@@ -21,8 +21,16 @@ hgroup p { margin: 0; color: #f6e3d4; }
 /* In a flex column, the checklist's container query would only see its least height. */
 aside { display: grid; grid-template: auto 1fr / minmax(0, 1fr); min-height: var(--play-height); }
 
+/* Notices go in the sky, where they cover neither a hint nor the checklist. */
+@media (width >= 62rem) {
+  .page :global(.toasts) { --toasts-inset: 4rem auto auto calc(50vw - 11rem); }
+}
+
+/* Copy link stays beside the title, and the menu has a row of its own. */
 @media (width < 62rem) {
   header, main { max-width: 46rem; }
+  header { flex-wrap: wrap; align-content: start; align-items: center; }
+  .menu { flex-basis: 100%; justify-content: end; }
   .table { grid-template-columns: minmax(0, 1fr); gap: 0.625rem; }
   h1 { font-size: 1.6rem; line-height: 2.5rem; }
   hgroup p { display: none; }
@@ -30,8 +38,9 @@ aside { display: grid; grid-template: auto 1fr / minmax(0, 1fr); min-height: var
 }
 
 @media (width < 46rem) {
-  header { flex-direction: column; align-items: center; justify-content: start; padding-top: 0.625rem; }
+  header { justify-content: center; gap: 0.375rem 0.75rem; padding-top: 0.5rem; }
+  hgroup { margin-inline-end: 0; }
   header, main { padding-inline: 0.375rem; }
-  h1 { font-size: 1.45rem; line-height: 1.15; }
-  .menu { gap: 0.25rem; }
+  h1 { font-size: min(1.45rem, 5.4vw); line-height: 1.15; }
+  .menu { justify-content: center; gap: 0.25rem; }
 }

@@ -2,6 +2,7 @@ import widgets/tabs
 import widgets/toasts
 import ./game
 import ./checklist { Checklist }
+import ./copy_link { BrowserCopier, Copier, CopyLink }
 import ./guide { Guide }
 import ./help { Help }
 import ./keyboard
@@ -9,6 +10,8 @@ import ./meadow { Meadow }
 import ./picker { Picker }
 import ./scenery { Scenery }
 import ./toolbar { Toolbar }
+
+with Copier = BrowserCopier {}
 
 view Page() {
   <div class="page dark" on.keydown={keyboard.hear(event, keyboard.page_commands)}>
@@ -18,6 +21,7 @@ view Page() {
         <h1>"Every Flush Just Once"</h1>
         <p>"Color the herd so that every run of three appears exactly once."</p>
       </hgroup>
+      <CopyLink/>
       <div class="menu"><Picker/><Help/></div>
     </header>
     <main>

@@ -79,7 +79,9 @@ test "wherever the focus is, a held key does no more than a press, unless it wal
   key = keys[each(0..keys.size)]
   tab = open_tab("/")
   tab.click(css("[data-run='red-red-red']"))
-  tab.focus(css(each("#plate-2", "#offer-25", "[data-run='gold-gold-gold']", ".toolbar .primary")))
+  tab.focus(
+    css(each("#plate-2", "#offer-25", "[data-run='gold-gold-gold']", ".toolbar .primary", ".copy"))
+  )
 
   tab.key_down(key)
   pressed = appearance(tab)
