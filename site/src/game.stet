@@ -68,7 +68,9 @@ fn take_colors(letters: Str) {
   had_colors = @board.plates != @board.puzzle.givens
   commit(after_link(@board, letters))
   if not had_colors { @history.clear() }
-  if @can_undo { toasts.show("The link's colors replaced yours. Undo brings yours back.", duration: 10s) }
+  if @can_undo {
+    toasts.show("The link's colors replaced yours. Undo brings yours back.", duration: 10s)
+  }
 }
 
 pub fn open_level(level: Level) {

@@ -3,7 +3,7 @@
 import json
 import random { Rng }
 import test_tabs { BrowserTab, css, open_blank_tab, open_tab }
-import ./helpers { careless_play, states_of_play }
+import ./helpers { careless_play, states_of_play, write_plates }
 import ./herd { Pair }
 import ./page_helpers { press_plate }
 import ./runs { Color }
@@ -149,6 +149,8 @@ type Step =
   | flip_notes
   | color_key
   | ask_and_follow
+  | copy_link
+  | open_link
 
 // What one tab keeps to itself. `herd` is 0 or 1, since the tabs move between two herds.
 data Sitting {
@@ -166,6 +168,12 @@ fn with_crossed(before: Board, plate: Int, colors: [Color]) -> Board {
   var notes = before.notes.filter(note => not (note is :color_plate(own, _) and own == plate))
   for color in colors { notes.add(:color_plate(plate, color)) }
   Board.resume(before.puzzle, before.plates, notes)
+}
+
+// The link to a tab's herd, with this board's colors.
+fn link_to(tab: BrowserTab, shown: Board) -> Text {
+  letters = write_plates(shown.puzzle.herd, shown.plates).lower_ascii()
+  "{tab.address()}&colors={letters.replace(".", "x").replace(" ", "-")}"
 }
 
 // Takes a step on the page and in the model, and returns the board that the herd should now have.
@@ -262,6 +270,21 @@ fn take_step(edit sitting: Sitting, before: Board, step: Step, plate: Int, edit 
       tab.reload()
       sitting = Sitting { tab, herd: sitting.herd }
     }
+    :copy_link => {
+      tab.set_clipboard("")
+      tab.click("Copy link")
+      expect tab.copied() == "https://page.test{link_to(tab, before)}"
+    }
+    :open_link => {
+      colors: List<Color?> = [none, :red, :gold, :blue]
+      for _ in 0..rng.below(8) {
+        after.paint(rng.below(after.plates.size), colors[rng.below(4)])
+      }
+
+      tab.visit(link_to(tab, after))
+      sitting = Sitting { tab, herd: sitting.herd }
+      if before.plates == before.puzzle.givens { return after }
+    }
   }
 
   if after == before { return before }
@@ -273,6 +296,9 @@ fn take_step(edit sitting: Sitting, before: Board, step: Step, plate: Int, edit 
 
   after
 }
+
+// Links are mixed in by a test of their own.
+const linkless_steps = Step.all.filter(step => step is not :copy_link | :open_link)
 
 // Leaving a herd forgets its history, so those steps are drawn less often.
 const common_steps: List<Step> = [:press, :place_run, :ask, :ask, :follow, :follow, :undo, :redo]
@@ -286,7 +312,8 @@ test "two tabs that take turns agree with a plain model of saving, undo and hint
   take_turns(
     number,
     first,
-    Step.all.filter(step => step is not :flip_notes | :color_key | :ask_and_follow) + common_steps,
+    linkless_steps.filter(step => step is not :flip_notes | :color_key | :ask_and_follow)
+      + common_steps,
     none,
   )
 }
@@ -302,7 +329,15 @@ test "two tabs that take turns agree with that model when they make notes too" {
     :flip_notes, :flip_notes, :press, :color_key, :color_key, :color_key, :color_key, :erase,
     :place_run, :ask_and_follow,
   ]
-  take_turns(number, first, Step.all + common_steps + noting, blanks[..2])
+  take_turns(number, first, linkless_steps + common_steps + noting, blanks[..2])
+}
+
+test "two tabs that take turns agree with that model when they copy and open links too" {
+  set_time_limit(120s)
+  number = each(1..=3)
+  first = careless_play(u16(number), number)[10]
+  linking: List<Step> = [:copy_link, :copy_link, :open_link, :open_link, :flip_notes, :color_key]
+  take_turns(number, first, Step.all + common_steps + linking, none)
 }
 
 // The steps are on the `pressed` plates, or else on any.
