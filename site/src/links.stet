@@ -42,7 +42,15 @@ pub fn read_colors(herd: Herd, letters: Str) -> List<Color?>? {
       == (plates.size == herd.spots.size and letters.bytes == spelling(herd, plates))
   }
 
-  plates = colors_in(letters)
+  prove every plates: List<Color?> {
+    if plates.size == herd.spots.size {
+      spelling(herd, plates).filter(is_letter).map(color_for) == plates
+    }
+  } by {
+    spelling_reads_back(herd, plates)
+  }
+
+  plates = letters.bytes.filter(is_letter).map(color_for)
 
   // Writing them out again shows up a stray letter, or a hyphen that's out of place.
   if plates.size != herd.plate_count() or write_colors(herd, plates) != letters { return none }
@@ -70,7 +78,16 @@ pub fn after_link(own: Board, letters: Str) -> Board {
   board
 }
 
-fn colors_in(letters: [u8]) -> List<Color?> { letters.filter(it => it != '-').map(color_for) }
+// No two colorings are spelled alike, since the letters give back the plates.
+proof fn spelling_reads_back(herd: Herd, plates: [Color?]) {
+  claim if plates.size <= herd.spots.size {
+    spelling(herd, plates).filter(is_letter).map(color_for) == plates
+  }
+
+  if plates.size > 0 { spelling_reads_back(herd, plates[..plates.size - 1]) }
+}
+
+fn is_letter(byte: u8) -> Bool { byte != '-' }
 
 table letter_for(color: Color?) -> Ascii {
   some(:red)  => 'r'
