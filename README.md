@@ -80,7 +80,7 @@ These hold for every herd, every coloring and any notes. They're about the rules
 | A press with a brush changes its own plate's color or notes, never both, and nothing else. The notes change just as the rules above say, and no note stops a plate being painted. | brushes.stet |
 | Crossing out or restoring changes no color and no other note, and coloring changes no note. No plate has all three colors crossed out, and no given has any. | board.stet |
 | A saved game that fits its puzzle is picked up with all of its colors, whatever its notes are, and with its notes if they could have been made. Writing it to the browser and reading it back are only tested. | board.stet |
-| Painting a plate changes just that plate, and a run that the checklist offers gets colored in. No move, and no saved game, can change a given plate or the puzzle. | board.stet |
+| Painting a plate changes just that plate, and a run that the checklist offers gets colored in. No move, saved game or link can change a given plate or the puzzle. | board.stet |
 | The checklist calls a run placed if it appears once, and repeated if more often, and lists just those homes. For an unused run it lists just the homes where it could still go that no waking note rules out, and has a tag for just those and the ones that only its own notes took away. If there's no home, it blames the notes just when there would be one without them. No home is listed twice. | standings.stet |
 | Taking up one of the checklist's offers never lights up a herd on which nothing was lit. | moves.stet |
 | A player with no wrong plate is never told of a repeat, a broken pair or a run that the plates leave nowhere to go. If no waking note is wrong either, the checklist's entry for each run includes its true home. | board.stet, standings.stet |
@@ -91,12 +91,13 @@ These hold for every herd, every coloring and any notes. They're about the rules
 | No step that the rules allow has fewer reasons than the one that's hinted, and ties go in the order given above. | hints.stet, steps.stet |
 | Working out a hint ends, and neither that nor the checklist panics, unless the stack or memory runs out. | hints.stet, standings.stet |
 | No two herds are saved under one name, and recording a visit doesn't disturb saved colors, notes or another level's place. A herd's level and number are read back from a link as that herd. | progress.stet |
+| Colors are written for a link in the form given above, and are read back as just those colors. Nothing in another form is read. Opening colors that were written from a game of the same herd gives just that game's plates, whatever the player had before. Any others change no plate, and none change a note. Putting them in an address and taking them out again are only tested. | links.stet, board.stet |
 
 The proofs stop in three places. They don't show that making a puzzle ever ends, or that it doesn't panic. They don't cover putting a reason into words. And they don't cover the controls or game.stet, which decide which plate or run a press is for and whether a tag puts its run down or changes a note, pass the board to these functions, and have to put a hint away when the board changes.
 
 ## What's checked as it runs
 
-A draft is tried by the deductions before it becomes a puzzle, and a saved game is compared with its puzzle's givens before it's used. A new note, or a saved game's notes, are checked against the herd and for a plate's last color before they're kept. Any index or `require` that isn't proved is checked on each call.
+A draft is tried by the deductions before it becomes a puzzle, and a saved game or a link's colors are compared with the puzzle's givens before they're used. A link's colors are also written out again, and refused unless that gives the same letters. A new note, or a saved game's notes, are checked against the herd and for a plate's last color before they're kept. Any index or `require` that isn't proved is checked on each call.
 
 ## What's only tested
 
@@ -107,10 +108,12 @@ A draft is tried by the deductions before it becomes a puzzle, and a saved game 
 - That each level has the animals that it lists.
 - That the page draws the board's own marks, repeats, broken pairs, notes, tags and checklist. They're read back from games at each level, with and without mistakes and notes.
 - Saving, undo, the Notes switch, what a tag does, putting hints away and leaving a solved herd alone. Two tabs take turns, and are compared with a plain model after each step.
+- That Copy link copies the whole address and changes nothing in the game, and that opening a link saves its colors, clears them from the address and can be undone if it replaced any. Those are in the two tabs' model too. A browser that refuses to copy is played by a fake.
+- That Copy link fits windows from 340 wide, and that at 1366 by 768 its notice covers neither a hint nor the checklist. That the link to copy by hand starts out selected was only looked at.
 - That a game saved before there were notes opens with its colors.
 - That hints of five and seven sentences fit at 1366 by 768 with the whole checklist, and that their tags and numbers cover no mark's sign. A tag does hang in front of the top of a mark's line.
 - That the tags on the herd are for the run that was chosen, or else the one that's pointed at, over drawn mixes of mouse and keys.
-- That a held key does no more than a press, on a plate, a tag, a checklist entry and the Hint button.
+- That a held key does no more than a press, on a plate, a tag, a checklist entry, Hint and Copy link.
 - Everything else on the page: where things are drawn, which brush is used, the keys, and fitting a phone. The animations, and how legible notes are, were only looked at. What a screen reader says was only checked by its labels.
 
 ## The code
@@ -121,12 +124,12 @@ It's all in site/src, with each file's tests and styles beside it.
 |-|-|
 | The puzzle | runs, herd, rules, moves, covers, deductions, puzzles, levels, generator |
 | What a hint has to be, for the claims | steps, with lemmas in site/src/proofs |
-| A game of it | board, notes, brushes, standings, hints, progress |
+| A game of it | board, notes, brushes, standings, hints, progress, links |
 | Words and positions | wording, explanations, geometry |
 | State | game, keyboard |
 | The herd's picture | meadow, stegosaurus, plate, marks, spotlight, hint_pins, ripple |
-| The rest of the page | app, scenery, picker, toolbar, guide, hint_card, checklist, help |
+| The rest of the page | app, scenery, picker, toolbar, guide, hint_card, checklist, help, copy_link |
 
 A puzzle is made again from its level and number each time that it's opened. So a change to the generator or the deductions may change the puzzle behind a link or a saved game. After such a change, run `stet run slow/every_herd.stet`, which takes a few minutes. The generator judges a step by `Question.difficulty` and not by its sentences, so explanations are free to change, as long as the claim on each level's sentences still holds.
 
-The page uses Stet's look, icons, dialog, tabs, tooltips, shortcuts and undo. It has no toasts, since its messages have to stay beside the herd while the player thinks about them.
+The page uses Stet's look, icons, dialog, tabs, tooltips, shortcuts, toasts and undo. Toasts are only for links, since the other messages have to stay beside the herd while the player thinks about them.
