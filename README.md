@@ -68,21 +68,22 @@ The ticket for links with colors doesn't settle these. The rules under Links giv
 
 ## What's proved
 
-These hold for every herd, every coloring and any notes. They're about the rules' functions, and not about what's drawn. No claim assumes that another of the program's functions returns.
+These hold for every herd, every coloring and any notes. They're about what the rules work out, and not about what's drawn or what the browser keeps. A home is a place for a run, and a reason is one sentence of a hint.
 
 | Rule | Where |
 |-|-|
 | Each animal has just its own plates, numbered from head to tail. The homes are just the sets of three plates in a row on one animal, and the pairs are just the plates that stand side by side. | herd.stet |
 | A herd counts as solved just when every plate is colored, all 27 runs appear once each, and pairs match where they're marked and nowhere else. | rules.stet, board.stet |
-| Every puzzle has exactly one solution. A draft only becomes a puzzle if its answer can be deduced from its givens. | puzzles.stet |
+| Every puzzle has exactly one solution. It can be deduced from the givens, without guessing. | puzzles.stet |
 | Easy, Medium and Hard herds can be solved by steps of at most two, four and seven sentences. That the hints from the start keep within that is only tested. Nothing says that a herd needs such long steps. | generator.stet |
-| The board reports every repeat and every broken pair, and no others. Like being solved, those go by the plates alone. | board.stet |
-| A press with a brush changes its own plate's color or notes, never both, and nothing else. The notes change just as the rules above say, and no note stops a plate being painted. | brushes.stet |
-| Crossing out or restoring changes no color and no other note, and coloring changes no note. No plate has all three colors crossed out, and no given has any. | board.stet |
-| A saved game that fits its puzzle is picked up with all of its colors, whatever its notes are, and with its notes if they could have been made. Writing it to the browser and reading it back are only tested. | board.stet |
+| Every repeat and every broken pair is reported, and no others. Notes make no difference to those, or to being solved. | board.stet |
+| A press with a brush changes its own plate's color or notes, never both, and nothing else. The notes change just as the rules above say, and no note stops a plate being painted. Which color the press gives it is only tested. | brushes.stet |
+| Crossing out or restoring changes no color and no other note, and coloring changes no note. No plate has all three colors crossed out, and no given has any. That pressing a tag crosses out or restores just its own home is only tested. | board.stet |
+| A saved game that fits its puzzle is picked up with all of its colors, whatever its notes are, and with its notes if they could have been made. | board.stet |
 | Painting a plate changes just that plate, and a run that the checklist offers gets colored in. No move, saved game or link can change a given plate or the puzzle. | board.stet |
-| The checklist calls a run placed if it appears once, and repeated if more often, and lists just those homes. For an unused run it lists just the homes where it could still go that no waking note rules out, and has a tag for just those and the ones that only its own notes took away. If there's no home, it blames the notes just when there would be one without them. No home is listed twice. | standings.stet |
-| Taking up one of the checklist's offers never lights up a herd on which nothing was lit. | moves.stet |
+| The checklist calls a run placed if it appears once, and repeated if more often, and lists just those homes. No home is listed twice. | standings.stet |
+| An unused run lists just the homes where it could still go, less those that waking notes rule out. Each has a tag, and so does a crossed-out home that would otherwise be listed. If it has no home, the notes are blamed just when there would be one without them. | standings.stet |
+| Putting a run in a home that the checklist offers never lights up a herd on which nothing was lit. | moves.stet |
 | A player with no wrong plate is never told of a repeat, a broken pair or a run that the plates leave nowhere to go. If no waking note is wrong either, the checklist's entry for each run includes its true home. | board.stet, standings.stet |
 | There's always a hint until the herd is solved, whichever plates were colored first. | puzzles.stet, hints.stet |
 | A hint reports wrong plates just when there are some, and lists just those. Failing those, it reports wrong notes just when there are some, and lists just those. Any other hint is the step that the plates alone give, and agrees with the solution. Following a hint changes something, leaves no plate wrong, loses none that was right, and removes just the notes that it pointed out. | hints.stet |
@@ -90,10 +91,15 @@ These hold for every herd, every coloring and any notes. They're about the rules
 | A plate takes one reason if a mark settles it, and otherwise two. No smaller set of true reasons rules out all of a run's other homes. | deductions.stet, covers.stet |
 | No step that the rules allow has fewer reasons than the one that's hinted, and ties go in the order given above. | hints.stet, steps.stet |
 | Working out a hint ends, and neither that nor the checklist panics, unless the stack or memory runs out. | hints.stet, standings.stet |
-| No two herds are saved under one name, and recording a visit doesn't disturb saved colors, notes or another level's place. A herd's level and number are read back from a link as that herd. | progress.stet |
-| Colors are written for a link in the form given above, and are read back as just those colors. Nothing in another form is read. Opening colors that were written from a game of the same herd gives just that game's plates, whatever the player had before. Any others change no plate, and none change a note. Putting them in an address and taking them out again are only tested. | links.stet, board.stet |
+| No two herds are saved under one name. Recording which herd is open changes no colors, notes or other level's place in that tab's copy of what's saved. A herd's level and number are read back from a link as that herd. | progress.stet |
+| Colors are written for a link in the form given above, and are read back as just those colors. Nothing in another form is read. Colors that were copied from the same herd give just the plates that were copied, whatever the player had before. Any other colors change no plate, and no link changes a note. Putting colors in an address and taking them out again are only tested. | links.stet, board.stet |
 
-The proofs stop in three places. They don't show that making a puzzle ever ends, or that it doesn't panic. They don't cover putting a reason into words. And they don't cover the controls or game.stet, which decide which plate or run a press is for and whether a tag puts its run down or changes a note, pass the board to these functions, and have to put a hint away when the board changes.
+The proofs don't cover these:
+
+- **That colors and notes stay saved.** Writing them to the browser and reading them back are only tested, with tabs that take turns. Today, a tab that's loading can wipe out what another tab saves at that moment, as REVIEWS.md shows.
+- **The controls, and game.stet.** They decide which plate or run a press is for, and whether a tag puts its run down or changes a note. They also undo steps, and put a hint away when the board changes.
+- **The words of a hint.**
+- **That making a puzzle ends,** and doesn't panic.
 
 ## What's checked as it runs
 
