@@ -2,8 +2,8 @@ import test_tabs { css, open_tab }
 import ./generator { generate }
 import ./helpers { careless_play, read_plates, write_plates }
 import ./page_helpers {
-  cross_out, drawn_color, drawn_notes, first_answer, first_givens, guide, homes_with, paint,
-  shows_plates,
+  begin_first_herd, cross_out, drawn_color, drawn_notes, easy_link, first_answer, first_givens,
+  first_herd, guide, homes_with, link_question, paint, shows_begun, shows_plates,
 }
 
 const first_with_a_red = "bbrxxgx-xxxrrxrx-xxxbxxx-xxbxxrxx-xgxxbxx"
@@ -43,7 +43,6 @@ test "colors in any other form aren't read" {
   expect read_colors(generate(:easy, 1).herd, letters) is none
 }
 
-const first_herd = "/?level=easy&herd=1"
 const first_solved = "bbrgggb-bggrrgrg-gbgbbbg-grbrrrbb-rgbrbgr"
 const with_a_red = "BBR..G. ...RR.R. ...B... ..B..R.. .G..B.."
 const with_a_gold = "BB.G.G. ...RR.R. ...B... ..B..R.. .G..B.."
@@ -123,6 +122,56 @@ test "a link replaces the player's own colors and says so, and one undo brings t
   expect shows_plates(tab, own) and tab.is_disabled("Undo")
   tab.reload()
   expect shows_plates(tab, own)
+}
+
+test "a link asks before it replaces the player's colors, and only a yes does that" with test_tabs {
+  first = open_tab("/")
+  begin_first_herd(first)
+  unanswered = open_tab(easy_link)
+  expect shows_begun(first) and shows_begun(unanswered) and unanswered.is_visible(link_question)
+  unanswered.close()
+  expect shows_begun(first) and first.is_enabled("Undo")
+  first.reload()
+  expect shows_begun(first)
+
+  second = open_tab(easy_link)
+  second.click("Keep mine")
+  expect not second.is_visible(link_question) and second.address() == first_herd
+  expect shows_begun(first) and shows_begun(second) and second.is_disabled("Undo")
+
+  second.visit(easy_link)
+  second.click("Use the link's")
+  expect not second.is_visible(link_question)
+  for tab in [first, second] {
+    expect shows_plates(tab, with_a_red) and drawn_notes(tab, 6) == [:red]
+  }
+
+  second.click("Undo")
+  expect shows_begun(first) and shows_begun(second) and second.is_disabled("Undo")
+}
+
+test "a link only asks if it would change or blank a color of the player's own" with test_tabs {
+  others = "xxxrrxrx-xxxbxxx-xxbxxrxx-xgxxbxx"
+  tab = open_tab("/")
+  paint(tab, with_a_red)
+  tab.visit(easy_link)
+  expect not tab.is_visible(link_question) and tab.is_disabled("Undo")
+
+  tab.visit("{first_herd}&colors=bbrgxgx-{others}")
+  expect not tab.is_visible(link_question) and tab.count(css(".toast")) == 0
+  expect shows_plates(tab, "BBRG.G. ...RR.R. ...B... ..B..R.. .G..B..")
+  tab.click("Undo")
+  expect shows_plates(tab, with_a_red) and tab.is_disabled("Undo")
+
+  tab.visit("{first_herd}&colors=bbbxxgx-{others}")
+  expect tab.is_visible(link_question)
+  tab.click("Keep mine")
+
+  paint(tab, first_answer)
+  tab.visit("{first_herd}&colors=bbxxxgx-{others}")
+  expect tab.is_visible(link_question)
+  tab.press("escape")
+  expect not tab.is_visible(link_question) and guide(tab)[0] == "Every flush, just once!"
 }
 
 test "a link to the colors that the player has already leaves nothing to undo" with test_tabs {

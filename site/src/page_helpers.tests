@@ -68,3 +68,22 @@ pub fn counts_that_changed(tab: BrowserTab, before: [Text]) -> List<Text> {
 }
 
 pub fn guide(tab: BrowserTab) -> List<Text> { tab.texts(css(".guide h2, .guide p, .guide li")) }
+
+pub const first_herd = "/?level=easy&herd=1"
+pub const easy_link = "/?level=easy&herd=1&colors=bbrxxgx-xxxrrxrx-xxxbxxx-xxbxxrxx-xgxxbxx"
+pub const hard_link = "/?level=hard&herd=6&colors=xxxxgxgxxrx-xrgxbxgxxrx-xrxxbggrxrx"
+pub const link_question = "Replace your colors with the link's?"
+
+// The first herd once it has been begun. Red is crossed out on plate 6 too.
+pub const begun = "BB.GGG. ...RR.R. ...B... ..B..R.. .G..B.."
+
+pub fn begin_first_herd(tab: BrowserTab) {
+  paint(tab, begun)
+  tab.click("Notes")
+  cross_out(tab, 6, [:red])
+  tab.click("Notes")
+}
+
+pub fn shows_begun(tab: BrowserTab) -> Bool {
+  shows_plates(tab, begun) and drawn_notes(tab, 6) == [:red]
+}
