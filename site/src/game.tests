@@ -5,7 +5,7 @@ import random { Rng }
 import test_tabs { BrowserTab, css, open_blank_tab, open_tab }
 import ./helpers { careless_play, states_of_play, write_plates }
 import ./herd { Pair }
-import ./page_helpers { press_plate }
+import ./page_helpers { link_question, press_plate }
 import ./runs { Color }
 
 with test_tabs
@@ -284,6 +284,24 @@ fn take_step(edit sitting: Sitting, before: Board, step: Step, plate: Int, edit 
       tab.visit(link_to(tab, after))
       sitting = Sitting { tab, herd: sitting.herd }
       if before.plates == before.puzzle.givens { return after }
+
+      // No color of the player's goes unless they say so, whatever else they do next.
+      if any at, own in before.plates { own is not none and after.plates[at] != own } {
+        expect tab.is_visible(link_question) and shows_board(tab, before)
+        match rng.below(7) {
+          0 => tab.click("Keep mine")
+          1 => tab.press("escape")
+          2 => tab.reload()
+          3 => tab.visit(tab.address())
+          else => {
+            tab.click("Use the link's")
+            sitting.past.push(before)
+            return after
+          }
+        }
+
+        return before
+      }
     }
   }
 
@@ -373,6 +391,7 @@ fn take_turns(number: Int, first: Board, steps: [Step], pressed: [Int]?) {
       expect shows_board(tab, expected)
       expect tab.is_visible("Every flush, just once!") == expected.is_solved()
       expect tab.count(css(".hint")) == Int(sitting.has_hint)
+      expect not tab.is_visible(link_question)
       expect tab.is_disabled("Undo") == sitting.past.is_empty()
       expect tab.attribute(css(".notes"), "aria-checked") == "{sitting.is_noting}"
       expect tab.is_disabled("Redo") == sitting.future.is_empty()
