@@ -9,14 +9,6 @@ It's written in Stet, whose pages are experimental, and it has only been tried i
     stet prove          # proves the claims
     stet release        # writes the site to site/dist
 
-## Open questions
-
-The ticket for links with colors doesn't settle these. The rules under Links give today's answers.
-
-- **Should a link ask before it replaces the player's own colors on that herd?** It doesn't ask, but says so, and Undo brings them back. Like any undo, that's lost on a reload or on leaving the herd.
-- **Should it clear their notes too?** They're kept, since a link has none to put in their place.
-- **What if its colors are in the right form, but change or blank a given?** They're all ignored, since they weren't copied from that herd.
-
 ## How to play
 
 - **Press a plate** to cycle its color, or pick a brush first. A right click erases. Plates with a white rim are given.
@@ -40,7 +32,7 @@ The ticket for links with colors doesn't settle these. The rules under Links giv
 - Easy herds have 6 to 18 givens, Medium 4 to 16 and Hard 5 to 11. They stay as they are, so that a link always opens the same herd.
 - A solved herd ignores presses, until it's started over or the last step is undone.
 - Start over doesn't ask first. It can be undone like any other step.
-- Undo goes back no further than when the herd was opened, or last changed in another tab. The one exception is a link that replaced the player's colors, below.
+- Undo goes back no further than when the herd was opened, or last changed in another tab. The one exception is a link's colors, below.
 - A link moves the player's place at its level. The herd that they were on keeps its colors and notes.
 - A link that names no herd opens the one that was open last. If what's saved can't be read, every herd starts afresh.
 
@@ -63,7 +55,9 @@ The ticket for links with colors doesn't settle these. The rules under Links giv
 - Copy link copies the page's whole address, with `&colors=` and the plates at the end. Each plate is r, g or b, or x if it's blank. The animals go from the top, each from head to tail, with a hyphen between them. Wrong plates go as they are, and notes don't go.
 - The page then says "Link copied". If the browser refuses, it shows the link, selected, to be copied by hand. Copying works on a solved herd too, and changes no plate, note, hint or step for undo.
 - Opening such a link shows its herd with its colors, which are saved and reach other tabs like any others. The address goes back to naming just the level and herd.
-- The link's colors replace any that the player had on that herd, even if it was solved. The page then says so, and one undo brings theirs back. If they had colored nothing there, or had just the same colors, there's nothing to undo. Their notes stay.
+- A link that would change or blank any of the player's own colors asks first, and shows theirs meanwhile. Only "Use the link's" replaces them, even on a solved herd. "Keep mine", Escape, a reload, leaving the herd and closing the tab all keep theirs, and the link then has to be opened again. The rest of the page waits for the answer.
+- A link that keeps all of their colors opens without asking.
+- Either way, taking a link's colors is one step for undo, and the player's notes stay. If they had colored nothing there, or had just the same colors, there's nothing to undo.
 - Colors are ignored if they aren't in just that form for the herd's level, if they change or blank a given, or if the link names no herd. The link then does what it would without them, so what's saved is left alone.
 
 ## What's proved

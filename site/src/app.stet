@@ -6,6 +6,7 @@ import ./copy_link { BrowserCopier, Copier, CopyLink }
 import ./guide { Guide }
 import ./help { Help }
 import ./keyboard
+import ./link_question { LinkQuestion }
 import ./meadow { Meadow }
 import ./picker { Picker }
 import ./scenery { Scenery }
@@ -30,6 +31,7 @@ view Page() {
         <aside><Guide/><Checklist key={game.puzzle_id.name()}/></aside>
       </tabs.Panel>
     </main>
+    <LinkQuestion/>
     <toasts.ToastList/>
   </div>
 }

@@ -47,17 +47,17 @@ pub fn Board.resume(puzzle: Puzzle, saved: [Color?], notes: Set<Move>) -> Board 
     result.notes.is_empty()
   }
 
-  if not has_givens(puzzle, saved) { return Board(puzzle) }
+  if not keeps_colors(puzzle.givens, saved) { return Board(puzzle) }
   if not are_possible(puzzle, notes) { return Board { puzzle, plates: saved } }
   Board { puzzle, plates: saved, notes }
 }
 
-fn has_givens(puzzle: Puzzle, plates: [Color?]) -> Bool {
-  claim result == keeps(puzzle.givens, plates)
+pub fn keeps_colors(before: [Color?], after: [Color?]) -> Bool {
+  claim result == keeps(before, after)
 
-  if plates.size != puzzle.givens.size { return false }
-  for plate, given in puzzle.givens {
-    if given is not none and given != plates[plate] { return false }
+  if after.size != before.size { return false }
+  for plate, color in before {
+    if color is not none and color != after[plate] { return false }
   }
 
   true
@@ -68,7 +68,7 @@ pub fn Board.recolor(edit self, plates: [Color?]) {
   claim @plates == if keeps(@puzzle.givens, plates) { plates } else { old @plates }
   claim identical(@notes, old @notes)
 
-  if has_givens(@puzzle, plates) { @plates = plates }
+  if keeps_colors(@puzzle.givens, plates) { @plates = plates }
 }
 
 pub fn Board.is_given(self, plate: Int) -> Bool { @puzzle.givens[plate] is not none }

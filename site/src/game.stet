@@ -2,13 +2,12 @@
 import router
 import storage
 import extra/undo { History }
-import widgets/toasts
 import ./board { Board }
 import ./brushes { Brush }
 import ./generator { generate }
 import ./hints { Hint, follow, hint_for }
 import ./levels { Level }
-import ./links { after_link }
+import ./links { after_link, must_ask }
 import ./moves { Move }
 import ./progress { Progress, PuzzleId }
 import ./puzzles { Puzzle }
@@ -32,6 +31,10 @@ var previewed_run: Run? = none
 // A hint lasts until the board changes.
 pub var hint: Hint? = none
 
+// A link's colors, while the player is being asked whether they should replace their own.
+var offered_colors: Text? = none
+
+pub live is_asking = @offered_colors is not none
 pub live can_undo = @history.can_undo()
 pub live can_redo = @history.can_redo()
 pub live can_start_over = @board != Board(@board.puzzle)
@@ -58,19 +61,26 @@ task remember_puzzle {
   restart on @puzzle_id
 
   id = @puzzle_id
-  if linked_id() == id and router.query("colors") is some(letters) { take_colors(letters) }
+  if linked_id() == id and router.query("colors") is some(letters) { offer_colors(letters) }
   router.replace("?level={id.level.name}&herd={id.number}")
   @saved.change(it => it.visit(id))
 }
 
-// Undo only reaches back past a link if that replaced colors of the player's own.
+fn offer_colors(letters: Str) {
+  if must_ask(@board, letters) { @offered_colors = letters } else { take_colors(letters) }
+}
+
+pub fn keep_own_colors() { @offered_colors = none }
+
+pub fn use_offered_colors() {
+  if @offered_colors.take() is some(letters) { take_colors(letters) }
+}
+
+// Undo only reaches back past a link if the player had colors of their own.
 fn take_colors(letters: Str) {
   had_colors = @board.plates != @board.puzzle.givens
   commit(after_link(@board, letters))
   if not had_colors { @history.clear() }
-  if @can_undo {
-    toasts.show("The link's colors replaced yours. Undo brings yours back.", duration: 10s)
-  }
 }
 
 pub fn open_level(level: Level) {

@@ -1,5 +1,5 @@
 // A herd's colors as a link carries them, such as "bbrxxgx-xxxrrxrx-xxxbxxx-xxbxxrxx-xgxxbxx".
-import ./board { Board }
+import ./board { Board, keeps_colors }
 import ./herd { Herd }
 import ./moves { keeps }
 import ./runs { Color }
@@ -57,7 +57,7 @@ pub fn read_colors(herd: Herd, letters: Str) -> List<Color?>? {
   some(plates)
 }
 
-// The board that a player has after opening a link to its herd.
+// The board that a player has after taking the colors of a link to its herd.
 pub fn after_link(own: Board, letters: Str) -> Board {
   spec herd = own.puzzle.herd
 
@@ -76,6 +76,17 @@ pub fn after_link(own: Board, letters: Str) -> Board {
   var board = own
   if read_colors(own.puzzle.herd, letters) is some(plates) { board.recolor(plates) }
   board
+}
+
+// A link has to ask just when taking its colors would change or blank one of the player's own.
+pub fn must_ask(own: Board, letters: Str) -> Bool {
+  claim result == any plate, color in own.plates {
+    not own.is_given(plate)
+      and color is not none
+      and after_link(own, letters).plates[plate] != color
+  }
+
+  not keeps_colors(own.plates, after_link(own, letters).plates)
 }
 
 // No two colorings are spelled alike, since the letters give back the plates.

@@ -1,4 +1,4 @@
-import test_tabs { css, open_tab }
+import test_tabs { css, open_tab, wait }
 import ./generator { generate }
 import ./helpers { careless_play, read_plates, write_plates }
 import ./page_helpers {
@@ -46,7 +46,6 @@ test "colors in any other form aren't read" {
 const first_solved = "bbrgggb-bggrrgrg-gbgbbbg-grbrrrbb-rgbrbgr"
 const with_a_red = "BBR..G. ...RR.R. ...B... ..B..R.. .G..B.."
 const with_a_gold = "BB.G.G. ...RR.R. ...B... ..B..R.. .G..B.."
-const replaced_notice = "The link's colors replaced yours. Undo brings yours back."
 
 test "a link's colors are shown and saved as the player's own, and leave the address"
     with test_tabs {
@@ -54,7 +53,7 @@ test "a link's colors are shown and saved as the player's own, and leave the add
   expect shows_plates(tab, with_a_red) and tab.count(css("#plate-2 .given")) == 0
   expect tab.count(css(".note")) == 0 and tab.is_visible("1 of 27 placed")
   expect tab.address() == first_herd
-  expect tab.is_disabled("Undo") and not tab.is_visible(replaced_notice)
+  expect tab.is_disabled("Undo") and not tab.is_visible(link_question)
 
   tab.reload()
   expect shows_plates(tab, with_a_red)
@@ -107,16 +106,17 @@ test "colors that weren't copied from the link's herd are ignored, and what's sa
   paint(tab, with_a_gold)
   tab.visit(link)
   expect shows_plates(tab, with_a_gold) and tab.address() == first_herd
-  expect tab.is_disabled("Undo") and not tab.is_visible(replaced_notice)
+  expect tab.is_disabled("Undo") and not tab.is_visible(link_question)
 }
 
-test "a link replaces the player's own colors and says so, and one undo brings them back"
+test "once the player says so, a link replaces their colors, and one undo brings them back"
     with test_tabs {
   own = each(with_a_gold, first_answer)
   tab = open_tab("/")
   paint(tab, own)
   tab.visit("{first_herd}&colors={first_with_a_red}")
-  expect shows_plates(tab, with_a_red) and tab.is_visible(replaced_notice)
+  tab.click("Use the link's")
+  expect shows_plates(tab, with_a_red) and tab.count(css(".toast")) == 0
 
   tab.click("Undo")
   expect shows_plates(tab, own) and tab.is_disabled("Undo")
@@ -174,12 +174,49 @@ test "a link only asks if it would change or blank a color of the player's own" 
   expect not tab.is_visible(link_question) and guide(tab)[0] == "Every flush, just once!"
 }
 
+test "a yes replaces whatever another tab has done meanwhile, as one step that keeps its notes"
+    with test_tabs {
+  first = open_tab("/")
+  paint(first, with_a_gold)
+  second = open_tab(easy_link)
+  begin_first_herd(first)
+  expect shows_begun(second)
+  second.click("Use the link's")
+  expect shows_plates(first, with_a_red) and drawn_notes(first, 6) == [:red]
+  second.click("Undo")
+  expect shows_begun(first)
+}
+
+test "the game's keys do nothing behind the question, and Enter keeps the player's colors"
+    with test_tabs {
+  tab = open_tab("/")
+  begin_first_herd(tab)
+  tab.visit(easy_link)
+  for key in ["h", "f", "enter"] { tab.press(key) }
+  expect shows_begun(tab) and not tab.is_visible(link_question)
+}
+
+test "the question and its buttons are in view, and cover none of the player's colors"
+    with test_tabs {
+  (width, height) = each((1366, 768), (992, 768), (740, 800), (360, 640))
+  tab = open_tab("/")
+  tab.resize(width, height)
+  begin_first_herd(tab)
+  tab.visit(easy_link)
+  wait(1s)
+  boxes = tab.bounding_boxes(css(".question, .question h2, .question button"))
+  expect boxes.size == 4
+  expect boxes.all(box => 0.0 <= box.y and box.y + box.height <= F64(height))
+  expect boxes.all(box => 0.0 <= box.x and box.x + box.width <= F64(width))
+  expect not tab.bounding_boxes(css(".plate .shape")).any(plate => plate.overlaps(boxes[0]))
+}
+
 test "a link to the colors that the player has already leaves nothing to undo" with test_tabs {
   tab = open_tab("/")
   paint(tab, with_a_red)
   tab.visit("{first_herd}&colors={first_with_a_red}")
   expect shows_plates(tab, with_a_red)
-  expect tab.is_disabled("Undo") and not tab.is_visible(replaced_notice)
+  expect tab.is_disabled("Undo") and not tab.is_visible(link_question)
 }
 
 test "a link keeps the player's notes, and their other herds" with test_tabs {
@@ -204,6 +241,7 @@ test "a link's colors reach a tab that's on the same herd, and so does undoing t
   paint(first, with_a_gold)
   first.click("Hint")
   second = open_tab("{first_herd}&colors={first_with_a_red}")
+  second.click("Use the link's")
   expect shows_plates(first, with_a_red) and first.count(css(".hint")) == 0
   second.click("Undo")
   expect shows_plates(first, with_a_gold)
