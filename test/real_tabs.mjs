@@ -1,0 +1,79 @@
+#!/usr/bin/env node
+// Plays the built site in Chromium, for what a page test can't stage, such as a page that the
+// browser loads ahead of time. Run it with `stet test --scripts`.
+import assert from "node:assert/strict"
+import { Browser, serve, sleep, until } from "./support/chromium.mjs"
+
+const firstHerd = "/?level=easy&herd=1"
+const sixthHardHerd = "/?level=hard&herd=6"
+const easyColors = "bbrxxgx-xxxrrxrx-xxxbxxx-xxbxxrxx-xgxxbxx"
+const hardColors = "xxxxgxgxxrx-xrgxbxgxxrx-xrxxbggrxrx"
+const easyLink = `${firstHerd}&colors=${easyColors}`
+const hardLink = `${sixthHardHerd}&colors=${hardColors}`
+
+// The plates' colors as a link has them, but with no hyphens.
+const readPlates = `[...document.querySelectorAll(".plate .shape")]
+  .map(({ dataset }) => dataset.color == "blank" ? "x" : dataset.color[0]).join("")`
+
+const firstAnimal = async tab => (await tab.run(readPlates)).slice(0, 7)
+const shows = async (tab, colors) => await tab.run(readPlates) == colors.replaceAll("-", "")
+
+async function paint(tab, color, ...plates) {
+  await tab.click(`[aria-label="Paint ${color}"]`)
+  for (const plate of plates) await tab.click(`#plate-${plate}`)
+}
+
+// Has the browser run a link out of sight, and returns the tab that it's waiting behind.
+async function prerender(browser, link) {
+  const before = site.prerendered.length
+  const tab = await browser.open(`/prerender?${encodeURIComponent(link)}`, "a")
+  await until("the link is prerendered", () => site.prerendered.length > before)
+  await sleep(1500)
+  return tab
+}
+
+const cases = {
+  async "a link that's only prerendered changes no color, and not the player's place"(browser) {
+    const first = await browser.open(firstHerd)
+    await paint(first, "gold", 3, 4)
+    for (const link of [easyLink, hardLink]) await (await prerender(browser, link)).close()
+    assert.equal(await firstAnimal(first), "bbxgggx")
+
+    const later = await browser.open("/")
+    assert.equal(await later.address(), firstHerd)
+    await later.visit(sixthHardHerd)
+    assert.equal((await later.run(readPlates)).replaceAll("x", "").length, 8)
+  },
+
+  async "a prerendered link that's followed goes by what's saved by then"(browser) {
+    const first = await browser.open(firstHerd)
+    const second = await prerender(browser, easyLink)
+    await paint(first, "gold", 3, 4)
+    await second.follow("a")
+    assert.ok(await second.run(`performance.getEntriesByType("navigation")[0].activationStart > 0`))
+    await until("it asks", () => second.has(".question"))
+    assert.equal(await firstAnimal(second), "bbxgggx")
+    await second.pressEscape()
+    await until("the question goes", async () => !await second.has(".question"))
+
+    const third = await prerender(browser, hardLink)
+    await third.follow("a")
+    await until("it shows the link's colors", () => shows(third, hardColors))
+  },
+}
+
+const site = await serve(process.env.SITE)
+for (const [title, play] of Object.entries(cases)) {
+  const browser = new Browser(site.origin)
+  try {
+    await play(browser)
+    console.log(`ok: ${title}`)
+  } catch (error) {
+    console.log(`failed: ${title}\n${error.stack}`)
+    process.exitCode = 1
+  } finally {
+    await browser.close()
+  }
+}
+
+site.close()
