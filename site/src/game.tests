@@ -2,10 +2,11 @@
 // them.
 import json
 import random { Rng }
-import test_tabs { BrowserTab, css, open_blank_tab, open_tab }
+import test_tabs { BrowserTab, css, open_blank_tab, open_tab, wait }
 import ./helpers { careless_play, states_of_play, write_plates }
 import ./herd { Pair }
-import ./page_helpers { link_question, press_plate }
+import ./links { write_colors }
+import ./page_helpers { hard_link, link_question, press_plate, saved_texts }
 import ./runs { Color }
 
 with test_tabs
@@ -13,11 +14,11 @@ with test_tabs
 // The helpers pick the level by the number.
 fn id_of(number: Int) -> PuzzleId { PuzzleId { level: Level.all[number % 3], number } }
 
-fn open_saved_game(id: PuzzleId, played: Board) -> BrowserTab {
+fn open_saved_game(id: PuzzleId, played: Board, browser: Str = "tab") -> BrowserTab {
   var progress = Progress { recent: [id] }
   progress.plates[id.name()] = played.plates
   progress.notes[id.name()] = played.notes
-  tab = open_blank_tab()
+  tab = open_blank_tab(browser: browser)
   tab.store(:local, "progress", json.encode(progress))
   tab.visit("/")
   tab
@@ -356,6 +357,40 @@ test "two tabs that take turns agree with that model when they copy and open lin
   first = careless_play(u16(number), number)[10]
   linking: List<Step> = [:copy_link, :copy_link, :open_link, :open_link, :flip_notes, :color_key]
   take_turns(number, first, Step.all + common_steps + linking, none)
+}
+
+test "a tab saves nothing until it's seen, and then does what it would if it were opened just then" {
+  set_time_limit(120s)
+  number = each(1..=3)
+  states = careless_play(u16(number), number)
+  (id, played) = (id_of(number), states[5])
+  plain = "/?level={id.level.name}&herd={number}"
+  address = each(
+    "/",
+    plain,
+    "/?level=hard&herd=9",
+    hard_link,
+    "{plain}&colors={write_colors(played.puzzle.herd, played.plates)}",
+    "{plain}&colors={write_colors(played.puzzle.herd, states[15].plates)}",
+  )
+
+  // The same happens in two browsers, except that one loads the address ahead of time.
+  (first, twin) = (open_saved_game(id, played), open_saved_game(id, played, browser: "twin"))
+  before = saved_texts(first)
+  ahead = open_blank_tab()
+  ahead.hide()
+  ahead.visit(address)
+  wait(1m)
+  expect saved_texts(first) == before
+
+  for tab in [first, twin] {
+    tab.press_in(css("#plate-{played.plates.find(none) else panic("a plate is blank")}"), "g")
+    tab.click("Following herd")
+  }
+
+  ahead.show()
+  expect ahead.screen() == open_tab(address, browser: "twin").screen()
+  expect saved_texts(first) == saved_texts(twin)
 }
 
 // The steps are on the `pressed` plates, or else on any.

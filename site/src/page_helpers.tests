@@ -87,3 +87,8 @@ pub fn begin_first_herd(tab: BrowserTab) {
 pub fn shows_begun(tab: BrowserTab) -> Bool {
   shows_plates(tab, begun) and drawn_notes(tab, 6) == [:red]
 }
+
+// All that the page has saved, however it's laid out.
+pub fn saved_texts(tab: BrowserTab) -> Map<Text, Text> {
+  Map.of(tab.stored_keys(:local), key => (key, tab.stored(:local, key) else panic("it's listed")))
+}
