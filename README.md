@@ -58,6 +58,7 @@ It's written in Stet, whose pages are experimental, and it has only been tried i
 - A link that would change or blank any of the player's own colors asks first, and shows theirs meanwhile. Only "Use the link's" replaces them, even on a solved herd. "Keep mine", Escape, a reload, leaving the herd and closing the tab all keep theirs, and the link then has to be opened again. The rest of the page waits for the answer.
 - A link that keeps all of their colors opens without asking.
 - Either way, taking a link's colors is one step for undo, and the player's notes stay. If they had colored nothing there, or had just the same colors, there's nothing to undo.
+- A page that's loaded out of sight, whether ahead of time or in a background tab, saves nothing until it's first seen, not even the player's place. It then goes by what's saved at that moment.
 - Colors are ignored if they aren't in just that form for the herd's level, if they change or blank a given, or if the link names no herd. The link then does what it would without them, so what's saved is left alone.
 
 ## What's proved

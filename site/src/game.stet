@@ -16,9 +16,7 @@ import ./standings { standing_of }
 
 live saved = storage.slot("progress", Progress {}, on.outside_change: catch_up())
 
-// A link to a puzzle takes the place of whichever was open last.
-pub var puzzle_id = linked_id() else @saved.value.latest()
-
+pub var puzzle_id = first_id()
 pub var board = saved_board(generate(@puzzle_id.level, @puzzle_id.number))
 var history = History<Board>.new()
 pub var brush = Brush.cycle
@@ -55,15 +53,17 @@ pub live shown_standing = if @hint is none {
 
 fn linked_id() -> PuzzleId? { PuzzleId.parse(router.query("level"), router.query("herd")) }
 
-// The address always names the open puzzle, so it can be sent to a friend as it is. A link's colors
-// are taken from it first, since they'd give the player's work away.
-task remember_puzzle {
-  restart on @puzzle_id
+// A link to a puzzle takes the place of whichever was open last.
+fn first_id() -> PuzzleId { linked_id() else @saved.value.latest() }
 
-  id = @puzzle_id
-  if linked_id() == id and router.query("colors") is some(letters) { offer_colors(letters) }
-  router.replace("?level={id.level.name}&herd={id.number}")
-  @saved.change(it => it.visit(id))
+// A browser may load a link that the player never opens, so nothing is saved until the page is
+// seen. Other tabs may have played on by then.
+task arrive {
+  while not Window.is_visible() { await Window.wait_for(["visibilitychange"]) }
+
+  linked_colors = if linked_id() is none { none } else { router.query("colors") }
+  open(first_id())
+  if linked_colors is some(letters) { offer_colors(letters) }
 }
 
 fn offer_colors(letters: Str) {
@@ -92,8 +92,14 @@ pub fn move_on(steps: Int) {
 }
 
 fn open(id: PuzzleId) {
+  puzzle = if id == @puzzle_id { @board.puzzle } else { generate(id.level, id.number) }
   @puzzle_id = id
-  load(saved_board(generate(id.level, id.number)))
+  load(saved_board(puzzle))
+  @saved.change(it => it.visit(id))
+
+  // The address always names the open puzzle, so it can be sent to a friend as it is. It loses a
+  // link's colors, since they'd give the player's work away.
+  router.replace("?level={id.level.name}&herd={id.number}")
   @chosen_run = none
 
   // The old checklist is removed, so it won't hear the mouse leave.

@@ -79,6 +79,9 @@ export class Browser {
       this.pages.set(sessionId, [...this.pages.get(sessionId) ?? [], params.sessionId])
     } else if (method == "Target.detachedFromTarget" && this.pages.has(sessionId)) {
       this.pages.set(sessionId, this.pages.get(sessionId).filter(it => it != params.sessionId))
+      for (const caller of this.#waiting.values()) {
+        if (caller.sessionId == params.sessionId) caller.reject(new Error("The page has gone."))
+      }
     }
 
     const caller = this.#waiting.get(id)
@@ -89,7 +92,7 @@ export class Browser {
   send(method, params = {}, sessionId) {
     const id = ++this.#lastId
     this.#process.stdio[3].write(JSON.stringify({ id, method, params, sessionId }) + "\0")
-    return new Promise((resolve, reject) => this.#waiting.set(id, { resolve, reject }))
+    return new Promise((resolve, reject) => this.#waiting.set(id, { sessionId, resolve, reject }))
   }
 
   // Each tab has a window of its own, so they're all in view. The session is the tab's and not its
