@@ -1,6 +1,6 @@
 #!/usr/bin/env node
-// Plays the built site in Chromium, for what a page test can't stage, such as a page that the
-// browser loads ahead of time. Run it with `stet test --scripts`.
+// Plays the built site in Chromium, for what a page test can't stage, which is a page that the
+// browser loads ahead of time, and tabs that really run at once.
 import assert from "node:assert/strict"
 import { Browser, serve, sleep, until } from "./support/chromium.mjs"
 
@@ -60,6 +60,32 @@ const cases = {
     await third.follow("a")
     await until("it shows the link's colors", () => shows(third, hardColors))
   },
+}
+
+for (const gap of [0, 100, 200, 400]) {
+  cases[`links to two herds that are opened ${gap} ms apart both keep their colors`] = async browser => {
+    const [hard, easy] = [await browser.openBlank(), await browser.openBlank()]
+    await Promise.all([hard.visit(hardLink), sleep(gap).then(() => easy.visit(easyLink))])
+    await sleep(500)
+    assert.ok(await shows(hard, hardColors) && await shows(easy, easyColors))
+    await Promise.all([hard.reload(), easy.reload()])
+    assert.ok(await shows(hard, hardColors) && await shows(easy, easyColors))
+  }
+}
+
+for (const address of [sixthHardHerd, firstHerd]) {
+  for (const [gap, slowdown] of [[100, 1], [500, 4]]) {
+    cases[`a press ${gap} ms into another tab's load of ${address} is kept`] = async browser => {
+      const [first, second] = [await browser.open(firstHerd), await browser.openBlank()]
+      await paint(first, "red", 3)
+      await second.send("Emulation.setCPUThrottlingRate", { rate: slowdown })
+      await Promise.all([second.visit(address), sleep(gap).then(() => first.click("#plate-2"))])
+      await sleep(500)
+      assert.equal(await firstAnimal(first), "bbrrxgx")
+      for (const _ of [1, 2]) await first.click(`[aria-label="Undo"]`)
+      assert.equal(await firstAnimal(first), "bbxxxgx")
+    }
+  }
 }
 
 const site = await serve(process.env.SITE)

@@ -155,6 +155,8 @@ class Tab {
     return this.#leaveBy(() => this.send("Page.navigate", { url }), awaited)
   }
 
+  reload() { return this.#leaveBy(() => this.send("Page.reload")) }
+
   follow(selector) {
     return this.#leaveBy(() => this.run(`setTimeout(() => document.querySelector("${selector}").click())`))
   }
