@@ -420,16 +420,78 @@ fn take_turns(number: Int, first: Board, steps: [Step], pressed: [Int]?) {
     }
 
     boards[open] = after
-    for sitting in sittings {
-      (tab, expected) = (sitting.tab, boards[sitting.herd])
-      expect tab.address() == "/?level={id.level.name}&herd={number + sitting.herd}"
-      expect shows_board(tab, expected)
-      expect tab.is_visible("Every flush, just once!") == expected.is_solved()
-      expect tab.count(css(".hint")) == Int(sitting.has_hint)
-      expect not tab.is_visible(link_question)
-      expect tab.is_disabled("Undo") == sitting.past.is_empty()
-      expect tab.attribute(css(".notes"), "aria-checked") == "{sitting.is_noting}"
-      expect tab.is_disabled("Redo") == sitting.future.is_empty()
+    for sitting in sittings { expect_sitting(sitting, id, boards[sitting.herd]) }
+  }
+}
+
+// `first` is the first of the sitting's two herds.
+fn expect_sitting(sitting: Sitting, first: PuzzleId, expected: Board) {
+  tab = sitting.tab
+  expect tab.address() == "/?level={first.level.name}&herd={first.number + sitting.herd}"
+  expect shows_board(tab, expected)
+  expect tab.is_visible("Every flush, just once!") == expected.is_solved()
+  expect tab.count(css(".hint")) == Int(sitting.has_hint)
+  expect not tab.is_visible(link_question)
+  expect tab.is_disabled("Undo") == sitting.past.is_empty()
+  expect tab.attribute(css(".notes"), "aria-checked") == "{sitting.is_noting}"
+  expect tab.is_disabled("Redo") == sitting.future.is_empty()
+}
+
+// A real tab works on its own copy of what's saved, and hears of other tabs' writes later. Here
+// each tab is in a browser of its own, and this delivers what each has written since they all had
+// `before`. For any one key, the last of them wins.
+fn exchange_writes(tabs: [BrowserTab], before: Map<Text, Text>) {
+  var written = Map<Text, Text?>()
+  for tab in tabs {
+    own = saved_texts(tab)
+    for key in before.keys() + own.keys() {
+      if own.get(key) != before.get(key) { written[key] = own.get(key) }
+    }
+  }
+
+  for tab in tabs {
+    for key, text in written { tab.store(:local, key, text) }
+  }
+}
+
+test "tabs that act at the same moment agree with that model, if only one of them changes each herd" {
+  set_time_limit(120s)
+  number = each(1..=3)
+  var rng = random.new(number)
+
+  // Two tabs play two herds each, and a third keeps opening whichever one of them is on.
+  firsts = [id_of(number), id_of(number + 2 + rng.below(2))]
+  var boards = firsts.map(id => [0, 1].map(step => Board(generate(id.level, id.number + step))))
+  var sittings = firsts.map(id => Sitting { tab: open_blank_tab(browser: id.name()) })
+  onlooker = open_blank_tab(browser: "onlooker")
+  var tabs = sittings.map(sitting => sitting.tab) + [onlooker]
+  for turn, id in firsts {
+    sittings[turn].tab.visit("/?level={id.level.name}&herd={id.number}")
+  }
+
+  exchange_writes(tabs, Map())
+  steps = Step.all[..] + [Step.press, :press, :color_key]
+
+  for _ in 0..20 {
+    before = saved_texts(onlooker)
+    onlooker.visit(sittings[rng.below(2)].tab.address())
+    for turn in 0..2 {
+      step = rng.choice(steps) else panic("there are steps")
+      (open, plate) = (sittings[turn].herd, rng.below(33))
+      boards[turn][open] = take_step(edit sittings[turn], boards[turn][open], step, plate, edit rng)
+    }
+
+    rng.shuffle(edit tabs)
+    exchange_writes(tabs, before)
+    for turn, sitting in sittings {
+      expect_sitting(sitting, firsts[turn], boards[turn][sitting.herd])
+    }
+  }
+
+  for turn, id in firsts {
+    for step, expected in boards[turn] {
+      onlooker.visit("/?level={id.level.name}&herd={id.number + step}")
+      expect shows_board(onlooker, expected)
     }
   }
 }
