@@ -36,6 +36,13 @@ It's written in Stet, whose pages are experimental, and it has only been tried i
 - A link moves the player's place at its level. The herd that they were on keeps its colors and notes.
 - A link that names no herd opens the one that was open last. If what's saved can't be read, every herd starts afresh.
 
+### Saving
+
+- Tabs on different herds never cost each other a color, a note or a step for undo, whatever their timing. Nor does a tab that merely opens the same herd.
+- **If two tabs change one herd at the same moment, either may win,** and the other's change and its undo are lost. Taking a link's colors is such a change. A moment is as long as a tab takes to hear of the other's save, which is longer while it's busy.
+- If the browser refuses a save, the page says so. It keeps the change for as long as the tab is open, and tries again with each later save.
+- Older versions of the page saved everything together. That save is still read, for each herd and place that this version hasn't saved, and it's never changed. So a tab that's still running an older version doesn't see what this one saves, and its changes to a herd that this one has saved aren't seen here.
+
 ### Notes
 
 - Notes is off when the page loads. While it's on, a color's brush or key crosses that color out on a blank plate, or restores it. Crossing out a plate's last color does nothing.
@@ -47,7 +54,7 @@ It's written in Stet, whose pages are experimental, and it has only been tried i
 - A run that would have homes but for notes says "Your notes leave it nowhere to go", and doesn't blame the plates.
 - A waking note is wrong if it crosses out what the solution has there. If no plate is wrong, Hint points out all the wrong notes, and its button removes just those. Otherwise it's the hint that there would be without notes.
 - Notes never color a plate, or stop the player painting one. They never change what lights up, whether the herd is solved, or which step a hint gives and why. A hint's button colors its step in, even with Notes on.
-- Notes are saved with each herd's colors, and reach other tabs as colors do. A game that was saved without notes opens with its colors. So does one whose notes couldn't have been made on its herd, and those are dropped. A tab that's still running the page from before notes keeps the colors when it saves, but drops every herd's notes.
+- Notes are saved with each herd's colors, and reach other tabs as colors do. A game that was saved without notes opens with its colors. So does one whose notes couldn't have been made on its herd, and those are dropped.
 - Each press that changes notes is one step for undo, and puts a hint away. Start over clears notes too, and a solved herd ignores note presses.
 
 ### Links

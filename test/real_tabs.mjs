@@ -60,6 +60,19 @@ const cases = {
     await third.follow("a")
     await until("it shows the link's colors", () => shows(third, hardColors))
   },
+
+  async "a tab that was frozen, or in the back/forward cache, catches up with another"(browser) {
+    const [first, second] = [await browser.open(firstHerd), await browser.open(firstHerd)]
+    await first.send("Page.setWebLifecycleState", { state: "frozen" })
+    await paint(second, "gold", 3)
+    await first.send("Page.setWebLifecycleState", { state: "active" })
+    await until("it shows the first plate", async () => await firstAnimal(first) == "bbxgxgx")
+
+    await first.visit(sixthHardHerd)
+    await paint(second, "gold", 4)
+    await first.back()
+    await until("it shows the second plate", async () => await firstAnimal(first) == "bbxgggx")
+  },
 }
 
 for (const gap of [0, 100, 200, 400]) {

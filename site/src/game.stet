@@ -1,6 +1,5 @@
 // The game that's being played, and everything that the player can do to it.
 import router
-import storage
 import extra/undo { History }
 import ./board { Board }
 import ./brushes { Brush }
@@ -9,15 +8,18 @@ import ./hints { Hint, follow, hint_for }
 import ./levels { Level }
 import ./links { after_link, must_ask }
 import ./moves { Move }
-import ./progress { Progress, PuzzleId }
+import ./progress { Game, PuzzleId }
 import ./puzzles { Puzzle }
 import ./runs { Run, all_runs }
+import ./saves { saves }
 import ./standings { standing_of }
 
-live saved = storage.slot("progress", Progress {}, on.outside_change: catch_up())
+// A tab hears of no other's saves while it's busy, so this slow step comes before reading any.
+var linked_puzzle = linked_id().map(id => generate(id.level, id.number))
+live saved = saves(on.outside_change: catch_up())
 
 pub var puzzle_id = first_id()
-pub var board = saved_board(generate(@puzzle_id.level, @puzzle_id.number))
+pub var board = saved_board(@linked_puzzle else generate(@puzzle_id.level, @puzzle_id.number))
 var history = History<Board>.new()
 pub var brush = Brush.cycle
 pub var is_noting = false
@@ -54,7 +56,7 @@ pub live shown_standing = if @hint is none {
 fn linked_id() -> PuzzleId? { PuzzleId.parse(router.query("level"), router.query("herd")) }
 
 // A link to a puzzle takes the place of whichever was open last.
-fn first_id() -> PuzzleId { linked_id() else @saved.value.latest() }
+fn first_id() -> PuzzleId { linked_id() else @saved.latest() }
 
 // A browser may load a link that the player never opens, so nothing is saved until the page is
 // seen. Other tabs may have played on by then.
@@ -84,7 +86,7 @@ fn take_colors(letters: Str) {
 }
 
 pub fn open_level(level: Level) {
-  if level != @puzzle_id.level { open(@saved.value.latest_at(level)) }
+  if level != @puzzle_id.level { open(@saved.latest_at(level)) }
 }
 
 pub fn move_on(steps: Int) {
@@ -95,7 +97,7 @@ fn open(id: PuzzleId) {
   puzzle = if id == @puzzle_id { @board.puzzle } else { generate(id.level, id.number) }
   @puzzle_id = id
   load(saved_board(puzzle))
-  @saved.change(it => it.visit(id))
+  @saved.visit(id)
 
   // The address always names the open puzzle, so it can be sent to a friend as it is. It loses a
   // link's colors, since they'd give the player's work away.
@@ -107,8 +109,8 @@ fn open(id: PuzzleId) {
 }
 
 fn saved_board(puzzle: Puzzle) -> Board {
-  plates = @saved.value.plates.get(@puzzle_id.name()) else return Board(puzzle)
-  Board.resume(puzzle, plates, @saved.value.notes.get(@puzzle_id.name()) else Set())
+  played = @saved.game(@puzzle_id) else return Board(puzzle)
+  Board.resume(puzzle, played.plates, played.notes)
 }
 
 // Another tab has saved, and it may have been playing this puzzle.
@@ -189,9 +191,5 @@ fn commit(take changed: Board) {
 
 fn after_change() {
   @hint = none
-  (name, plates, notes) = (@puzzle_id.name(), @board.plates, @board.notes)
-  @saved.change(it => {
-    it.plates[name] = plates
-    it.notes[name] = notes
-  })
+  @saved.save_game(@puzzle_id, Game { plates: @board.plates, notes: @board.notes })
 }

@@ -7,6 +7,7 @@ import ./helpers { careless_play, states_of_play, write_plates }
 import ./herd { Pair }
 import ./links { write_colors }
 import ./page_helpers { hard_link, link_question, press_plate, saved_texts }
+import ./progress { Progress }
 import ./runs { Color }
 
 with test_tabs
@@ -470,7 +471,9 @@ test "tabs that act at the same moment agree with that model, if only one of the
   }
 
   exchange_writes(tabs, Map())
-  steps = Step.all[..] + [Step.press, :press, :color_key]
+
+  // Each browser has a host of its own, which a copied link would name.
+  steps = linkless_steps + [Step.open_link, :press, :press, :color_key]
 
   for _ in 0..20 {
     before = saved_texts(onlooker)

@@ -10,6 +10,13 @@ pub const last_number = 9999
 pub type HerdNumber = Int where 1 <= it <= last_number
 pub data PuzzleId { level: Level = :easy, number: HerdNumber = 1 }
 
+pub data Game { plates: List<Color?>, notes: Set<Move> }
+
+// What's under these is a herd's Game, the number of the player's herd at a level, and the level
+// that they're at.
+pub type Key = game(PuzzleId) | place(Level) | latest_level
+
+// Older versions of the page saved everything as one of these.
 pub data Progress {
   // The herd that was last open at each level, with the latest of them at the end.
   recent: List<PuzzleId> = [],
@@ -18,6 +25,7 @@ pub data Progress {
 }
 
 PuzzleId is Json
+Game is Json { is_saved = true }
 Progress is Json
 
 // Reads the two parts of a link such as "?level=hard&herd=12".
@@ -45,20 +53,25 @@ pub proof fn names_differ(one: PuzzleId, other: PuzzleId) {
   claim if one != other { one.name() != other.name() }
 }
 
+pub fn Key.name(self) -> Text {
+  match self {
+    :game(id) => "game/{id.name()}"
+    :place(level) => "place/{level.name}"
+    :latest_level => "level"
+  }
+}
+
+// Nor can a place overwrite a game, or the place at another level.
+pub proof fn keys_differ(one: Key, other: Key) {
+  claim if one != other { one.name() != other.name() }
+}
+
 pub fn Progress.latest(self) -> PuzzleId { @recent.last() else PuzzleId {} }
 
 pub fn Progress.latest_at(self, level: Level) -> PuzzleId {
   @recent.last_where(id => id.level == level) else PuzzleId { level }
 }
 
-pub fn Progress.visit(edit self, id: PuzzleId) {
-  claim @latest() == id and @latest_at(id.level) == id
-  claim every level: Level {
-    if level != id.level { @latest_at(level) == (old self).latest_at(level) }
-  }
-
-  claim identical(@plates, old @plates) and identical(@notes, old @notes)
-
-  @recent.retain(other => other.level != id.level)
-  @recent.push(id)
+pub fn Progress.game(self, id: PuzzleId) -> Game? {
+  Game { plates: try @plates.get(id.name()), notes: @notes.get(id.name()) else Set() }
 }

@@ -157,6 +157,13 @@ class Tab {
 
   reload() { return this.#leaveBy(() => this.send("Page.reload")) }
 
+  // This fails unless the page comes from the back/forward cache.
+  async back() {
+    await this.#leaveBy(() => this.run("setTimeout(() => history.back())"))
+    const { type } = await this.run(`performance.getEntriesByType("navigation")[0].toJSON()`)
+    if (type == "back_forward") throw new Error("The page was loaded again.")
+  }
+
   follow(selector) {
     return this.#leaveBy(() => this.run(`setTimeout(() => document.querySelector("${selector}").click())`))
   }

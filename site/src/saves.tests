@@ -1,0 +1,79 @@
+import test_tabs { BrowserTab, css, open_blank_tab, open_tab, wait }
+import ./page_helpers {
+  begin_first_herd, first_givens, first_herd, paint, shows_begun, shows_plates,
+}
+
+with test_tabs
+
+const sixth_hard_herd = "/?level=hard&herd=6"
+const sixth_hard_linked = "....G.G..R. .RG.B.G..R. .R..BGGR.R."
+const refusal = "Your changes couldn't be saved on this device."
+
+// This is just what the page wrote when it kept everything under one key, after the hard link had
+// been opened and the first herd begun.
+const older_save = `{"recent":[{"level":"hard","number":6},{"level":"easy","number":1}],"plates":{`
+  + `"hard-6":[null,null,null,null,"gold",null,"gold",null,null,"red",null,null,"red","gold",null,`
+  + `"blue",null,"gold",null,null,"red",null,null,"red",null,null,"blue","gold","gold","red",null,`
+  + `"red",null],"easy-1":["blue","blue",null,"gold","gold","gold",null,null,null,null,"red","red",`
+  + `null,"red",null,null,null,null,"blue",null,null,null,null,null,"blue",null,null,"red",null,`
+  + `null,null,"gold",null,null,"blue",null,null]},`
+  + `"notes":{"hard-6":[],"easy-1":[{"color_plate":[6,"red"]}]}}`
+
+fn open_older_save(text: Str) -> BrowserTab {
+  tab = open_blank_tab()
+  tab.store(:local, "progress", text)
+  tab.visit("/")
+  tab
+}
+
+test "an older save opens with its colors, notes and places" {
+  tab = open_older_save(older_save)
+  expect tab.address() == first_herd and shows_begun(tab) and tab.count(css(".toast")) == 0
+  tab.click("Hard")
+  expect tab.address() == sixth_hard_herd and shows_plates(tab, sixth_hard_linked)
+  expect tab.count(css(".toast")) == 0
+}
+
+test "starting over outlasts an older save, whose other herds stay as they were" {
+  tab = open_older_save(older_save)
+  tab.click("Start over")
+  tab.reload()
+  expect shows_plates(tab, first_givens) and tab.is_disabled("Start over")
+  tab.click("Hard")
+  expect shows_plates(tab, sixth_hard_linked)
+}
+
+test "what a tab of the older page saves reaches a herd that this one hasn't changed" {
+  tab = open_tab("/")
+  tab.store(:local, "progress", older_save)
+  expect shows_begun(tab)
+}
+
+test "what can't be saved is kept in its tab, with a warning, and is saved once there's room" {
+  tab = open_tab("/")
+  tab.set_storage_full(true)
+  begin_first_herd(tab)
+  wait(1m)
+  expect tab.is_visible(refusal)
+  for button in ["Following herd", "Hard", "Easy", "Previous herd"] { tab.click(button) }
+  expect shows_begun(tab)
+
+  tab.set_storage_full(false)
+  tab.click("Medium")
+  wait(1s)
+  expect not tab.is_visible(refusal) and shows_begun(open_tab(first_herd))
+}
+
+test "what can't be saved outlasts another tab's work on another herd, but not on the same one" {
+  tab = open_tab("/")
+  tab.set_storage_full(true)
+  begin_first_herd(tab)
+  tab.set_storage_full(false)
+  paint(open_tab(sixth_hard_herd), "B")
+  expect shows_begun(tab) and tab.is_enabled("Undo")
+
+  paint(open_tab(first_herd), "..R")
+  tab.click("Medium")
+  tab.click("Easy")
+  expect shows_plates(tab, "BBR..G. ...RR.R. ...B... ..B..R.. .G..B..")
+}
