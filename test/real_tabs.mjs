@@ -73,6 +73,17 @@ const cases = {
     await first.back()
     await until("it shows the second plate", async () => await firstAnimal(first) == "bbxgggx")
   },
+
+  async "a herd that comes back from the back/forward cache is the player's place again"(browser) {
+    const tab = await browser.open("/?level=easy&herd=12")
+    for (const paints of [true, false]) {
+      await tab.visit("/?level=easy&herd=500")
+      await tab.back()
+      if (paints) await paint(tab, "red", 0)
+      await sleep(500)
+      assert.equal(await (await browser.open("/")).address(), "/?level=easy&herd=12")
+    }
+  },
 }
 
 for (const gap of [0, 100, 200, 400]) {

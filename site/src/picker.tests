@@ -98,3 +98,31 @@ test "the game goes on when nothing can be saved" {
   paint(tab, "..RG")
   expect shows_plates(tab, "BBRG.G. ...RR.R. ...B... ..B..R.. .G..B..")
 }
+
+test "changing a herd makes it the player's place again, after a glance at another" {
+  (in_same_tab, is_note) = each((true, false), (false, false), (false, true))
+  tab = open_tab("/?level=easy&herd=12")
+  paint(tab, "R")
+  if in_same_tab {
+    tab.visit("/?level=easy&herd=500")
+    tab.back()
+  } else {
+    open_tab("/?level=easy&herd=500").close()
+  }
+
+  if is_note { tab.click("Notes") }
+  paint(tab, ".G")
+  expect open_tab("/").address() == "/?level=easy&herd=12"
+  tab.click("Medium")
+  tab.click("Easy")
+  expect tab.address() == "/?level=easy&herd=12"
+}
+
+test "a glance at another herd moves the player's place, if they only look at their own again" {
+  tab = open_tab("/?level=easy&herd=12")
+  paint(tab, "R")
+  tab.hide()
+  open_tab("/?level=easy&herd=500").close()
+  tab.show()
+  expect open_tab("/").address() == "/?level=easy&herd=500"
+}
