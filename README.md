@@ -33,8 +33,8 @@ It's written in Stet, whose pages are experimental, and it has only been tried i
 - A solved herd ignores presses, until it's started over or the last step is undone.
 - Start over doesn't ask first. It can be undone like any other step.
 - Undo goes back no further than when the herd was opened, or last changed in another tab. The one exception is a link's colors, below.
-- A link moves the player's place at its level. The herd that they were on keeps its colors and notes.
-- A link that names no herd opens the one that was open last. If what's saved can't be read, every herd starts afresh.
+- The player's place is the herd that they last opened, or whose colors or notes they last changed, in any tab. Coming to a herd by Back or Forward opens it, but switching to its tab doesn't.
+- Each level's button leads to their place at that level, and a link that names no herd opens the latest of those. If what's saved can't be read, every herd starts afresh.
 
 ### Saving
 

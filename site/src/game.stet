@@ -55,7 +55,7 @@ pub live shown_standing = if @hint is none {
 
 fn linked_id() -> PuzzleId? { PuzzleId.parse(router.query("level"), router.query("herd")) }
 
-// A link to a puzzle takes the place of whichever was open last.
+// A link to a puzzle takes the place of whichever the player was at.
 fn first_id() -> PuzzleId { linked_id() else @saved.latest() }
 
 // A browser may load a link that the player never opens, so nothing is saved until the page is
@@ -66,6 +66,12 @@ task arrive {
   linked_colors = if linked_id() is none { none } else { router.query("colors") }
   open(first_id())
   if linked_colors is some(letters) { offer_colors(letters) }
+
+  // Back can open this herd again without loading the page.
+  loop {
+    await Window.wait_for(["pageshow"])
+    @saved.visit(@puzzle_id)
+  }
 }
 
 fn offer_colors(letters: Str) {
@@ -192,4 +198,5 @@ fn commit(take changed: Board) {
 fn after_change() {
   @hint = none
   @saved.save_game(@puzzle_id, Game { plates: @board.plates, notes: @board.notes })
+  @saved.visit(@puzzle_id)
 }
