@@ -1,6 +1,6 @@
 import test_tabs { BrowserTab, css, open_blank_tab, open_tab, wait }
 import ./page_helpers {
-  begin_first_herd, first_givens, first_herd, paint, shows_begun, shows_plates,
+  begin_first_herd, drawn_color, first_givens, first_herd, paint, shows_begun, shows_plates,
 }
 
 with test_tabs
@@ -8,6 +8,7 @@ with test_tabs
 const sixth_hard_herd = "/?level=hard&herd=6"
 const sixth_hard_linked = "....G.G..R. .RG.B.G..R. .R..BGGR.R."
 const refusal = "Your changes couldn't be saved on this device."
+const damage_warning = "Something saved couldn't be read, so a herd may have started afresh."
 
 // This is just what the page wrote when it kept everything under one key, after the hard link had
 // been opened and the first herd begun.
@@ -76,4 +77,28 @@ test "what can't be saved outlasts another tab's work on another herd, but not o
   tab.click("Medium")
   tab.click("Easy")
   expect shows_plates(tab, "BBR..G. ...RR.R. ...B... ..B..R.. .G..B..")
+}
+
+test "an unknown color in one herd's game costs only that herd, and the page says so until it's played" {
+  tab = open_older_save(
+    older_save.replace(`[null,null,null,null,"gold"`, `[null,null,null,null,"teal"`)
+  )
+  expect shows_begun(tab)
+  tab.visit(sixth_hard_herd)
+  expect tab.count(css(".plate .shape[data-color='blank']")) == 33 - 8
+    and tab.is_visible(damage_warning)
+
+  paint(tab, "B")
+  wait(1s)
+  expect not tab.is_visible(damage_warning)
+  tab.reload()
+  expect drawn_color(tab, 0) == "blue" and not tab.is_visible(damage_warning)
+}
+
+test "the page says that a save was cut short, and can be played" {
+  tab = open_older_save(older_save[..older_save.size - 9])
+  expect tab.is_visible(damage_warning)
+  paint(tab, "..R")
+  tab.reload()
+  expect drawn_color(tab, 2) == "red" and not tab.is_visible(damage_warning)
 }
