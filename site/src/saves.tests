@@ -1,6 +1,8 @@
+import random
 import test_tabs { BrowserTab, css, open_blank_tab, open_tab, wait }
 import ./page_helpers {
-  begin_first_herd, drawn_color, first_givens, first_herd, paint, shows_begun, shows_plates,
+  begin_first_herd, drawn_color, first_givens, first_herd, hard_link, paint, press_plate,
+  saved_texts, shows_begun, shows_plates,
 }
 
 with test_tabs
@@ -101,4 +103,53 @@ test "the page says that a save was cut short, and can be played" {
   paint(tab, "..R")
   tab.reload()
   expect drawn_color(tab, 2) == "red" and not tab.is_visible(damage_warning)
+}
+
+// Spoils the text at this point, in one of four ways. The last cuts it short.
+fn spoil(text: Str, at: Int, way: Int) -> Text {
+  text[..at] + match way {
+    0 => "#{text[at + 1..]}"
+    1 => "]{text[at..]}"
+    2 => "null,{text[at..]}"
+    else => ""
+  }
+}
+
+test "wherever a save is damaged, no herd is lost without a word, and one slip costs only one" {
+  set_time_limit(120s)
+  (is_older, seed) = (each(true, false), each(0..16))
+  var rng = random.new(seed)
+  tab = open_blank_tab()
+  if is_older {
+    tab.store(:local, "progress", older_save)
+  } else {
+    tab.visit(hard_link)
+    tab.visit(first_herd)
+    begin_first_herd(tab)
+  }
+
+  // A longer text is likelier to be hit.
+  saved = saved_texts(tab)
+  spots = saved.keys().flat_map(key => List.filled_by(saved[key].size, at => (key, at)))
+  (key, at) = rng.choice(spots) else panic("something is saved")
+  tab.store(:local, key, spoil(saved[key], at, seed % 4), is_heard: false)
+
+  var has_warned = false, lost = 0
+  for address in [first_herd, sixth_hard_herd] {
+    tab.visit(address)
+    if tab.is_visible(damage_warning) { has_warned = true }
+    if shows_plates(tab, sixth_hard_linked) or shows_begun(tab) { continue }
+    lost += 1
+    expect has_warned
+    press_plate(tab, 2)
+  }
+
+  expect lost <= 1 or (is_older and seed % 4 == 3)
+
+  // Once the player has played on, it's not said again.
+  press_plate(tab, 2)
+  for address in [first_herd, sixth_hard_herd] {
+    tab.visit(address)
+    expect not tab.is_visible(damage_warning)
+  }
 }
