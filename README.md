@@ -34,12 +34,14 @@ It's written in Stet, whose pages are experimental, and it has only been tried i
 - Start over doesn't ask first. It can be undone like any other step.
 - Undo goes back no further than when the herd was opened, or last changed in another tab. The one exception is a link's colors, below.
 - The player's place is the herd that they last opened, or whose colors or notes they last changed, in any tab. Coming to a herd by Back or Forward opens it, but switching to its tab doesn't.
-- Each level's button leads to their place at that level, and a link that names no herd opens the latest of those. If what's saved can't be read, every herd starts afresh.
+- Each level's button leads to their place at that level, and a link that names no herd opens the latest of those.
 
 ### Saving
 
 - Tabs on different herds never cost each other a color, a note or a step for undo, whatever their timing. Nor does a tab that merely opens the same herd.
 - **If two tabs change one herd at the same moment, either may win,** and the other's change and its undo are lost. Taking a link's colors is such a change. A moment is as long as a tab takes to hear of the other's save, which is longer while it's busy.
+- Damage to one herd's saved game costs only that herd, which starts afresh. If an older save is cut short, the colors and notes that come after the cut are lost. Damage that leaves a game which the player could have made can't be noticed.
+- The page says that something saved couldn't be read, at the latest when a herd that it cost is opened. It says so until the player dismisses that or changes a color or a note, and then never again for the same damaged save. Another tab that's already saying so goes on until they do the same there.
 - If the browser refuses a save, the page says so. It keeps the change for as long as the tab is open, and tries again with each later save.
 - Older versions of the page saved everything together. That save is still read, for each herd and place that this version hasn't saved, and it's never changed. So a tab that's still running an older version doesn't see what this one saves, and its changes to a herd that this one has saved aren't seen here.
 
@@ -54,7 +56,7 @@ It's written in Stet, whose pages are experimental, and it has only been tried i
 - A run that would have homes but for notes says "Your notes leave it nowhere to go", and doesn't blame the plates.
 - A waking note is wrong if it crosses out what the solution has there. If no plate is wrong, Hint points out all the wrong notes, and its button removes just those. Otherwise it's the hint that there would be without notes.
 - Notes never color a plate, or stop the player painting one. They never change what lights up, whether the herd is solved, or which step a hint gives and why. A hint's button colors its step in, even with Notes on.
-- Notes are saved with each herd's colors, and reach other tabs as colors do. A game that was saved without notes opens with its colors. So does one whose notes couldn't have been made on its herd, and those are dropped.
+- Notes are saved with each herd's colors, and reach other tabs as colors do. A game that was saved without notes opens with its colors. So does one whose notes couldn't have been made on its herd, and those are dropped as damage.
 - Each press that changes notes is one step for undo, and puts a hint away. Start over clears notes too, and a solved herd ignores note presses.
 
 ### Links

@@ -24,6 +24,9 @@ aside { display: grid; grid-template: auto 1fr / minmax(0, 1fr); min-height: var
 /* Notices go in the sky, where they cover neither a hint nor the checklist. */
 @media (width >= 62rem) {
   .page :global(.toasts) { --toasts-inset: 4rem auto auto calc(50vw - 11rem); }
+
+  /* A link's question has the sky to itself. */
+  .page:has(:global(.question)) :global(.toasts) { --toasts-inset: auto 1rem 1rem auto; }
 }
 
 /* Copy link stays beside the title, and the menu has a row of its own. */

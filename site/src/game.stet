@@ -86,9 +86,11 @@ pub fn use_offered_colors() {
 
 // Undo only reaches back past a link if the player had colors of their own.
 fn take_colors(letters: Str) {
-  had_colors = @board.plates != @board.puzzle.givens
-  commit(after_link(@board, letters))
-  if not had_colors { @history.clear() }
+  linked = after_link(@board, letters)
+  if linked == @board { return }
+  if @board.plates != @board.puzzle.givens { @history.record(@board) }
+  @board = linked
+  save()
 }
 
 pub fn open_level(level: Level) {
@@ -129,6 +131,7 @@ fn load(take loaded: Board) {
   @board = loaded
   @history.clear()
   @hint = none
+  @saved.look_for_damage(@puzzle_id, current_game())
 }
 
 pub fn choose_brush(chosen: Brush) { @brush = chosen }
@@ -197,6 +200,13 @@ fn commit(take changed: Board) {
 
 fn after_change() {
   @hint = none
-  @saved.save_game(@puzzle_id, Game { plates: @board.plates, notes: @board.notes })
+  @saved.end_warning()
+  save()
+}
+
+fn save() {
+  @saved.save_game(@puzzle_id, current_game())
   @saved.visit(@puzzle_id)
 }
+
+fn current_game() -> Game { Game { plates: @board.plates, notes: @board.notes } }

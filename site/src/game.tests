@@ -6,7 +6,7 @@ import test_tabs { BrowserTab, css, open_blank_tab, open_tab, wait }
 import ./helpers { careless_play, states_of_play, write_plates }
 import ./herd { Pair }
 import ./links { write_colors }
-import ./page_helpers { hard_link, link_question, press_plate, saved_texts }
+import ./page_helpers { damage_warning, hard_link, link_question, press_plate, saved_texts }
 import ./progress { Progress }
 import ./runs { Color }
 
@@ -432,7 +432,7 @@ fn expect_sitting(sitting: Sitting, first: PuzzleId, expected: Board) {
   expect shows_board(tab, expected)
   expect tab.is_visible("Every flush, just once!") == expected.is_solved()
   expect tab.count(css(".hint")) == Int(sitting.has_hint)
-  expect not tab.is_visible(link_question)
+  expect not tab.is_visible(link_question) and not tab.is_visible(damage_warning)
   expect tab.is_disabled("Undo") == sitting.past.is_empty()
   expect tab.attribute(css(".notes"), "aria-checked") == "{sitting.is_noting}"
   expect tab.is_disabled("Redo") == sitting.future.is_empty()

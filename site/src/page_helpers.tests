@@ -73,6 +73,7 @@ pub const first_herd = "/?level=easy&herd=1"
 pub const easy_link = "/?level=easy&herd=1&colors=bbrxxgx-xxxrrxrx-xxxbxxx-xxbxxrxx-xgxxbxx"
 pub const hard_link = "/?level=hard&herd=6&colors=xxxxgxgxxrx-xrgxbxgxxrx-xrxxbggrxrx"
 pub const link_question = "Replace your colors with the link's?"
+pub const damage_warning = "Something saved couldn't be read, so a herd may have started afresh."
 
 // The first herd once it has been begun. Red is crossed out on plate 6 too.
 pub const begun = "BB.GGG. ...RR.R. ...B... ..B..R.. .G..B.."

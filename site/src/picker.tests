@@ -1,7 +1,7 @@
 import random
 import test_tabs { css, open_tab }
 import ./page_helpers {
-  drawn_color, first_answer, first_givens, guide, paint, press_plate, shows_plates,
+  damage_warning, drawn_color, first_answer, first_givens, guide, paint, press_plate, shows_plates,
 }
 import ./progress { PuzzleId }
 
@@ -82,7 +82,7 @@ test "a saved game that doesn't fit its puzzle is ignored" {
     each("nonsense", `{"plates":{"easy-1":["red"]}}`, `{"plates":{"easy-1":[` + all_red + `]}}`),
   )
   tab.reload()
-  expect shows_plates(tab, first_givens)
+  expect shows_plates(tab, first_givens) and tab.is_visible(damage_warning)
 }
 
 test "a game that was saved before there were notes opens with its colors, and no notes" {
@@ -94,6 +94,7 @@ test "a game that was saved before there were notes opens with its colors, and n
   tab.store(:local, "progress", saved)
   tab.reload()
   expect shows_plates(tab, first_with_a_red) and tab.count(css(".note")) == 0
+  expect not tab.is_visible(damage_warning)
 }
 
 test "the game goes on when nothing can be saved" {

@@ -12,9 +12,12 @@ pub data PuzzleId { level: Level = :easy, number: HerdNumber = 1 }
 
 pub data Game { plates: List<Color?>, notes: Set<Move> }
 
-// What's under these is a herd's Game, the number of the player's herd at a level, and the level
-// that they're at.
-pub type Key = game(PuzzleId) | place(Level) | latest_level
+pub type Key =
+  | game(PuzzleId)
+  | place(Level)  // The number of the player's herd at that level.
+  | latest_level
+  | older_save
+  | warned_of(name: Text)  // A checksum of the damaged text that's under that name.
 
 // Older versions of the page saved everything as one of these.
 pub data Progress {
@@ -58,6 +61,8 @@ pub fn Key.name(self) -> Text {
     :game(id) => "game/{id.name()}"
     :place(level) => "place/{level.name}"
     :latest_level => "level"
+    :older_save => "progress"
+    :warned_of(name) => "warned/{name}"
   }
 }
 

@@ -1,8 +1,9 @@
 import random
 import test_tabs { BrowserTab, css, open_blank_tab, open_tab, wait }
+import ./helpers { older_save, spoil }
 import ./page_helpers {
-  begin_first_herd, drawn_color, first_givens, first_herd, hard_link, paint, press_plate,
-  saved_texts, shows_begun, shows_plates,
+  begin_first_herd, begun, damage_warning, drawn_color, easy_link, first_givens, first_herd,
+  hard_link, paint, press_plate, saved_texts, shows_begun, shows_plates,
 }
 
 with test_tabs
@@ -10,17 +11,6 @@ with test_tabs
 const sixth_hard_herd = "/?level=hard&herd=6"
 const sixth_hard_linked = "....G.G..R. .RG.B.G..R. .R..BGGR.R."
 const refusal = "Your changes couldn't be saved on this device."
-const damage_warning = "Something saved couldn't be read, so a herd may have started afresh."
-
-// This is just what the page wrote when it kept everything under one key, after the hard link had
-// been opened and the first herd begun.
-const older_save = `{"recent":[{"level":"hard","number":6},{"level":"easy","number":1}],"plates":{`
-  + `"hard-6":[null,null,null,null,"gold",null,"gold",null,null,"red",null,null,"red","gold",null,`
-  + `"blue",null,"gold",null,null,"red",null,null,"red",null,null,"blue","gold","gold","red",null,`
-  + `"red",null],"easy-1":["blue","blue",null,"gold","gold","gold",null,null,null,null,"red","red",`
-  + `null,"red",null,null,null,null,"blue",null,null,null,null,null,"blue",null,null,"red",null,`
-  + `null,null,"gold",null,null,"blue",null,null]},`
-  + `"notes":{"hard-6":[],"easy-1":[{"color_plate":[6,"red"]}]}}`
 
 fn open_older_save(text: Str) -> BrowserTab {
   tab = open_blank_tab()
@@ -105,16 +95,6 @@ test "the page says that a save was cut short, and can be played" {
   expect drawn_color(tab, 2) == "red" and not tab.is_visible(damage_warning)
 }
 
-// Spoils the text at this point, in one of four ways. The last cuts it short.
-fn spoil(text: Str, at: Int, way: Int) -> Text {
-  text[..at] + match way {
-    0 => "#{text[at + 1..]}"
-    1 => "]{text[at..]}"
-    2 => "null,{text[at..]}"
-    else => ""
-  }
-}
-
 test "wherever a save is damaged, no herd is lost without a word, and one slip costs only one" {
   set_time_limit(120s)
   (is_older, seed) = (each(true, false), each(0..16))
@@ -152,4 +132,65 @@ test "wherever a save is damaged, no herd is lost without a word, and one slip c
     tab.visit(address)
     expect not tab.is_visible(damage_warning)
   }
+}
+
+test "a game that can be read, but couldn't have been played on its herd, counts as damage" {
+  tab = open_tab("/")
+  begin_first_herd(tab)
+  saved = tab.stored(:local, "game/easy-1") else panic("it's saved")
+  (from, to, left) = each((`["blue"`, `["red"`, first_givens), ("[6,", "[0,", begun))
+  tab.store(:local, "game/easy-1", saved.replace(from, to))
+  expect shows_plates(tab, left) and tab.count(css(".note")) == 0 and tab.is_visible(damage_warning)
+}
+
+test "the warning comes back until it's dismissed or the player plays on, and again for new damage" {
+  key = each("game/easy-1", "progress")
+  tab = open_blank_tab()
+  tab.store(:local, key, "nonsense")
+  for _ in 0..2 {
+    tab.visit(first_herd)
+    wait(1m)
+    expect tab.is_visible(damage_warning)
+  }
+
+  if each(true, false) { tab.click("OK") } else { play_elsewhere(tab) }
+  tab.visit(first_herd)
+  expect not tab.is_visible(damage_warning)
+
+  paint(tab, "..R")
+  tab.store(:local, "game/easy-1", "nonsense")
+  expect tab.is_visible(damage_warning)
+}
+
+fn play_elsewhere(tab: BrowserTab) {
+  tab.click("Following herd")
+  press_plate(tab, 0)
+}
+
+test "a damaged place costs no game and no other place, and the page says so" {
+  (key, opened) = each(("level", "/?level=easy&herd=2"), ("place/hard", "/?level=hard&herd=1"))
+  tab = open_tab("/?level=easy&herd=2")
+  tab.visit(hard_link)
+  tab.store(:local, key, "nonsense")
+  tab.visit("/")
+  expect tab.address() == opened and tab.is_visible(damage_warning)
+  tab.visit(sixth_hard_herd)
+  expect shows_plates(tab, sixth_hard_linked)
+}
+
+test "a link that fills a damaged herd doesn't hide the warning" {
+  tab = open_blank_tab()
+  tab.store(:local, "game/hard-6", "nonsense")
+  tab.visit(hard_link)
+  wait(1s)
+  expect shows_plates(tab, sixth_hard_linked) and tab.is_visible(damage_warning)
+}
+
+test "the warning doesn't cover a link's question" {
+  (width, height) = each((1366, 768), (360, 640))
+  tab = open_older_save(older_save + "}")
+  tab.resize(width, height)
+  tab.visit(easy_link)
+  wait(1s)
+  expect not tab.bounding_box(css(".toast")).overlaps(tab.bounding_box(css(".question")))
 }

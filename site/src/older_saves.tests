@@ -1,0 +1,39 @@
+import ./helpers { older_save, spoil }
+
+const saved_herds: List<PuzzleId> = [PuzzleId {}, PuzzleId { level: :hard, number: 6 }]
+
+fn whole() -> Progress {
+  json.try_decode<Progress>(older_save) else panic("it's whole")
+}
+
+test "a whole save is read as it is, however it's spaced, and salvaging it loses nothing" {
+  text = each(older_save, json.pretty(older_save))
+  expect OlderSave.from_text(text) == OlderSave { progress: whole() }
+  expect salvage(text) == whole()
+}
+
+test "a slip anywhere in a save is noticed, and changes one herd or the places at most" {
+  for at in 0..older_save.size {
+    for way in 0..3 {
+      read = OlderSave.from_text(spoil(older_save, at, way))
+      changed = saved_herds.count(id => read.progress.game(id) != whole().game(id))
+      expect changed + Int(read.progress.recent != whole().recent) <= 1
+
+      // An extra blank plate only shows once the game is compared with its puzzle.
+      expect read.is_damaged
+        or read.progress.plates.any((name, it) => it.size > whole().plates[name].size)
+    }
+  }
+}
+
+test "a save that's cut short anywhere is noticed, and keeps each list that ends before the cut" {
+  for size in 0..older_save.size {
+    text = older_save[..size]
+    read = OlderSave.from_text(text)
+    expect read.is_damaged
+    for name, plates in whole().plates {
+      expect read.progress.plates.get(name)
+        == if text.contains(json.encode(plates)) { plates } else { none }
+    }
+  }
+}
