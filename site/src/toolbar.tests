@@ -1,4 +1,4 @@
-import test_tabs { css, open_tab }
+import test_tabs { BrowserTab, css, open_tab }
 import ./page_helpers {
   drawn_color, first_answer, first_givens, guide, paint, press_plate, shows_plates,
 }
@@ -55,4 +55,19 @@ test "undo can't erase another tab's work on this herd, but outlasts its work on
   expect not first.is_disabled("Undo")
   paint(second, "...G")
   expect first.is_disabled("Undo") and drawn_color(first, 3) == "gold"
+}
+
+// Whether every button is wholly in the window, and clear of the cards and of the others.
+fn toolbar_fits(tab: BrowserTab, width: Int) -> Bool {
+  tab.resize(width, 768)
+  (buttons, cards) = (tab.bounding_boxes(css(".toolbar button")), tab.bounding_box(css("aside")))
+  buttons.size == 10
+    and buttons.all(box => 0.0 <= box.y and box.y + box.height <= 768.0)
+    and buttons.all(box => 0.0 <= box.x and box.x + box.width <= cards.x)
+    and buttons.all(box => buttons.count(other => other.overlaps(box)) == 1)
+}
+
+test "at 768 high, Hint and the rest of the toolbar are in view" {
+  tab = open_tab(each("/?level=easy&herd=1", "/?level=medium&herd=12", "/?level=hard&herd=6"))
+  for width in [992, 1000, 1016, 1024, 1366] { expect toolbar_fits(tab, width) }
 }
