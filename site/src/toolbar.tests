@@ -1,6 +1,6 @@
 import test_tabs { BrowserTab, css, open_tab }
 import ./page_helpers {
-  drawn_color, first_answer, first_givens, guide, paint, press_plate, shows_plates,
+  drawn_color, first_answer, first_givens, guide, hard_link, paint, press_plate, shows_plates,
 }
 
 with test_tabs
@@ -70,4 +70,12 @@ fn toolbar_fits(tab: BrowserTab, width: Int) -> Bool {
 test "at 768 high, Hint and the rest of the toolbar are in view" {
   tab = open_tab(each("/?level=easy&herd=1", "/?level=medium&herd=12", "/?level=hard&herd=6"))
   for width in [992, 1000, 1016, 1024, 1366] { expect toolbar_fits(tab, width) }
+}
+
+test "the toolbar is in view at widths from 992 to 3840, even beside a long hint" {
+  set_time_limit(120s)
+  tab = open_tab(hard_link)
+  tab.click("Hint")
+  for width in 992..1400 by 8 { expect toolbar_fits(tab, width) }
+  for width in 1400..=3840 by 122 { expect toolbar_fits(tab, width) }
 }
