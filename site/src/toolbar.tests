@@ -57,11 +57,13 @@ test "undo can't erase another tab's work on this herd, but outlasts its work on
   expect first.is_disabled("Undo") and drawn_color(first, 3) == "gold"
 }
 
-// Whether every button is wholly in the window, and clear of the cards and of the others.
+// Whether every button is wholly in the window and its tray, and clear of the cards and of the
+// others.
 fn toolbar_fits(tab: BrowserTab, width: Int) -> Bool {
   tab.resize(width, 768)
   (buttons, cards) = (tab.bounding_boxes(css(".toolbar button")), tab.bounding_box(css("aside")))
   buttons.size == 10
+    and not tab.overflows_horizontally(css(".tray"))
     and buttons.all(box => 0.0 <= box.y and box.y + box.height <= 768.0)
     and buttons.all(box => 0.0 <= box.x and box.x + box.width <= cards.x)
     and buttons.all(box => buttons.count(other => other.overlaps(box)) == 1)
