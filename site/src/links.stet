@@ -81,7 +81,7 @@ pub fn after_link(own: Board, letters: Str) -> Board {
 // A link has to ask just when taking its colors would change or blank one of the player's own.
 pub fn must_ask(own: Board, letters: Str) -> Bool {
   claim result == any plate, color in own.plates {
-    not own.is_given(plate)
+    own.puzzle.givens[plate] is none
       and color is not none
       and after_link(own, letters).plates[plate] != color
   }

@@ -36,7 +36,11 @@ pub helper saves(on.outside_change) {
     json.try_decode<Game>(text)
   }
 
-  pub fn save_game(id: PuzzleId, played: Game) { set(:game(id), json.encode(played)) }
+  pub fn save_game(id: PuzzleId, played: Game) {
+    claim before set(key, _) { key == :game(id) }
+
+    set(:game(id), json.encode(played))
+  }
 
   pub fn latest() -> PuzzleId {
     level = json.try_decode<Level>(get(:latest_level) else "")
@@ -49,6 +53,9 @@ pub helper saves(on.outside_change) {
   }
 
   pub fn visit(id: PuzzleId) {
+    // It changes no game, and no other level's place.
+    claim before set(key, _) { key == :place(id.level) or key == :latest_level }
+
     set(:place(id.level), json.encode(id.number))
     set(:latest_level, json.encode(id.level))
   }
