@@ -110,6 +110,7 @@ fn open(id: PuzzleId) {
   // The address always names the open puzzle, so it can be sent to a friend as it is. It loses a
   // link's colors, since they'd give the player's work away.
   router.replace("?level={id.level.name}&herd={id.number}")
+  @offered_colors = none
   @chosen_run = none
 
   // The old checklist is removed, so it won't hear the mouse leave.
