@@ -54,6 +54,7 @@ export class Browser {
   #waiting = new Map()
   #lastId = 0
   #process
+  #exit
 
   // For each tab's session, that of the page which it shows.
   pages = new Map()
@@ -61,10 +62,14 @@ export class Browser {
   constructor(origin) {
     this.origin = origin
     this.#process = spawn(
-      process.env.CHROME_PATH || "chromium",
+      process.env.CHROME || process.env.CHROME_PATH || "chromium",
       ["--headless", "--no-sandbox", "--remote-debugging-pipe", `--user-data-dir=${this.#profile}`],
       { stdio: ["ignore", "ignore", "ignore", "pipe", "pipe"], timeout: 120_000 },
     )
+
+    this.#exit = once(this.#process, "exit").then(() => {
+      for (const caller of this.#waiting.values()) caller.reject(new Error("Chromium has ended."))
+    })
 
     let unfinished = ""
     this.#process.stdio[4].setEncoding("utf8").on("data", text => {
@@ -114,9 +119,7 @@ export class Browser {
   }
 
   async close() {
-    const exit = once(this.#process, "exit")
-    this.send("Browser.close")
-    await exit
+    await Promise.allSettled([this.send("Browser.close"), this.#exit])
     rmSync(this.#profile, { recursive: true, maxRetries: 10 })
   }
 }
