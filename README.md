@@ -6,6 +6,7 @@ It's written in Stet, whose pages are experimental, and it has only been tried i
 
     stet run --watch    # serves it at http://127.0.0.1:8080
     stet test           # runs the tests, some of which need Chromium
+    stet test --scripts # also plays the built site in real tabs
     stet prove          # proves the claims
     stet release        # writes the site to site/dist
 
@@ -95,12 +96,14 @@ These hold for every herd, every coloring and any notes. They're about what the 
 | A plate takes one reason if a mark settles it, and otherwise two. No smaller set of true reasons rules out all of a run's other homes. | deductions.stet, covers.stet |
 | No step that the rules allow has fewer reasons than the one that's hinted, and ties go in the order given above. | hints.stet, steps.stet |
 | Working out a hint ends, and neither that nor the checklist panics, unless the stack or memory runs out. | hints.stet, standings.stet |
-| No two herds are saved under one name. Recording which herd is open changes no colors, notes or other level's place in that tab's copy of what's saved. A herd's level and number are read back from a link as that herd. | progress.stet |
+| No two herds or places are saved under one key. A herd's level and number are read back from a link as that herd. | progress.stet |
+| Saving a game asks for only that herd's key to be written, and moving the player's place for no game's and no other level's. The writing itself, which also retries what the browser refused earlier, is only tested. | saves.stet |
 | Colors are written for a link in the form given above, and are read back as just those colors. Nothing in another form is read. Colors that were copied from the same herd give just the plates that were copied, whatever the player had before. Any other colors change no plate, and no link changes a note. Putting colors in an address and taking them out again are only tested. | links.stet, board.stet |
+| A link counts as having to ask just when taking its colors would change or blank one of the player's own. That the page then asks, and waits for a yes, is only tested. | links.stet |
 
 The proofs don't cover these:
 
-- **That colors and notes stay saved.** Writing them to the browser and reading them back are only tested, with tabs that take turns. Today, a tab that's loading can wipe out what another tab saves at that moment, as REVIEWS.md shows.
+- **That colors and notes stay saved.** Writing them to the browser, reading them back, what tabs do to each other and reading a damaged save are only tested.
 - **The controls, and game.stet.** They decide which plate or run a press is for, and whether a tag puts its run down or changes a note. They also undo steps, and put a hint away when the board changes.
 - **The words of a hint.**
 - **That making a puzzle ends,** and doesn't panic.
@@ -118,9 +121,16 @@ A draft is tried by the deductions before it becomes a puzzle, and a saved game 
 - That each level has the animals that it lists.
 - That the page draws the board's own marks, repeats, broken pairs, notes, tags and checklist. They're read back from games at each level, with and without mistakes and notes.
 - Saving, undo, the Notes switch, what a tag does, putting hints away and leaving a solved herd alone. Two tabs take turns, and are compared with a plain model after each step.
-- That Copy link copies the whole address and changes nothing in the game, and that opening a link saves its colors, clears them from the address and can be undone if it replaced any. Those are in the two tabs' model too. A browser that refuses to copy is played by a fake.
+- That tabs which act at the same moment cost each other nothing. That model is also run with tabs that hear of each other's saves late, and test/real_tabs.mjs races real ones.
+- That a page saves nothing until it's seen, in a hidden tab and in one that Chromium prerenders.
+- The player's place, against a plain model of three tabs, and after Back in Chromium.
+- That damage costs only its own herd, and is reported until the player plays on. Saves are damaged at drawn places, and one older save at every place.
+- That a change which the browser refuses is kept in its tab, and saved later.
+- That Copy link copies the whole address and changes nothing in the game, and that opening a link asks when it has to, saves its colors, clears them from the address and can be undone if the player had any. Those are in the two tabs' model too. A browser that refuses to copy is played by a fake.
 - That Copy link fits windows from 340 wide, and that at 1366 by 768 its notice covers neither a hint nor the checklist. That the link to copy by hand starts out selected was only looked at.
-- That a game saved before there were notes opens with its colors.
+- That an older save opens with its colors, notes and places, and one from before there were notes with its colors.
+- That a link's question is in view and covers no plate, at four sizes from 360 by 640 up.
+- That the whole toolbar is in view at 768 high, at widths from 992 to 3840.
 - That hints of five and seven sentences fit at 1366 by 768 with the whole checklist, and that their tags and numbers cover no mark's sign. A tag does hang in front of the top of a mark's line.
 - That the tags on the herd are for the run that was chosen, or else the one that's pointed at, over drawn mixes of mouse and keys.
 - That a held key does no more than a press, on a plate, a tag, a checklist entry, Hint and Copy link.
@@ -134,12 +144,13 @@ It's all in site/src, with each file's tests and styles beside it.
 |-|-|
 | The puzzle | runs, herd, rules, moves, covers, deductions, puzzles, levels, generator |
 | What a hint has to be, for the claims | steps, with lemmas in site/src/proofs |
-| A game of it | board, notes, brushes, standings, hints, progress, links |
+| A game of it | board, notes, brushes, standings, hints, links |
+| What's saved | progress, older_saves, saves |
 | Words and positions | wording, explanations, geometry |
 | State | game, keyboard |
 | The herd's picture | meadow, stegosaurus, plate, marks, spotlight, hint_pins, ripple |
-| The rest of the page | app, scenery, picker, toolbar, guide, hint_card, checklist, help, copy_link |
+| The rest of the page | app, scenery, picker, toolbar, guide, hint_card, checklist, help, copy_link, link_question |
 
 A puzzle is made again from its level and number each time that it's opened. So a change to the generator or the deductions may change the puzzle behind a link or a saved game. After such a change, run `stet run slow/every_herd.stet`, which takes a few minutes. The generator judges a step by `Question.difficulty` and not by its sentences, so explanations are free to change, as long as the claim on each level's sentences still holds.
 
-The page uses Stet's look, icons, dialog, tabs, tooltips, shortcuts, toasts and undo. Toasts are only for links, since the other messages have to stay beside the herd while the player thinks about them.
+The page uses Stet's look, icons, dialog, tabs, tooltips, shortcuts, toasts and undo. Toasts are only for a copied link and for trouble with saving, since the other messages have to stay beside the herd while the player thinks about them. Games aren't kept in `storage.records`, which loads and saves a moment late, so that the first screen would have to wait and a quick reload could lose a press.
