@@ -5,22 +5,32 @@ import ./moves { Move }
 import ./progress { Progress, PuzzleId }
 import ./runs { Color }
 
+const member_names: List<Text> = [
+  "recent", "level", "number", "plates", "notes", "color_plate", "place_run", "first", "second",
+  "third",
+]
+
 pub data OlderSave { progress: Progress = Progress {}, is_damaged: Bool = false }
 
 pub fn OlderSave.from_text(text: Str) -> OlderSave {
-  progress = json.decode_saved<Progress>(text) catch _ {
-    return OlderSave { progress: salvage(text), is_damaged: true }
+  if has_known_names(text) and json.try_decode<Progress>(text) is some(progress) {
+    // Notes were never saved without their herd's colors.
+    has_stray_notes = progress.notes.any((name, _) => not progress.plates.has(name))
+    return OlderSave { progress, is_damaged: has_stray_notes }
   }
 
-  // A herd's name can be damaged and still be JSON.
-  is_damaged = progress.plates.any((name, _) => not is_herd_name(name))
-    or progress.notes.any((name, _) => not progress.plates.has(name))
-  OlderSave { progress, is_damaged }
+  OlderSave { progress: salvage(text), is_damaged: true }
 }
 
-fn is_herd_name(name: Str) -> Bool {
-  (level, number) = name.cut('-')
-  PuzzleId.parse(level, number)?.name() == name
+// A name can be damaged and still be JSON. json.decode_saved would notice that too, but it makes
+// the page a fifth larger.
+fn has_known_names(text: Str) -> Bool {
+  pieces = text.split_text("\":").list()
+  pieces[..pieces.size - 1].all(piece => {
+    name = piece.cut_last('"').1 else return false
+    (level, number) = name.cut('-')
+    member_names.has(name) or PuzzleId.parse(level, number)?.name() == name
+  })
 }
 
 // Each list is found by the name in front of it and read by itself, so damage anywhere else can't

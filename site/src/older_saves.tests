@@ -12,6 +12,19 @@ test "a whole save is read as it is, however it's spaced, and salvaging it loses
   expect salvage(text) == whole()
 }
 
+test "any progress that the older page could have written is read back as whole" (
+  recent: List<PuzzleId>,
+  games: List<(PuzzleId, List<Color?>, Set<Move>)>,
+) {
+  var progress = Progress { recent }
+  for (id, plates, notes) in games {
+    progress.plates[id.name()] = plates
+    progress.notes[id.name()] = notes
+  }
+
+  expect OlderSave.from_text(json.encode(progress)) == OlderSave { progress }
+}
+
 test "a slip anywhere in a save is noticed, and changes one herd or the places at most" {
   for at in 0..older_save.size {
     for way in 0..3 {

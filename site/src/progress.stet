@@ -29,7 +29,7 @@ pub data Progress {
 
 PuzzleId is Json
 Game is Json { is_saved = true }
-Progress is Json
+Progress is Json { is_saved = true }
 
 // Reads the two parts of a link such as "?level=hard&herd=12".
 pub fn PuzzleId.parse(level: Str?, number: Str?) -> PuzzleId? {

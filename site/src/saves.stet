@@ -3,7 +3,7 @@
 // A tab hears late of what other tabs save, so it mustn't write back anything that it has only
 // read. Each game and each place has a key of its own, and is written only by the tab that changes
 // it.
-import crc
+import fnv
 import json { Json }
 import storage
 import widgets/toasts
@@ -88,7 +88,7 @@ pub helper saves(on.outside_change) {
 
   fn report(key: Key) {
     text = get(key) else return
-    checksum = "{crc.crc32(0, text)}"
+    checksum = "{fnv.hash_32(text)}"
     if get(:warned_of(key.name())) != checksum { @damage[key.name()] = checksum }
   }
 
