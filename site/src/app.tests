@@ -68,6 +68,15 @@ test "a pair that goes against its mark, or its lack of one, is pointed out" {
   expect guide(tab)[1] == "Side-by-side plates with no mark must differ."
 }
 
+test "the card names each repeated run, and then each way in which pairs are broken" {
+  tab = open_tab("/?level=easy&herd=1&colors=bbbbbgr-grrrrxrx-xxxbxxx-xxbxxrxx-xgxxbxx")
+  expect guide(tab) == [
+    "Something clashes",
+    "Red-red-red appears twice. Blue-blue-blue appears 3 times. "
+      + "Plates joined by a mark must match. Side-by-side plates with no mark must differ.",
+  ]
+}
+
 test "the herd is solved by its last plate, and then left alone" {
   tab = open_tab("/")
   paint(tab, first_answer[..first_answer.size - 1] + "B")

@@ -144,6 +144,20 @@ test "a tag crosses its home out, keeps its run chosen, and is restored with Not
   expect homes_with(tab, ".offer:has(.cross)") == [2, 27]
 }
 
+test "the card says what pressing a chosen run's tags would do" {
+  start = "Each tag points to the middle plate of a home for it. Press a tag to"
+  tab = open_tab("/")
+  tab.click(css(entry("red-gold-gold")))
+  expect guide(tab) == ["Red-gold-gold could go in 2 places", "{start} put it there."]
+  tab.click("Notes")
+  expect guide(tab) == ["Red-gold-gold could go in 2 places", "{start} cross that home out."]
+  tab.click("Cross out red-gold-gold at plates 6–8 of animal 4")
+  expect guide(tab) == [
+    "Red-gold-gold could go in 1 place",
+    "{start} cross that home out, or a crossed-out one to restore it.",
+  ]
+}
+
 test "a crossed-out home has no tag while it needs a crossed-out color" {
   tab = open_tab("/")
   tab.click("Notes")

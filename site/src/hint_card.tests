@@ -268,6 +268,23 @@ test "wrong notes wait for wrong plates, and are then all removed in one step" {
   expect tab.count(css(".note")) == 3
 }
 
+test "three wrong notes are listed on the card, and four only for a screen reader" {
+  three = "That's red on plate 3 of animal 1, and gold on plate 4 of animal 1, "
+    + "and gold on plate 5 of animal 1"
+  tab = open_tab("/")
+  tab.click("Notes")
+  cross_out(tab, 2, [:red])
+  for plate in [3, 4] { cross_out(tab, plate, [:gold]) }
+  tab.click("Hint")
+  expect guide(tab) == ["3 notes are wrong", "The solution needs what's ringed.", "{three}."]
+  expect tab.count(css(".guide .sr-only")) == 0
+
+  cross_out(tab, 6, [:blue])
+  tab.click("Hint")
+  expect guide(tab)[0] == "4 notes are wrong" and tab.count(css(".ring")) == 4
+  expect tab.texts(css(".guide .sr-only")) == ["{three}, and blue on plate 7 of animal 1."]
+}
+
 test "a hint goes away when the board changes, or a run is chosen" {
   tab = open_tab("/")
   tab.click("Hint")

@@ -253,3 +253,25 @@ test "a link's colors are shown even when nothing can be saved" with test_tabs {
   tab.visit("{first_herd}&colors={first_with_a_red}")
   expect shows_plates(tab, with_a_red) and tab.address() == first_herd
 }
+
+test "notes alone aren't asked about, and a question outlasts another tab's starting over"
+    with test_tabs {
+  first = open_tab("/")
+  first.click("Notes")
+  cross_out(first, 3, [:blue])
+  first.visit(easy_link)
+  expect not first.is_visible(link_question) and first.is_disabled("Undo")
+  expect shows_plates(first, with_a_red) and drawn_notes(first, 3) == [:blue]
+
+  second = open_tab("{first_herd}&colors=bbbxxgx-xxxrrxrx-xxxbxxx-xxbxxrxx-xgxxbxx")
+  expect second.is_visible(link_question)
+  first.click("Start over")
+  expect shows_plates(second, first_givens) and second.count(css(".note")) == 0
+  expect second.is_visible(link_question)
+
+  second.click("Use the link's")
+  for tab in [first, second] {
+    expect shows_plates(tab, "BBB..G. ...RR.R. ...B... ..B..R.. .G..B..")
+    expect tab.is_disabled("Undo")
+  }
+}

@@ -61,6 +61,29 @@ test "a solved herd leads on to the next, and stays solved" {
   expect guide(tab)[0] == "Every flush, just once!"
 }
 
+test "the open level's button changes nothing, and the brush and Notes last until a reload" {
+  tab = open_tab("/")
+  paint(tab, "..R")
+  for button in ["Notes", "Hint", "Easy"] { tab.click(button) }
+  expect guide(tab)[0] == "This plate can only be blue" and tab.is_enabled("Undo")
+
+  tab.click("Following herd")
+  expect tab.attribute("Paint red", "aria-pressed") == "true"
+  expect guide(tab)[0] == "Notes are on" and tab.is_disabled("Undo")
+
+  tab.reload()
+  expect tab.attribute("Cycle through the colors", "aria-pressed") == "true"
+  expect tab.attribute(css(".notes"), "aria-checked") == "false"
+}
+
+test "the last herd leads on to no other, even once it's solved" {
+  tab = open_tab("/?level=easy&herd=9999&colors=ggbbbgb-gbrgrggr-rgbgrrb-grbrbggg-rbbrrrg")
+  expect guide(tab)[0] == "Every flush, just once!"
+  expect not tab.is_visible("Next herd") and tab.is_disabled("Following herd")
+  tab.click("Previous herd")
+  expect tab.address() == "/?level=easy&herd=9998"
+}
+
 test "two tabs share a puzzle's colors, and keep to their own puzzles" {
   (first, second, third) = (open_tab("/"), open_tab("/"), open_tab("/?level=hard&herd=4"))
   second.click("Hint")

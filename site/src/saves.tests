@@ -2,7 +2,7 @@ import random
 import test_tabs { BrowserTab, css, open_blank_tab, open_tab, wait }
 import ./helpers { older_save, spoil }
 import ./page_helpers {
-  begin_first_herd, begun, damage_warning, drawn_color, easy_link, first_givens, first_herd,
+  begin_first_herd, begun, damage_warning, drawn_color, easy_link, entry, first_givens, first_herd,
   hard_link, paint, press_plate, saved_texts, shows_begun, shows_plates,
 }
 
@@ -17,6 +17,50 @@ fn open_older_save(text: Str) -> BrowserTab {
   tab.store(:local, "progress", text)
   tab.visit("/")
   tab
+}
+
+// Players' browsers hold texts like these, so they're written out and not made by the page's code.
+const todays_texts: List<(Text, Text)> = [
+  (
+    "game/easy-1",
+    `{"plates":["blue","blue",null,"gold","gold","gold",null,null,null,null,"red","red",null,"red",`
+      + `null,null,null,null,"blue",null,null,null,null,null,"blue",null,null,"red",null,null,null,`
+      + `"gold",null,null,"blue",null,null],"notes":[{"color_plate":[6,"red"]},`
+      + `{"place_run":[27,{"first":"red","second":"gold","third":"gold"}]}]}`,
+  ),
+  (
+    "game/hard-6",
+    `{"plates":[null,null,null,null,"gold",null,"gold",null,null,"red",null,null,"red","gold",null,`
+      + `"blue",null,"gold",null,null,"red",null,null,"red",null,null,"blue","gold","gold","red",`
+      + `null,"red",null],"notes":[]}`,
+  ),
+  ("level", `"easy"`),
+  ("place/easy", "1"),
+  ("place/hard", "6"),
+  ("place/medium", "12"),
+]
+
+test "games and places are saved as just these texts, under just these keys" {
+  tab = open_tab(hard_link)
+  tab.visit("/?level=medium&herd=12")
+  tab.visit(first_herd)
+  begin_first_herd(tab)
+  tab.click("Notes")
+  tab.click(css(entry("red-gold-gold")))
+  tab.click("Cross out red-gold-gold at plates 6–8 of animal 4")
+  expect saved_texts(tab) == Map.of(todays_texts, it => it)
+}
+
+test "a browser that's given those texts opens those games and places" {
+  tab = open_blank_tab()
+  for (key, text) in todays_texts { tab.store(:local, key, text) }
+  tab.visit("/")
+  expect tab.address() == first_herd and shows_begun(tab) and not tab.is_visible(damage_warning)
+  expect tab.is_visible("Red-gold-gold could go in 1 place")
+  tab.click("Medium")
+  expect tab.address() == "/?level=medium&herd=12"
+  tab.click("Hard")
+  expect tab.address() == sixth_hard_herd and shows_plates(tab, sixth_hard_linked)
 }
 
 test "an older save opens with its colors, notes and places" {
@@ -193,4 +237,23 @@ test "the warning doesn't cover a link's question" {
   tab.visit(easy_link)
   wait(1s)
   expect not tab.bounding_box(css(".toast")).overlaps(tab.bounding_box(css(".question")))
+}
+
+test "a dismissed warning leaves the damage where it is, and is saved as its checksum" {
+  tab = open_blank_tab()
+  tab.store(:local, "game/easy-1", "nonsense")
+  tab.visit("/")
+  expect tab.is_visible(damage_warning)
+  tab.click("OK")
+  expect tab.stored(:local, "game/easy-1") == "nonsense"
+  expect tab.stored(:local, "warned/game/easy-1") == "3134660802"
+}
+
+test "a browser that's given that checksum warns only of other damage" {
+  (text, is_new) = each(("nonsense", false), ("rubbish", true))
+  tab = open_blank_tab()
+  tab.store(:local, "game/easy-1", text)
+  tab.store(:local, "warned/game/easy-1", "3134660802")
+  tab.visit("/")
+  expect shows_plates(tab, first_givens) and tab.is_visible(damage_warning) == is_new
 }
