@@ -1,7 +1,6 @@
 import test_tabs { css, open_blank_tab, open_tab }
-import ./page_helpers {
-  drawn_color, first_answer, first_givens, guide, homes_with, paint, press_plate, shows_plates,
-}
+import ./fixtures { first_answer, first_givens }
+import ./page_helpers { drawn_color, entry, guide, homes_with, paint, press_plate, shows_plates }
 
 with test_tabs
 
@@ -120,9 +119,9 @@ test "a finger can color a plate, and choose a run and put it away again" {
   tab.tap(css("#plate-17"))
   expect drawn_color(tab, 17) == "red"
 
-  tab.tap(css("[data-run='blue-blue-blue']"))
+  tab.tap(css(entry("blue-blue-blue")))
   expect homes_with(tab, ".offer") == [0, 18, 22, 23, 32, 33, 34]
-  tab.tap(css("[data-run='blue-blue-blue']"))
+  tab.tap(css(entry("blue-blue-blue")))
   expect homes_with(tab, ".offer").is_empty()
 }
 

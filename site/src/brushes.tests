@@ -1,8 +1,8 @@
 // Notes on plates. Plate 2 of the first herd is blank, and red in the solution.
 import test_tabs { BrowserTab, css, open_tab, role }
+import ./fixtures { first_answer, first_givens }
 import ./page_helpers {
-  cross_out, drawn_color, drawn_notes, first_answer, first_givens, guide, paint, press_plate,
-  shows_plates,
+  cross_out, drawn_color, drawn_notes, guide, paint, press_plate, shows_plates,
 }
 
 with test_tabs

@@ -1,8 +1,9 @@
 import random
 import test_tabs { BrowserTab, css, open_tab }
+import ./fixtures { first_answer, first_givens, first_herd }
 import ./page_helpers {
-  count_of, counts, counts_that_changed, cross_out, drawn_color, entry, first_answer, first_givens,
-  guide, homes_with, paint, shows_plates,
+  count_of, counts, counts_that_changed, cross_out, drawn_color, entry, guide, homes_with, paint,
+  shows_plates,
 }
 import ./runs { Run, all_runs }
 
@@ -44,7 +45,7 @@ test "a run that was pointed at leaves no tags on the next herd" {
   expect not homes_with(tab, ".offer").is_empty()
   tab.press_in("Hard", "right")
   tab.hover(css("h1"))
-  expect tab.address() == "/?level=easy&herd=1"
+  expect tab.address() == first_herd
   expect homes_with(tab, ".offer").is_empty()
 }
 

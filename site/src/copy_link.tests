@@ -1,9 +1,11 @@
 import test_tabs { BrowserTab, css, open_tab, wait }
+import ./fixtures {
+  first_herd, hard_link, hard_link_plates, link_with_a_red, solved_link, with_a_red,
+}
 import ./page_helpers { cross_out, drawn_notes, guide, paint, shows_plates }
 
 const site = "https://page.test"
-const first_link = "/?level=easy&herd=1&colors=bbxxxgx-xxxrrxrx-xxxbxxx-xxbxxrxx-xgxxbxx"
-const sixth_hard_link = "/?level=hard&herd=6&colors=xxxxgxgxxrx-xrgxbxgxxrx-xrxxbggrxrx"
+const givens_link = "/?level=easy&herd=1&colors=bbxxxgx-xxxrrxrx-xxxbxxx-xxbxxrxx-xgxxbxx"
 
 fn copy_link(tab: BrowserTab) -> Text {
   tab.set_clipboard("")
@@ -14,7 +16,7 @@ fn copy_link(tab: BrowserTab) -> Text {
 test "Copy link copies the whole address with the plates, and changes nothing" with test_tabs {
   tab = open_tab("/")
   expect not tab.is_visible("Link copied")
-  expect copy_link(tab) == site + first_link
+  expect copy_link(tab) == site + givens_link
   expect tab.is_visible("Link copied") and tab.count(css("dialog")) == 0
 
   paint(tab, "..R")
@@ -22,23 +24,22 @@ test "Copy link copies the whole address with the plates, and changes nothing" w
   cross_out(tab, 3, [:blue])
   tab.click("Hint")
   hint = guide(tab)
-  expect copy_link(tab)
-    == "{site}/?level=easy&herd=1&colors=bbrxxgx-xxxrrxrx-xxxbxxx-xxbxxrxx-xgxxbxx"
+  expect copy_link(tab) == site + link_with_a_red
   expect guide(tab) == hint and tab.count(css(".hint")) == 1 and drawn_notes(tab, 3) == [:blue]
-  expect tab.address() == "/?level=easy&herd=1"
+  expect tab.address() == first_herd
 
   tab.click("Undo")
   expect drawn_notes(tab, 3).is_empty()
-  expect shows_plates(tab, "BBR..G. ...RR.R. ...B... ..B..R.. .G..B..")
+  expect shows_plates(tab, with_a_red)
 }
 
 test "a link's colors outlast a visit to another herd, until they're started over" with test_tabs {
-  tab = open_tab(sixth_hard_link)
+  tab = open_tab(hard_link)
   tab.click("Following herd")
   expect copy_link(tab).starts_with("{site}/?level=hard&herd=7&colors=")
   tab.click("Previous herd")
-  expect shows_plates(tab, "....G.G..R. .RG.B.G..R. .R..BGGR.R.")
-  expect copy_link(tab) == site + sixth_hard_link
+  expect shows_plates(tab, hard_link_plates)
+  expect copy_link(tab) == site + hard_link
 
   tab.click("Start over")
   expect tab.count(css(".plate .given")) == 8
@@ -46,10 +47,7 @@ test "a link's colors outlast a visit to another herd, until they're started ove
 }
 
 test "a solved herd, or one with wrong plates, is copied as it is" with test_tabs {
-  link = each(
-    "/?level=easy&herd=1&colors=bbrgggb-bggrrgrg-gbgbbbg-grbrrrbb-rgbrbgr",
-    "/?level=easy&herd=1&colors=bbbbxgx-xxxrrxrx-xxxbxxx-xxbxxrxx-xgxxbxx",
-  )
+  link = each(solved_link, "/?level=easy&herd=1&colors=bbbbxgx-xxxrrxrx-xxxbxxx-xxbxxrxx-xgxxbxx")
   expect copy_link(open_tab(link)) == site + link
 }
 
@@ -58,7 +56,7 @@ test "the link keeps the page's path, and nothing that would hide its colors" wi
 
   // This only adds a fragment, so the page isn't loaded again.
   tab.visit("/index.html?level=easy&herd=1#top")
-  expect copy_link(tab) == "{site}/index.html{first_link[1..]}"
+  expect copy_link(tab) == "{site}/index.html{givens_link[1..]}"
 }
 
 type RefusingCopier {}
@@ -73,7 +71,7 @@ test "if the browser refuses, the link is shown to copy by hand"
   tab.resize(390, 800)
   tab.click("Hint")
   tab.click("Copy link")
-  expect tab.value("The link") == site + first_link and tab.is_focused("The link")
+  expect tab.value("The link") == site + givens_link and tab.is_focused("The link")
   expect not tab.is_visible("Link copied") and not tab.overflows_horizontally("The link")
 
   // Escape closes the dialog, and doesn't go on to put the hint away.
@@ -83,7 +81,7 @@ test "if the browser refuses, the link is shown to copy by hand"
 
 test "at 1366 by 768, a long hint, the checklist and Copy link are in view, and its notice covers none"
     with test_tabs {
-  tab = open_tab(sixth_hard_link)
+  tab = open_tab(hard_link)
   tab.resize(1366, 768)
   tab.click("Hint")
   expect tab.is_visible("Gold-gold-gold has only one home")

@@ -3,10 +3,11 @@
 import json
 import random { Rng }
 import test_tabs { BrowserTab, css, open_blank_tab, open_tab, wait }
+import ./fixtures { damage_warning, hard_link, link_question }
 import ./helpers { careless_play, states_of_play, write_plates }
 import ./herd { Pair }
 import ./links { write_colors }
-import ./page_helpers { damage_warning, hard_link, link_question, press_plate, saved_texts }
+import ./page_helpers { entry, press_plate, saved_texts }
 import ./progress { Progress }
 import ./runs { Color }
 
@@ -91,7 +92,7 @@ test "with notes all over a careless game, the lights are as ever, and the tags 
   expect draws_pairs(tab, ".broken", plain.broken_pairs())
   expect_checklist(tab, played)
   for run in all_runs {
-    tab.click(css("[data-run='{run.name()}']"))
+    tab.click(css(entry(run.name())))
     tags = standing_of(played, run).tags
     expect draws_homes(tab, ".offer", tags)
     expect draws_homes(
@@ -125,9 +126,9 @@ fn expect_checklist(tab: BrowserTab, played: Board) {
   expected = all_runs.map(run => standing_of(played, run))
   expect tab.is_visible("{expected.count(it => it.status == :placed)} of 27 placed")
   for standing in expected {
-    entry = "[data-run='{standing.run.name()}']"
-    expect tab.attribute(css(entry), "data-status") == standing.status.name
-    expect draws_homes(tab, "{entry} .lit", standing.homes)
+    run = standing.run.name()
+    expect tab.attribute(css(entry(run)), "data-status") == standing.status.name
+    expect draws_homes(tab, "{entry(run)} .lit", standing.homes)
   }
 
   expect tab.texts(css(".entry .count")) == expected.map(standing => match standing.status {
@@ -222,7 +223,7 @@ fn take_step(edit sitting: Sitting, before: Board, step: Step, plate: Int, edit 
       entries = all_runs.map(run => standing_of(before, run))
       chosen = rng.choice(entries.filter(it => not it.tags.is_empty())) else return before
       home = chosen.tags[rng.below(chosen.tags.size)]
-      tab.press_in(css("[data-run='{chosen.run.name()}']"), "enter")
+      tab.press_in(css(entry(chosen.run.name())), "enter")
       tab.click(css("#offer-{home}"))
       move = Move.place_run(home, chosen.run)
       var notes = copy before.notes

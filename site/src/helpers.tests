@@ -71,17 +71,6 @@ pub fn careless_play(number: u16, seed: Int) -> List<Board> {
   states
 }
 
-// This is just what the page wrote when it kept everything under one key, after the hard link had
-// been opened and the first herd begun.
-pub const older_save =
-  `{"recent":[{"level":"hard","number":6},{"level":"easy","number":1}],"plates":{`
-    + `"hard-6":[null,null,null,null,"gold",null,"gold",null,null,"red",null,null,"red","gold",null,`
-    + `"blue",null,"gold",null,null,"red",null,null,"red",null,null,"blue","gold","gold","red",null,`
-    + `"red",null],"easy-1":["blue","blue",null,"gold","gold","gold",null,null,null,null,"red","red",`
-    + `null,"red",null,null,null,null,"blue",null,null,null,null,null,"blue",null,null,"red",null,`
-    + `null,null,"gold",null,null,"blue",null,null]},`
-    + `"notes":{"hard-6":[],"easy-1":[{"color_plate":[6,"red"]}]}}`
-
 // Spoils the text at this point, in one of four ways. The last cuts it short.
 pub fn spoil(text: Str, at: Int, way: Int) -> Text {
   text[..at] + match way {

@@ -1,7 +1,8 @@
 import test_tabs { BrowserTab, css, open_tab }
+import ./fixtures { first_answer, first_givens }
 import ./page_helpers {
-  count_of, counts, counts_that_changed, cross_out, drawn_notes, entry, first_answer, first_givens,
-  guide, homes_with, paint, shows_plates,
+  count_of, counts, counts_that_changed, cross_out, drawn_notes, entry, guide, homes_with, paint,
+  shows_plates,
 }
 
 with test_tabs
@@ -293,7 +294,7 @@ test "a hint goes away when the board changes, or a run is chosen" {
 
   tab.click("Hint")
   expect tab.is_visible("Color it in")
-  tab.click(css("[data-run='red-red-red']"))
+  tab.click(css(entry("red-red-red")))
   expect not tab.is_visible("Color it in")
 }
 

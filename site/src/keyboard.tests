@@ -1,5 +1,6 @@
 import test_tabs { BrowserTab, css, open_tab }
-import ./page_helpers { drawn_color, first_givens, shows_plates }
+import ./fixtures { first_givens }
+import ./page_helpers { drawn_color, entry, shows_plates }
 
 with test_tabs
 
@@ -52,7 +53,7 @@ test "a hint can be asked for, put away, followed and undone" {
 
 test "choosing a run by keyboard leads to its tags, and then to where it was put" {
   tab = open_tab("/")
-  tab.press_in(css("[data-run='blue-blue-blue']"), "enter")
+  tab.press_in(css(entry("blue-blue-blue")), "enter")
   expect tab.is_focused("Put blue-blue-blue at plates 1–3 of animal 1")
   tab.press("enter")
   expect drawn_color(tab, 2) == "blue" and tab.is_focused(css("#plate-1"))
@@ -61,7 +62,7 @@ test "choosing a run by keyboard leads to its tags, and then to where it was put
 test "a key that's held on a tag puts its run there, and doesn't go on to press the plate" {
   key = each("enter", "space")
   tab = open_tab("/")
-  tab.click(css("[data-run='red-red-red']"))
+  tab.click(css(entry("red-red-red")))
   tab.focus("Put red-red-red at plates 4–6 of animal 4")
   hold(tab, key, repeats: 1)
   expect shows_plates(tab, "BB...G. ...RR.R. ...B... ..BRRR.. .G..B..")
@@ -78,9 +79,9 @@ test "wherever the focus is, a held key does no more than a press, unless it wal
   keys = commands.map(command => Text(command.keys)) + ["enter"]
   key = keys[each(0..keys.size)]
   tab = open_tab("/")
-  tab.click(css("[data-run='red-red-red']"))
+  tab.click(css(entry("red-red-red")))
   tab.focus(
-    css(each("#plate-2", "#offer-25", "[data-run='gold-gold-gold']", ".toolbar .primary", ".copy"))
+    css(each("#plate-2", "#offer-25", entry("gold-gold-gold"), ".toolbar .primary", ".copy"))
   )
 
   tab.key_down(key)

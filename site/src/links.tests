@@ -1,18 +1,20 @@
 import test_tabs { css, open_tab, wait }
+import ./fixtures {
+  first_answer, first_givens, first_herd, letters_with_a_red, link_question, link_with_a_red,
+  solved_link, with_a_gold, with_a_red, with_red_and_gold,
+}
 import ./generator { generate }
 import ./helpers { careless_play, read_plates, write_plates }
 import ./page_helpers {
-  begin_first_herd, cross_out, drawn_color, drawn_notes, easy_link, first_answer, first_givens,
-  first_herd, guide, homes_with, link_question, paint, shows_begun, shows_plates,
+  begin_first_herd, cross_out, drawn_color, drawn_notes, guide, homes_with, paint, shows_begun,
+  shows_plates,
 }
-
-const first_with_a_red = "bbrxxgx-xxxrrxrx-xxxbxxx-xxbxxrxx-xgxxbxx"
 
 test "each plate is a letter, and a hyphen parts the animals" {
   herd = generate(:easy, 1).herd
-  plates = read_plates("BBR..G. ...RR.R. ...B... ..B..R.. .G..B..")
-  expect write_colors(herd, plates) == first_with_a_red
-  expect read_colors(herd, first_with_a_red) == plates
+  plates = read_plates(with_a_red)
+  expect write_colors(herd, plates) == letters_with_a_red
+  expect read_colors(herd, letters_with_a_red) == plates
 }
 
 test "any point of a careless game is written as the tests write it, and read back" {
@@ -33,23 +35,19 @@ test "colors in any other form aren't read" {
     "bbréxgx-xxxrrxrx-xxxbxxx-xxbxxrxx-xgxxbx",
     "bbrxxg-xxxxrrxrx-xxxbxxx-xxbxxrxx-xgxxbxx",
     "xxxxgxgxxrx-xrgxbxgxxrx-xrxxbggrxrx",
-    "{first_with_a_red}x",
-    "{first_with_a_red}-",
-    "-{first_with_a_red}",
-    first_with_a_red.upper_ascii(),
-    first_with_a_red.replace("-", ""),
-    first_with_a_red.replace("-", "--"),
+    "{letters_with_a_red}x",
+    "{letters_with_a_red}-",
+    "-{letters_with_a_red}",
+    letters_with_a_red.upper_ascii(),
+    letters_with_a_red.replace("-", ""),
+    letters_with_a_red.replace("-", "--"),
   )
   expect read_colors(generate(:easy, 1).herd, letters) is none
 }
 
-const first_solved = "bbrgggb-bggrrgrg-gbgbbbg-grbrrrbb-rgbrbgr"
-const with_a_red = "BBR..G. ...RR.R. ...B... ..B..R.. .G..B.."
-const with_a_gold = "BB.G.G. ...RR.R. ...B... ..B..R.. .G..B.."
-
 test "a link's colors are shown and saved as the player's own, and leave the address"
     with test_tabs {
-  tab = open_tab("{first_herd}&colors={first_with_a_red}")
+  tab = open_tab(link_with_a_red)
   expect shows_plates(tab, with_a_red) and tab.count(css("#plate-2 .given")) == 0
   expect tab.count(css(".note")) == 0 and tab.is_visible("1 of 27 placed")
   expect tab.address() == first_herd
@@ -63,7 +61,7 @@ test "a link's colors are shown and saved as the player's own, and leave the add
 }
 
 test "a link's colors stay with its herd, and aren't taken again on coming back" with test_tabs {
-  tab = open_tab("{first_herd}&colors={first_with_a_red}")
+  tab = open_tab(link_with_a_red)
   tab.right_click(css("#plate-2"))
   tab.click("Following herd")
   expect shows_plates(tab, "....BB. .B....G. .G.GB.. ...RB... G....R.")
@@ -80,7 +78,7 @@ test "a link's wrong plates light up, and Hint points them out" with test_tabs {
 }
 
 test "a link can carry a solved herd" with test_tabs {
-  tab = open_tab("{first_herd}&colors={first_solved}")
+  tab = open_tab(solved_link)
   expect shows_plates(tab, first_answer) and guide(tab)[0] == "Every flush, just once!"
 }
 
@@ -114,7 +112,7 @@ test "once the player says so, a link replaces their colors, and one undo brings
   own = each(with_a_gold, first_answer)
   tab = open_tab("/")
   paint(tab, own)
-  tab.visit("{first_herd}&colors={first_with_a_red}")
+  tab.visit(link_with_a_red)
   tab.click("Use the link's")
   expect shows_plates(tab, with_a_red) and tab.count(css(".toast")) == 0
 
@@ -127,19 +125,19 @@ test "once the player says so, a link replaces their colors, and one undo brings
 test "a link asks before it replaces the player's colors, and only a yes does that" with test_tabs {
   first = open_tab("/")
   begin_first_herd(first)
-  unanswered = open_tab(easy_link)
+  unanswered = open_tab(link_with_a_red)
   expect shows_begun(first) and shows_begun(unanswered) and unanswered.is_visible(link_question)
   unanswered.close()
   expect shows_begun(first) and first.is_enabled("Undo")
   first.reload()
   expect shows_begun(first)
 
-  second = open_tab(easy_link)
+  second = open_tab(link_with_a_red)
   second.click("Keep mine")
   expect not second.is_visible(link_question) and second.address() == first_herd
   expect shows_begun(first) and shows_begun(second) and second.is_disabled("Undo")
 
-  second.visit(easy_link)
+  second.visit(link_with_a_red)
   second.click("Use the link's")
   expect not second.is_visible(link_question)
   for tab in [first, second] {
@@ -154,12 +152,12 @@ test "a link only asks if it would change or blank a color of the player's own" 
   others = "xxxrrxrx-xxxbxxx-xxbxxrxx-xgxxbxx"
   tab = open_tab("/")
   paint(tab, with_a_red)
-  tab.visit(easy_link)
+  tab.visit(link_with_a_red)
   expect not tab.is_visible(link_question) and tab.is_disabled("Undo")
 
   tab.visit("{first_herd}&colors=bbrgxgx-{others}")
   expect not tab.is_visible(link_question) and tab.count(css(".toast")) == 0
-  expect shows_plates(tab, "BBRG.G. ...RR.R. ...B... ..B..R.. .G..B..")
+  expect shows_plates(tab, with_red_and_gold)
   tab.click("Undo")
   expect shows_plates(tab, with_a_red) and tab.is_disabled("Undo")
 
@@ -178,7 +176,7 @@ test "a yes replaces whatever another tab has done meanwhile, as one step that k
     with test_tabs {
   first = open_tab("/")
   paint(first, with_a_gold)
-  second = open_tab(easy_link)
+  second = open_tab(link_with_a_red)
   begin_first_herd(first)
   expect shows_begun(second)
   second.click("Use the link's")
@@ -191,7 +189,7 @@ test "the game's keys do nothing behind the question, and Enter keeps the player
     with test_tabs {
   tab = open_tab("/")
   begin_first_herd(tab)
-  tab.visit(easy_link)
+  tab.visit(link_with_a_red)
   for key in ["h", "f", "enter"] { tab.press(key) }
   expect shows_begun(tab) and not tab.is_visible(link_question)
 }
@@ -202,7 +200,7 @@ test "the question and its buttons are in view, and cover none of the player's c
   tab = open_tab("/")
   tab.resize(width, height)
   begin_first_herd(tab)
-  tab.visit(easy_link)
+  tab.visit(link_with_a_red)
   wait(1s)
   boxes = tab.bounding_boxes(css(".question, .question h2, .question button"))
   expect boxes.size == 4
@@ -214,7 +212,7 @@ test "the question and its buttons are in view, and cover none of the player's c
 test "a link to the colors that the player has already leaves nothing to undo" with test_tabs {
   tab = open_tab("/")
   paint(tab, with_a_red)
-  tab.visit("{first_herd}&colors={first_with_a_red}")
+  tab.visit(link_with_a_red)
   expect shows_plates(tab, with_a_red)
   expect tab.is_disabled("Undo") and not tab.is_visible(link_question)
 }
@@ -226,7 +224,7 @@ test "a link keeps the player's notes, and their other herds" with test_tabs {
   tab.click("Notes")
   for plate in [2, 3] { cross_out(tab, plate, [:blue]) }
 
-  tab.visit("{first_herd}&colors={first_with_a_red}")
+  tab.visit(link_with_a_red)
   expect shows_plates(tab, with_a_red)
   expect drawn_notes(tab, 2).is_empty() and drawn_notes(tab, 3) == [:blue]
   tab.right_click(css("#plate-2"))
@@ -240,7 +238,7 @@ test "a link's colors reach a tab that's on the same herd, and so does undoing t
   first = open_tab("/")
   paint(first, with_a_gold)
   first.click("Hint")
-  second = open_tab("{first_herd}&colors={first_with_a_red}")
+  second = open_tab(link_with_a_red)
   second.click("Use the link's")
   expect shows_plates(first, with_a_red) and first.count(css(".hint")) == 0
   second.click("Undo")
@@ -250,7 +248,7 @@ test "a link's colors reach a tab that's on the same herd, and so does undoing t
 test "a link's colors are shown even when nothing can be saved" with test_tabs {
   tab = open_tab("/")
   tab.set_storage_full(true)
-  tab.visit("{first_herd}&colors={first_with_a_red}")
+  tab.visit(link_with_a_red)
   expect shows_plates(tab, with_a_red) and tab.address() == first_herd
 }
 
@@ -259,7 +257,7 @@ test "notes alone aren't asked about, and a question outlasts another tab's star
   first = open_tab("/")
   first.click("Notes")
   cross_out(first, 3, [:blue])
-  first.visit(easy_link)
+  first.visit(link_with_a_red)
   expect not first.is_visible(link_question) and first.is_disabled("Undo")
   expect shows_plates(first, with_a_red) and drawn_notes(first, 3) == [:blue]
 

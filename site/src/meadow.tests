@@ -1,8 +1,9 @@
 // These measure the drawing in a real browser, since a mark in the wrong place would be a wrong
 // clue.
 import test_tabs { BrowserTab, css, open_tab }
+import ./fixtures { hard_link_plates }
 import ./geometry { Point }
-import ./page_helpers { paint }
+import ./page_helpers { entry, paint }
 
 with test_tabs
 
@@ -35,7 +36,7 @@ test "a repeat's glow is centered on its three plates" {
 
 test "a tag hangs under the middle plate of its home" {
   tab = open_tab("/")
-  tab.click(css("[data-run='blue-blue-blue']"))
+  tab.click(css(entry("blue-blue-blue")))
   tag = middle_of(tab, ".offer[data-home='18'] .tag")
   expect are_in_line(tag, plate_at(tab, 19)) and plate_at(tab, 19).y < tag.y < plate_at(tab, 27).y
 }
@@ -60,10 +61,8 @@ fn expect_marks_clear(tab: BrowserTab) {
 
 // No Hard herd's hints from the start have a longer one than Hard 9655's.
 test "at 1366 by 768, a long hint and the whole checklist are in view, and no mark is covered" {
-  (number, letters, sentences) = each(
-    (6, "....G.G..R. .RG.B.G..R. .R..BGGR.R.", 5),
-    (9655, "..RBGR..G.. GBBBRBBGG.. ....R.RG...", 7),
-  )
+  (number, letters, sentences) =
+    each((6, hard_link_plates, 5), (9655, "..RBGR..G.. GBBBRBBGG.. ....R.RG...", 7))
   tab = open_tab("/?level=hard&herd={number}")
   tab.resize(1366, 768)
   paint(tab, letters)
@@ -80,7 +79,7 @@ test "no tag or number covers a mark where the animals are staggered" {
   set_time_limit(120s)
   tab = open_tab(each("/", "/?level=medium&herd=3"))
   for run in ["blue-blue-blue", "gold-blue-gold", "red-gold-red"] {
-    tab.click(css("[data-run='{run}']"))
+    tab.click(css(entry(run)))
     expect_marks_clear(tab)
   }
 
@@ -104,12 +103,12 @@ test "a hint's suggested color doesn't hide the notes on its plate" {
 test "the checklist draws a run from head to tail, and its map has a row for each animal" {
   tab = open_tab("/")
   [red, gold, blue] = ["red", "gold", "blue"].map(
-    color => middle_of(tab, "[data-run='red-gold-blue'] [data-color='{color}']").x
+    color => middle_of(tab, "{entry("red-gold-blue")} [data-color='{color}']").x
   ) else panic("there are three")
   expect red < gold < blue
 
   // Home 18 starts in the fifth column, on the third animal.
-  expect tab.attribute(css("[data-run='blue-blue-blue'] [data-home='18']"), "d") == "M 40 20 h 0"
+  expect tab.attribute(css("{entry("blue-blue-blue")} [data-home='18']"), "d") == "M 40 20 h 0"
 }
 
 test "on a phone, a map's dots are at least seven pixels apart" {
@@ -125,5 +124,5 @@ test "on a phone, a map's dots are at least seven pixels apart" {
 test "beside the herd, the maps keep their full size while the card is short" {
   tab = open_tab("/")
   tab.resize(1366, 768)
-  expect tab.bounding_box(css("[data-run='red-red-red'] .map")).height == 36.0
+  expect tab.bounding_box(css("{entry("red-red-red")} .map")).height == 36.0
 }

@@ -1,4 +1,5 @@
-import ./helpers { older_save, spoil }
+import ./fixtures { older_save }
+import ./helpers { spoil }
 
 const saved_herds: List<PuzzleId> = [PuzzleId {}, PuzzleId { level: :hard, number: 6 }]
 

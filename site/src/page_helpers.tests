@@ -1,11 +1,8 @@
 // Steps and readings for page tests. Plates go by their numbers through the whole herd, from 0.
 import test_tabs { BrowserTab, css }
+import ./fixtures { begun }
 import ./helpers { read_plates }
 import ./runs { Color, all_runs }
-
-// The first easy herd, which is the one that the page opens with.
-pub const first_givens = "BB...G. ...RR.R. ...B... ..B..R.. .G..B.."
-pub const first_answer = "BBRGGGB BGGRRGRG GBGBBBG GRBRRRBB RGBRBGR"
 
 // Paints each plate that has a letter, unless it has that color already.
 pub fn paint(tab: BrowserTab, letters: Str) {
@@ -47,6 +44,7 @@ pub fn homes_with(tab: BrowserTab, selector: Str) -> List<Int> {
     .filter(home => tab.count(css("{selector}[data-home='{home}']")) > 0)
 }
 
+// The selector of a run's entry in the checklist.
 pub fn entry(run: Str) -> Text { "[data-run='{run}']" }
 
 pub fn count_of(tab: BrowserTab, run: Str) -> Text {
@@ -68,15 +66,6 @@ pub fn counts_that_changed(tab: BrowserTab, before: [Text]) -> List<Text> {
 }
 
 pub fn guide(tab: BrowserTab) -> List<Text> { tab.texts(css(".guide h2, .guide p, .guide li")) }
-
-pub const first_herd = "/?level=easy&herd=1"
-pub const easy_link = "/?level=easy&herd=1&colors=bbrxxgx-xxxrrxrx-xxxbxxx-xxbxxrxx-xgxxbxx"
-pub const hard_link = "/?level=hard&herd=6&colors=xxxxgxgxxrx-xrgxbxgxxrx-xrxxbggrxrx"
-pub const link_question = "Replace your colors with the link's?"
-pub const damage_warning = "Something saved couldn't be read, so a herd may have started afresh."
-
-// The first herd once it has been begun. Red is crossed out on plate 6 too.
-pub const begun = "BB.GGG. ...RR.R. ...B... ..B..R.. .G..B.."
 
 pub fn begin_first_herd(tab: BrowserTab) {
   paint(tab, begun)

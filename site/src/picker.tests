@@ -1,14 +1,12 @@
 import random
 import test_tabs { css, open_tab }
-import ./page_helpers {
-  damage_warning, drawn_color, first_answer, first_givens, guide, paint, press_plate, shows_plates,
-}
+import ./fixtures { damage_warning, first_answer, first_givens, with_a_red, with_red_and_gold }
+import ./page_helpers { drawn_color, entry, guide, paint, press_plate, shows_plates }
 import ./progress { PuzzleId }
 
 with test_tabs
 
 const fourth_hard_givens = "..G........ ........R.. ....GBBR..."
-const first_with_a_red = "BBR..G. ...RR.R. ...B... ..B..R.. .G..B.."
 
 test "a link opens its puzzle, and the address follows the one that's open" {
   tab = open_tab("/?level=hard&herd=4")
@@ -34,7 +32,7 @@ test "each level remembers its herd, and each herd its colors" {
   tab.click("Hard")
   expect shows_plates(tab, fourth_hard_givens)
   tab.click("Easy")
-  expect shows_plates(tab, first_with_a_red)
+  expect shows_plates(tab, with_a_red)
 }
 
 test "a later visit picks up where the last left off" {
@@ -46,7 +44,7 @@ test "a later visit picks up where the last left off" {
 
 test "a hint or a chosen run doesn't carry over to a smaller herd" {
   tab = open_tab("/")
-  tab.click(each("Hint", css("[data-run='blue-blue-blue']")))
+  tab.click(each("Hint", css(entry("blue-blue-blue"))))
   tab.click("Hard")
   expect guide(tab)[0] == "Press a plate to color it"
   expect tab.count(css(".hint")) == 0 and tab.count(css(".plate")) == 33
@@ -91,7 +89,7 @@ test "two tabs share a puzzle's colors, and keep to their own puzzles" {
   expect not second.is_visible("Color it in")
   paint(third, "B")
   paint(second, "...G")
-  expect shows_plates(first, "BBRG.G. ...RR.R. ...B... ..B..R.. .G..B..")
+  expect shows_plates(first, with_red_and_gold)
   third.reload()
   expect shows_plates(third, "B.G........ ........R.. ....GBBR...")
 }
@@ -116,7 +114,7 @@ test "a game that was saved before there were notes opens with its colors, and n
   tab = open_tab("/")
   tab.store(:local, "progress", saved)
   tab.reload()
-  expect shows_plates(tab, first_with_a_red) and tab.count(css(".note")) == 0
+  expect shows_plates(tab, with_a_red) and tab.count(css(".note")) == 0
   expect not tab.is_visible(damage_warning)
 }
 
@@ -124,7 +122,7 @@ test "the game goes on when nothing can be saved" {
   tab = open_tab("/")
   tab.set_storage_full(true)
   paint(tab, "..RG")
-  expect shows_plates(tab, "BBRG.G. ...RR.R. ...B... ..B..R.. .G..B..")
+  expect shows_plates(tab, with_red_and_gold)
 }
 
 test "changing a herd makes it the player's place again, after a glance at another" {

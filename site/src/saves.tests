@@ -1,15 +1,16 @@
 import random
 import test_tabs { BrowserTab, css, open_blank_tab, open_tab, wait }
-import ./helpers { older_save, spoil }
+import ./fixtures {
+  begun, damage_warning, first_givens, first_herd, hard_herd, hard_link, hard_link_plates,
+  link_with_a_red, older_save, with_a_red,
+}
+import ./helpers { spoil }
 import ./page_helpers {
-  begin_first_herd, begun, damage_warning, drawn_color, easy_link, entry, first_givens, first_herd,
-  hard_link, paint, press_plate, saved_texts, shows_begun, shows_plates,
+  begin_first_herd, drawn_color, entry, paint, press_plate, saved_texts, shows_begun, shows_plates,
 }
 
 with test_tabs
 
-const sixth_hard_herd = "/?level=hard&herd=6"
-const sixth_hard_linked = "....G.G..R. .RG.B.G..R. .R..BGGR.R."
 const refusal = "Your changes couldn't be saved on this device."
 
 fn open_older_save(text: Str) -> BrowserTab {
@@ -60,14 +61,14 @@ test "a browser that's given those texts opens those games and places" {
   tab.click("Medium")
   expect tab.address() == "/?level=medium&herd=12"
   tab.click("Hard")
-  expect tab.address() == sixth_hard_herd and shows_plates(tab, sixth_hard_linked)
+  expect tab.address() == hard_herd and shows_plates(tab, hard_link_plates)
 }
 
 test "an older save opens with its colors, notes and places" {
   tab = open_older_save(older_save)
   expect tab.address() == first_herd and shows_begun(tab) and tab.count(css(".toast")) == 0
   tab.click("Hard")
-  expect tab.address() == sixth_hard_herd and shows_plates(tab, sixth_hard_linked)
+  expect tab.address() == hard_herd and shows_plates(tab, hard_link_plates)
   expect tab.count(css(".toast")) == 0
 }
 
@@ -77,7 +78,7 @@ test "starting over outlasts an older save, whose other herds stay as they were"
   tab.reload()
   expect shows_plates(tab, first_givens) and tab.is_disabled("Start over")
   tab.click("Hard")
-  expect shows_plates(tab, sixth_hard_linked)
+  expect shows_plates(tab, hard_link_plates)
 }
 
 test "what a tab of the older page saves reaches a herd that this one hasn't changed" {
@@ -106,13 +107,13 @@ test "what can't be saved outlasts another tab's work on another herd, but not o
   tab.set_storage_full(true)
   begin_first_herd(tab)
   tab.set_storage_full(false)
-  paint(open_tab(sixth_hard_herd), "B")
+  paint(open_tab(hard_herd), "B")
   expect shows_begun(tab) and tab.is_enabled("Undo")
 
   paint(open_tab(first_herd), "..R")
   tab.click("Medium")
   tab.click("Easy")
-  expect shows_plates(tab, "BBR..G. ...RR.R. ...B... ..B..R.. .G..B..")
+  expect shows_plates(tab, with_a_red)
 }
 
 test "an unknown color in one herd's game costs only that herd, and the page says so until it's played" {
@@ -120,7 +121,7 @@ test "an unknown color in one herd's game costs only that herd, and the page say
     older_save.replace(`[null,null,null,null,"gold"`, `[null,null,null,null,"teal"`)
   )
   expect shows_begun(tab)
-  tab.visit(sixth_hard_herd)
+  tab.visit(hard_herd)
   expect tab.count(css(".plate .shape[data-color='blank']")) == 33 - 8
     and tab.is_visible(damage_warning)
 
@@ -159,10 +160,10 @@ test "wherever a save is damaged, no herd is lost without a word, and one slip c
   tab.store(:local, key, spoil(saved[key], at, seed % 4), is_heard: false)
 
   var has_warned = false, lost = 0
-  for address in [first_herd, sixth_hard_herd] {
+  for address in [first_herd, hard_herd] {
     tab.visit(address)
     if tab.is_visible(damage_warning) { has_warned = true }
-    if shows_plates(tab, sixth_hard_linked) or shows_begun(tab) { continue }
+    if shows_plates(tab, hard_link_plates) or shows_begun(tab) { continue }
     lost += 1
     expect has_warned
     press_plate(tab, 2)
@@ -172,7 +173,7 @@ test "wherever a save is damaged, no herd is lost without a word, and one slip c
 
   // Once the player has played on, it's not said again.
   press_plate(tab, 2)
-  for address in [first_herd, sixth_hard_herd] {
+  for address in [first_herd, hard_herd] {
     tab.visit(address)
     expect not tab.is_visible(damage_warning)
   }
@@ -218,8 +219,8 @@ test "a damaged place costs no game and no other place, and the page says so" {
   tab.store(:local, key, "nonsense")
   tab.visit("/")
   expect tab.address() == opened and tab.is_visible(damage_warning)
-  tab.visit(sixth_hard_herd)
-  expect shows_plates(tab, sixth_hard_linked)
+  tab.visit(hard_herd)
+  expect shows_plates(tab, hard_link_plates)
 }
 
 test "a link that fills a damaged herd doesn't hide the warning" {
@@ -227,14 +228,14 @@ test "a link that fills a damaged herd doesn't hide the warning" {
   tab.store(:local, "game/hard-6", "nonsense")
   tab.visit(hard_link)
   wait(1s)
-  expect shows_plates(tab, sixth_hard_linked) and tab.is_visible(damage_warning)
+  expect shows_plates(tab, hard_link_plates) and tab.is_visible(damage_warning)
 }
 
 test "the warning doesn't cover a link's question" {
   (width, height) = each((1366, 768), (360, 640))
   tab = open_older_save(older_save + "}")
   tab.resize(width, height)
-  tab.visit(easy_link)
+  tab.visit(link_with_a_red)
   wait(1s)
   expect not tab.bounding_box(css(".toast")).overlaps(tab.bounding_box(css(".question")))
 }

@@ -1,13 +1,12 @@
 import test_tabs { BrowserTab, css, open_tab }
-import ./page_helpers {
-  drawn_color, first_answer, first_givens, guide, hard_link, paint, press_plate, shows_plates,
-}
+import ./fixtures { first_answer, first_givens, first_herd, hard_herd, hard_link }
+import ./page_helpers { drawn_color, entry, guide, paint, press_plate, shows_plates }
 
 with test_tabs
 
 test "undo takes back a whole run at once, and redo puts it back" {
   tab = open_tab("/")
-  tab.click(css("[data-run='blue-blue-blue']"))
+  tab.click(css(entry("blue-blue-blue")))
   tab.click("Put blue-blue-blue at plates 4–6 of animal 3")
   tab.click("Undo")
   expect shows_plates(tab, first_givens) and tab.is_disabled("Undo")
@@ -70,7 +69,7 @@ fn toolbar_fits(tab: BrowserTab, width: Int) -> Bool {
 }
 
 test "at 768 high, Hint and the rest of the toolbar are in view" {
-  tab = open_tab(each("/?level=easy&herd=1", "/?level=medium&herd=12", "/?level=hard&herd=6"))
+  tab = open_tab(each(first_herd, "/?level=medium&herd=12", hard_herd))
   for width in [992, 1000, 1016, 1024, 1366] { expect toolbar_fits(tab, width) }
 }
 
