@@ -7,7 +7,7 @@ import ./fixtures { damage_warning, hard_link, link_question }
 import ./helpers { careless_play, states_of_play, write_plates }
 import ./herd { Pair }
 import ./links { write_colors }
-import ./page_helpers { entry, press_plate, saved_texts }
+import ./page_helpers { draws_just, entry, homes_with, press_plate, saved_texts, shows_board }
 import ./progress { Progress }
 import ./runs { Color }
 
@@ -26,34 +26,8 @@ fn open_saved_game(id: PuzzleId, played: Board, browser: Str = "tab") -> Browser
   tab
 }
 
-// Whether the things of this kind are just those that these selectors pick, one each.
-fn draws_just(tab: BrowserTab, kind: Str, selectors: [Text]) -> Bool {
-  tab.count(css(kind)) == selectors.size
-    and (selectors.is_empty() or tab.count(css(selectors.join(", "))) == selectors.size)
-}
-
-fn shows_board(tab: BrowserTab, shown: Board) -> Bool {
-  draws_just(
-    tab,
-    ".plate .shape",
-    List.filled_by(
-      shown.plates.size,
-      plate => "#plate-{plate} .shape[data-color='{shown.plates[plate].map(it => it.name) else "blank"}']",
-    ),
-  )
-    and draws_just(tab, ".note", shown.notes.filter_map(note => match note {
-      :color_plate(plate, color) if shown.plates[plate] is none =>
-        some("#plate-{plate} .note[data-color='{color.name}']")
-      else => none
-    }))
-}
-
 fn draws_pairs(tab: BrowserTab, kind: Str, pairs: [Pair]) -> Bool {
   draws_just(tab, kind, pairs.map(pair => "{kind}[data-plates='{pair.upper} {pair.lower}']"))
-}
-
-fn draws_homes(tab: BrowserTab, kind: Str, homes: [Int]) -> Bool {
-  draws_just(tab, kind, homes.map(home => "{kind}[data-home='{home}']"))
 }
 
 test "at any point of a careless game, the marks, lights and checklist are the board's" {
@@ -63,7 +37,7 @@ test "at any point of a careless game, the marks, lights and checklist are the b
   played = states[(states.size - 1) * number / 24]
   tab = open_saved_game(id_of(number), played)
   expect shows_board(tab, played)
-  expect draws_homes(tab, ".repeat", played.repeated_homes())
+  expect homes_with(tab, ".repeat") == played.repeated_homes()
   expect draws_pairs(tab, ".mark", played.puzzle.herd.pairs.filter(pair => pair.is_marked))
   expect draws_pairs(tab, ".broken", played.broken_pairs())
 
@@ -88,18 +62,15 @@ test "with notes all over a careless game, the lights are as ever, and the tags 
   played = Board.resume(plain.puzzle, plain.plates, noted.notes)
   tab = open_saved_game(id_of(number), played)
   expect shows_board(tab, played) and not played.notes.is_empty()
-  expect draws_homes(tab, ".repeat", plain.repeated_homes())
+  expect homes_with(tab, ".repeat") == plain.repeated_homes()
   expect draws_pairs(tab, ".broken", plain.broken_pairs())
   expect_checklist(tab, played)
   for run in all_runs {
     tab.click(css(entry(run.name())))
     tags = standing_of(played, run).tags
-    expect draws_homes(tab, ".offer", tags)
-    expect draws_homes(
-      tab,
-      ".offer:has(.cross)",
-      tags.filter(home => played.notes.has(:place_run(home, run))),
-    )
+    expect homes_with(tab, ".offer") == tags
+    expect homes_with(tab, ".offer:has(.cross)")
+      == tags.filter(home => played.notes.has(:place_run(home, run)))
   }
 }
 
@@ -128,7 +99,7 @@ fn expect_checklist(tab: BrowserTab, played: Board) {
   for standing in expected {
     run = standing.run.name()
     expect tab.attribute(css(entry(run)), "data-status") == standing.status.name
-    expect draws_homes(tab, "{entry(run)} .lit", standing.homes)
+    expect homes_with(tab, "{entry(run)} .lit") == standing.homes
   }
 
   expect tab.texts(css(".entry .count")) == expected.map(standing => match standing.status {

@@ -1,7 +1,8 @@
 // Steps and readings for page tests. Plates go by their numbers through the whole herd, from 0.
 import test_tabs { BrowserTab, css }
+import ./board { Board }
 import ./fixtures { begun }
-import ./helpers { read_plates }
+import ./helpers { read_plates, write_plates }
 import ./runs { Color, all_runs }
 
 // Paints each plate that has a letter, unless it has that color already.
@@ -32,16 +33,45 @@ pub fn drawn_notes(tab: BrowserTab, plate: Int) -> List<Color> {
   Color.all.filter(color => tab.count(css("#plate-{plate} .note[data-color='{color.name}']")) > 0)
 }
 
-pub fn shows_plates(tab: BrowserTab, letters: Str) -> Bool {
-  expected = read_plates(letters).map(color => color.map(it => Text(it.name)) else "blank")
-  List.filled_by(tab.count(css(".plate")), plate => drawn_color(tab, plate)) == expected
+// Whether the things of this kind are just those that these selectors pick, one each.
+pub fn draws_just(tab: BrowserTab, kind: Str, selectors: [Text]) -> Bool {
+  tab.count(css(kind)) == selectors.size
+    and (selectors.is_empty() or tab.count(css(selectors.join(", "))) == selectors.size)
 }
 
-// The homes at which something is drawn.
+pub fn shows_plates(tab: BrowserTab, letters: Str) -> Bool {
+  colors = read_plates(letters).map(color => color.map(it => Text(it.name)) else "blank")
+  tab.count(css(".plate .shape")) == colors.size
+    and draws_just(
+      tab,
+      ".plate",
+      List.filled_by(colors.size, at => "#plate-{at}:has(.shape[data-color='{colors[at]}'])"),
+    )
+}
+
+// Whether the plates and their waking notes are the board's.
+pub fn shows_board(tab: BrowserTab, shown: Board) -> Bool {
+  notes = shown.notes.filter_map(note => match note {
+    :color_plate(plate, color) if shown.plates[plate] is none =>
+      some("#plate-{plate} .note[data-color='{color.name}']")
+    else => none
+  })
+
+  shows_plates(tab, write_plates(shown.puzzle.herd, shown.plates))
+    and draws_just(tab, ".note", notes)
+}
+
+// The homes at which something is drawn, each as many times as it's drawn there.
 pub fn homes_with(tab: BrowserTab, selector: Str) -> List<Int> {
-  List
-    .filled_by(37, home => home)
-    .filter(home => tab.count(css("{selector}[data-home='{home}']")) > 0)
+  total = tab.count(css(selector))
+  var homes = List<Int>()
+  for home in 0..37 {
+    if homes.size == total { break }
+    homes.grow_by(tab.count(css("{selector}[data-home='{home}']")), home)
+  }
+
+  expect homes.size == total
+  homes
 }
 
 // The selector of a run's entry in the checklist.
