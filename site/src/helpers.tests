@@ -4,6 +4,7 @@ import ./board { Board }
 import ./generator { generate }
 import ./herd { Animal, Herd }
 import ./levels { Level }
+import ./progress { PuzzleId }
 import ./runs { Color, Run }
 
 // Three animals that have each run exactly once between them.
@@ -39,6 +40,9 @@ pub fn write_plates(herd: Herd, plates: [Color?]) -> Text {
 
   letters
 }
+
+// The herd that the drawn games below are played on.
+pub fn id_of(number: Int) -> PuzzleId { PuzzleId { level: Level.all[number % 3], number } }
 
 // The boards that a player goes through by coloring a herd correctly, in an order that `seed`
 // picks.

@@ -1,9 +1,13 @@
 import test_tabs { BrowserTab, css, open_tab }
+import ./board { Board }
 import ./fixtures { first_answer, first_givens }
+import ./generator { generate }
 import ./page_helpers {
-  count_of, counts, counts_that_changed, cross_out, drawn_notes, entry, guide, homes_with, paint,
-  shows_plates,
+  count_of, counts, counts_that_changed, cross_out, drawn_notes, entry, guide, homes_with,
+  open_saved_game, paint, shows_plates,
 }
+import ./progress { PuzzleId }
+import ./runs { Color, all_runs }
 
 with test_tabs
 
@@ -284,6 +288,25 @@ test "three wrong notes are listed on the card, and four only for a screen reade
   tab.click("Hint")
   expect guide(tab)[0] == "4 notes are wrong" and tab.count(css(".ring")) == 4
   expect tab.texts(css(".guide .sr-only")) == ["{three}, and blue on plate 7 of animal 1."]
+}
+
+test "with all that can be crossed out, removing the wrong notes leaves each run its one true home" {
+  var noted = Board(generate(:easy, 1))
+  for plate in 0..noted.plates.size {
+    for color in Color.all { noted.cross_out(:color_plate(plate, color)) }
+  }
+
+  for home in copy noted.puzzle.herd.homes {
+    for run in all_runs { noted.cross_out(:place_run(home, run)) }
+  }
+
+  tab = open_saved_game(PuzzleId {}, noted)
+  tab.click("Hint")
+
+  // Each of the 27 runs has one, and so have the 18 blank plates whose color is red or gold.
+  expect tab.is_visible("45 notes are wrong") and tab.count(css(".ring")) == 45
+  tab.click("Remove them")
+  expect tab.texts(css(".entry .count")) == List.filled(27, Text("1"))
 }
 
 test "a hint goes away when the board changes, or a run is chosen" {

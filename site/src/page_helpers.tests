@@ -1,8 +1,10 @@
 // Steps and readings for page tests. Plates go by their numbers through the whole herd, from 0.
-import test_tabs { BrowserTab, css }
+import json
+import test_tabs { BrowserTab, css, open_blank_tab }
 import ./board { Board }
 import ./fixtures { begun }
 import ./helpers { read_plates, write_plates }
+import ./progress { Progress, PuzzleId }
 import ./runs { Color, all_runs }
 
 // Paints each plate that has a letter, unless it has that color already.
@@ -111,4 +113,14 @@ pub fn shows_begun(tab: BrowserTab) -> Bool {
 // All that the page has saved, however it's laid out.
 pub fn saved_texts(tab: BrowserTab) -> Map<Text, Text> {
   Map.of(tab.stored_keys(:local), key => (key, tab.stored(:local, key) else panic("it's listed")))
+}
+
+pub fn open_saved_game(id: PuzzleId, played: Board, browser: Str = "tab") -> BrowserTab {
+  var progress = Progress { recent: [id] }
+  progress.plates[id.name()] = played.plates
+  progress.notes[id.name()] = played.notes
+  tab = open_blank_tab(browser: browser)
+  tab.store(:local, "progress", json.encode(progress))
+  tab.visit("/")
+  tab
 }

@@ -1,0 +1,41 @@
+import test_tabs { css, open_blank_tab, open_tab, wait }
+import ./fixtures { hard_link }
+import ./helpers { careless_play, id_of }
+import ./links { write_colors }
+import ./page_helpers { open_saved_game, saved_texts }
+
+with test_tabs
+
+test "a tab saves nothing until it's seen, and then does what it would if it were opened just then" {
+  set_time_limit(120s)
+  number = each(1..=3)
+  states = careless_play(u16(number), number)
+  (id, played) = (id_of(number), states[5])
+  plain = "/?level={id.level.name}&herd={number}"
+  address = each(
+    "/",
+    plain,
+    "/?level=hard&herd=9",
+    hard_link,
+    "{plain}&colors={write_colors(played.puzzle.herd, played.plates)}",
+    "{plain}&colors={write_colors(played.puzzle.herd, states[15].plates)}",
+  )
+
+  // The same happens in two browsers, except that one loads the address ahead of time.
+  (first, twin) = (open_saved_game(id, played), open_saved_game(id, played, browser: "twin"))
+  before = saved_texts(first)
+  ahead = open_blank_tab()
+  ahead.hide()
+  ahead.visit(address)
+  wait(1m)
+  expect saved_texts(first) == before
+
+  for tab in [first, twin] {
+    tab.press_in(css("#plate-{played.plates.find(none) else panic("a plate is blank")}"), "g")
+    tab.click("Following herd")
+  }
+
+  ahead.show()
+  expect ahead.screen() == open_tab(address, browser: "twin").screen()
+  expect saved_texts(first) == saved_texts(twin)
+}
