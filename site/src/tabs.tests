@@ -5,7 +5,7 @@ import ./board { Board }
 import ./generator { generate }
 import ./helpers { careless_play, id_of, states_of_play }
 import ./page_helpers { open_saved_game, saved_texts, shows_board }
-import ./tab_model { Sitting, Step, expect_sitting, take_step }
+import ./tab_model { Sitting, Step, expect_sitting }
 
 with test_tabs
 
@@ -32,15 +32,8 @@ fn take_turns(number: Int, first: Board, steps: [Step], pressed: [Int]?) {
       rng.below(first.plates.size)
     }
 
-    after = take_step(edit sittings[turn], boards[open], step, plate, edit rng)
-    if after != boards[open] and sittings[other].herd == open {
-      sittings[other] = Sitting {
-        tab: sittings[other].tab,
-        herd: open,
-        is_noting: sittings[other].is_noting,
-      }
-    }
-
+    after = sittings[turn].take_step(boards[open], step, plate, edit rng)
+    if after != boards[open] and sittings[other].herd == open { sittings[other].begin_again(open) }
     boards[open] = after
     for sitting in sittings { expect_sitting(sitting, id, boards[sitting.herd]) }
   }
@@ -126,7 +119,7 @@ test "tabs that act at the same moment agree with that model, if only one of the
     for turn in 0..2 {
       step = rng.choice(steps) else panic("there are steps")
       (open, plate) = (sittings[turn].herd, rng.below(33))
-      boards[turn][open] = take_step(edit sittings[turn], boards[turn][open], step, plate, edit rng)
+      boards[turn][open] = sittings[turn].take_step(boards[turn][open], step, plate, edit rng)
     }
 
     rng.shuffle(edit tabs)
