@@ -7,7 +7,7 @@ import /site/src/explanations { sentences }
 import /site/src/generator { generate }
 import /site/src/hints { hint_for }
 import /site/src/levels { Level }
-import /site/src/progress { last_number }
+import /site/src/puzzle_ids { last_number }
 import /site/src/puzzles { Puzzle }
 
 table pinned_checksum(level: Level) -> u32 {

@@ -1,7 +1,7 @@
 import json
 import ./generator { generate }
 import ./helpers { read_run }
-import ./progress { Progress }
+import ./older_saves { Progress }
 
 // Plate 2 of this herd is blank, and plate 0 is given.
 fn first_board() -> Board { Board(generate(:easy, 1)) }

@@ -8,11 +8,12 @@ import ./hints { Hint, follow, hint_for }
 import ./levels { Level }
 import ./links { after_link, must_ask }
 import ./moves { Move }
-import ./progress { Game, PuzzleId }
+import ./puzzle_ids { PuzzleId }
 import ./puzzles { Puzzle }
 import ./runs { Run, all_runs }
 import ./saves { saves }
 import ./standings { standing_of }
+import ./saved_games { SavedGame }
 
 // A tab hears of no other's saves while it's busy, so this slow step comes before reading any.
 var linked_puzzle = linked_id().map(id => generate(id.level, id.number))
@@ -210,4 +211,4 @@ fn save() {
   @saved.visit(@puzzle_id)
 }
 
-fn current_game() -> Game { Game { plates: @board.plates, notes: @board.notes } }
+fn current_game() -> SavedGame { SavedGame { plates: @board.plates, notes: @board.notes } }

@@ -4,7 +4,7 @@ import ./board { Board }
 import ./generator { generate }
 import ./herd { Animal, Herd }
 import ./levels { Level }
-import ./progress { PuzzleId }
+import ./puzzle_ids { PuzzleId }
 import ./runs { Color, Run }
 
 // Three animals that have each run exactly once between them.

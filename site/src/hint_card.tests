@@ -6,7 +6,7 @@ import ./page_helpers {
   count_of, counts, counts_that_changed, cross_out, drawn_notes, entry, guide, homes_with,
   open_saved_game, paint, shows_plates,
 }
-import ./progress { PuzzleId }
+import ./puzzle_ids { PuzzleId }
 import ./runs { Color, all_runs }
 
 with test_tabs

@@ -7,7 +7,7 @@ import ./helpers { states_of_play }
 import ./herd { Herd, Pair }
 import ./levels { Level }
 import ./moves { Move }
-import ./progress { HerdNumber }
+import ./puzzle_ids { HerdNumber }
 import ./runs { Color, Run, all_runs }
 
 const wrong_color = "Every other home has a plate of the wrong color."

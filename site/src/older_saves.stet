@@ -2,8 +2,29 @@
 import json { Json }
 import ./levels { Level }
 import ./moves { Move }
-import ./progress { Progress, PuzzleId }
+import ./puzzle_ids { PuzzleId }
 import ./runs { Color }
+import ./saved_games { SavedGame }
+
+// The older save as it was written. Nothing writes one any more.
+pub data Progress {
+  // The herd that was last open at each level, with the latest of them at the end.
+  recent: List<PuzzleId> = [],
+  plates: Map<Text, List<Color?>> = Map(),
+  notes: Map<Text, Set<Move>> = Map(),
+}
+
+Progress is Json { is_saved = true }
+
+pub fn Progress.latest(self) -> PuzzleId { @recent.last() else PuzzleId {} }
+
+pub fn Progress.latest_at(self, level: Level) -> PuzzleId {
+  @recent.last_where(id => id.level == level) else PuzzleId { level }
+}
+
+pub fn Progress.game(self, id: PuzzleId) -> SavedGame? {
+  SavedGame { plates: try @plates.get(id.name()), notes: @notes.get(id.name()) else Set() }
+}
 
 const member_names: List<Text> = [
   "recent", "level", "number", "plates", "notes", "color_plate", "place_run", "first", "second",

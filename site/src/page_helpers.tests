@@ -4,8 +4,9 @@ import test_tabs { BrowserTab, css, open_blank_tab }
 import ./board { Board }
 import ./fixtures { begun }
 import ./helpers { read_plates, write_plates }
-import ./progress { Progress, PuzzleId }
+import ./puzzle_ids { PuzzleId }
 import ./runs { Color, all_runs }
+import ./older_saves { Progress }
 
 // Paints each plate that has a letter, unless it has that color already.
 pub fn paint(tab: BrowserTab, letters: Str) {

@@ -2,7 +2,7 @@ import random
 import test_tabs { css, open_tab }
 import ./fixtures { damage_warning, first_answer, first_givens, with_a_red, with_red_and_gold }
 import ./page_helpers { drawn_color, entry, guide, paint, press_plate, shows_plates }
-import ./progress { PuzzleId }
+import ./puzzle_ids { PuzzleId }
 
 with test_tabs
 

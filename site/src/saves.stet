@@ -9,7 +9,9 @@ import storage
 import widgets/toasts
 import ./levels { Level }
 import ./older_saves { OlderSave }
-import ./progress { Game, HerdNumber, Key, PuzzleId }
+import ./puzzle_ids { HerdNumber, PuzzleId }
+import ./saved_games { SavedGame }
+import ./save_keys { Key }
 
 // A text that the browser has yet to take, and the one that it's meant to replace.
 data Pending { text: Text, replaces: Text? }
@@ -31,12 +33,12 @@ pub helper saves(on.outside_change) {
   // The checksum of each damaged text that the player is being warned of, by its key's name.
   var damage = Map<Text, Text>()
 
-  pub fn game(id: PuzzleId) -> Game? {
+  pub fn game(id: PuzzleId) -> SavedGame? {
     text = get(:game(id)) else return @older.progress.game(id)
-    json.try_decode<Game>(text)
+    json.try_decode<SavedGame>(text)
   }
 
-  pub fn save_game(id: PuzzleId, played: Game) {
+  pub fn save_game(id: PuzzleId, played: SavedGame) {
     claim before set(key, _) { key == :game(id) }
 
     set(:game(id), json.encode(played))
@@ -61,11 +63,11 @@ pub helper saves(on.outside_change) {
   }
 
   // `opened` is what the player has been given of the herd's saved game.
-  pub fn look_for_damage(id: PuzzleId, opened: Game) {
+  pub fn look_for_damage(id: PuzzleId, opened: SavedGame) {
     is_whole = (game(id) else opened) == opened
     if get(:game(id)) is none {
       if not is_whole { report(:older_save) }
-    } else if not is_whole or is_unreadable<Game>(:game(id)) {
+    } else if not is_whole or is_unreadable<SavedGame>(:game(id)) {
       report(:game(id))
     }
 

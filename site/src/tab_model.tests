@@ -8,7 +8,7 @@ import ./helpers { write_plates }
 import ./hints { follow, hint_for }
 import ./moves { Move }
 import ./page_helpers { entry, press_plate, shows_board }
-import ./progress { PuzzleId }
+import ./puzzle_ids { PuzzleId }
 import ./runs { Color, all_runs }
 import ./standings { standing_of }
 
