@@ -1,7 +1,7 @@
 import json
 import ./generator { generate }
 import ./helpers { read_run }
-import ./older_saves { Progress }
+import ./saved_games { SavedGame }
 
 // Plate 2 of this herd is blank, and plate 0 is given.
 fn first_board() -> Board { Board(generate(:easy, 1)) }
@@ -26,14 +26,14 @@ test "a plate's notes sleep while it's colored, and don't stop it being painted"
 }
 
 test "a saved game keeps its sleeping notes too" {
-  var board = first_board(), progress = Progress {}
+  var board = first_board()
   board.cross_out(:color_plate(2, :gold))
   board.cross_out(:place_run(7, read_run("BBR")))
   board.paint(2, :red)
-  progress.notes["easy-1"] = board.notes
-  read_back = json.decode<Progress>(json.encode(progress))
+  saved = json.encode(SavedGame { plates: board.plates, notes: board.notes })
+  read_back = json.decode<SavedGame>(saved)
   expect board.notes.size == 2
-  expect Board.resume(board.puzzle, board.plates, read_back.notes["easy-1"]) == board
+  expect Board.resume(board.puzzle, read_back.plates, read_back.notes) == board
 }
 
 test "saved notes that couldn't have been made are dropped, and the colors are kept" {

@@ -1,12 +1,11 @@
 // Reads the whole page back over drawn games. The rules' functions are proved, so these take their
 // word, and check that the page draws what they say.
-import random
 import test_tabs { BrowserTab, css }
 import ./board { Board }
-import ./helpers { careless_play, id_of }
+import ./helpers { careless_play, id_of, with_notes_all_over }
 import ./herd { Pair }
 import ./page_helpers { draws_just, entry, homes_with, open_saved_game, shows_board }
-import ./runs { Color, all_runs }
+import ./runs { all_runs }
 import ./standings { standing_of }
 
 with test_tabs
@@ -50,17 +49,7 @@ test "with notes all over a careless game, the lights are as ever, and the tags 
   number = each(1..=6)
   states = careless_play(u16(number), number)
   plain = states[(states.size - 1) * number / 12]
-  var rng = random.new(number), noted = Board(plain.puzzle)
-  for _ in 0..20 {
-    noted.cross_out(:color_plate(rng.below(plain.plates.size), Color.all[rng.below(3)]))
-  }
-
-  for _ in 0..300 {
-    noted.cross_out(:place_run(plain.puzzle.herd.homes[rng.below(27)], all_runs[rng.below(27)]))
-  }
-
-  // The notes were made first, so some of them are asleep.
-  played = Board.resume(plain.puzzle, plain.plates, noted.notes)
+  played = with_notes_all_over(plain, number)
   tab = open_saved_game(id_of(number), played)
   expect shows_board(tab, played) and not played.notes.is_empty()
   expect homes_with(tab, ".repeat") == plain.repeated_homes()

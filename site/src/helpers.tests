@@ -5,7 +5,7 @@ import ./generator { generate }
 import ./herd { Animal, Herd }
 import ./levels { Level }
 import ./puzzle_ids { PuzzleId }
-import ./runs { Color, Run }
+import ./runs { Color, Run, all_runs }
 
 // Three animals that have each run exactly once between them.
 pub const sample_answer = "RRRGRRBRGGR GRGBRBGRBBG BGGGBGBBBRR"
@@ -73,6 +73,20 @@ pub fn careless_play(number: u16, seed: Int) -> List<Board> {
   }
 
   states
+}
+
+// The same plates, with notes that `seed` picks. Those were made first, so some of them are asleep.
+pub fn with_notes_all_over(plain: Board, seed: Int) -> Board {
+  var rng = random.new(seed), noted = Board(plain.puzzle)
+  for _ in 0..20 {
+    noted.cross_out(:color_plate(rng.below(plain.plates.size), Color.all[rng.below(3)]))
+  }
+
+  for _ in 0..300 {
+    noted.cross_out(:place_run(plain.puzzle.herd.homes[rng.below(27)], all_runs[rng.below(27)]))
+  }
+
+  Board.resume(plain.puzzle, plain.plates, noted.notes)
 }
 
 // Spoils the text at this point, in one of four ways. The last cuts it short.

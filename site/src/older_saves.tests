@@ -1,5 +1,7 @@
+import test_tabs
 import ./fixtures { older_save }
-import ./helpers { spoil }
+import ./helpers { careless_play, id_of, spoil, with_notes_all_over }
+import ./page_helpers { open_older_save, open_saved_game, shows_board }
 
 const saved_herds: List<PuzzleId> = [PuzzleId {}, PuzzleId { level: :hard, number: 6 }]
 
@@ -50,4 +52,16 @@ test "a save that's cut short anywhere is noticed, and keeps each list that ends
         == if text.contains(json.encode(plates)) { plates } else { none }
     }
   }
+}
+
+test "a drawn game opens from an older save just as it does from today's" with test_tabs {
+  number = each(1..=6)
+  states = careless_play(u16(number), number)
+  (id, played) = (id_of(number), with_notes_all_over(states[states.size * number / 8], number))
+  var progress = Progress { recent: [id] }
+  progress.plates[id.name()] = played.plates
+  progress.notes[id.name()] = played.notes
+  tab = open_older_save(json.encode(progress))
+  expect shows_board(tab, played)
+  expect tab.screen() == open_saved_game(id, played, browser: "today").screen()
 }

@@ -6,7 +6,7 @@ import ./fixtures { begun }
 import ./helpers { read_plates, write_plates }
 import ./puzzle_ids { PuzzleId }
 import ./runs { Color, all_runs }
-import ./older_saves { Progress }
+import ./saved_games { SavedGame }
 
 // Paints each plate that has a letter, unless it has that color already.
 pub fn paint(tab: BrowserTab, letters: Str) {
@@ -116,12 +116,26 @@ pub fn saved_texts(tab: BrowserTab) -> Map<Text, Text> {
   Map.of(tab.stored_keys(:local), key => (key, tab.stored(:local, key) else panic("it's listed")))
 }
 
-pub fn open_saved_game(id: PuzzleId, played: Board, browser: Str = "tab") -> BrowserTab {
-  var progress = Progress { recent: [id] }
-  progress.plates[id.name()] = played.plates
-  progress.notes[id.name()] = played.notes
+// Opens the page in a browser that has these texts saved, by their keys.
+pub fn open_with_saved(
+  texts: [(Text, Text)],
+  address: Str = "/",
+  browser: Str = "tab",
+) -> BrowserTab {
   tab = open_blank_tab(browser: browser)
-  tab.store(:local, "progress", json.encode(progress))
-  tab.visit("/")
+  for (key, text) in texts { tab.store(:local, key, text) }
+  tab.visit(address)
   tab
 }
+
+// Opens the page as if the player had left it at this herd, with this board.
+pub fn open_saved_game(id: PuzzleId, played: Board, browser: Str = "tab") -> BrowserTab {
+  texts: List<(Text, Text)> = [
+    ("game/{id.name()}", json.encode(SavedGame { plates: played.plates, notes: played.notes })),
+    ("place/{id.level.name}", "{id.number}"),
+    ("level", json.encode(id.level)),
+  ]
+  open_with_saved(texts, browser: browser)
+}
+
+pub fn open_older_save(text: Str) -> BrowserTab { open_with_saved([("progress", text)]) }

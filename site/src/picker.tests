@@ -1,7 +1,9 @@
 import random
 import test_tabs { css, open_tab }
 import ./fixtures { damage_warning, first_answer, first_givens, with_a_red, with_red_and_gold }
-import ./page_helpers { drawn_color, entry, guide, paint, press_plate, shows_plates }
+import ./page_helpers {
+  drawn_color, entry, guide, open_older_save, paint, press_plate, shows_plates,
+}
 import ./puzzle_ids { PuzzleId }
 
 with test_tabs
@@ -95,14 +97,10 @@ test "two tabs share a puzzle's colors, and keep to their own puzzles" {
 }
 
 test "a saved game that doesn't fit its puzzle is ignored" {
-  tab = open_tab("/")
   all_red = List.filled(37, `"red"`).join(",")
-  tab.store(
-    :local,
-    "progress",
-    each("nonsense", `{"plates":{"easy-1":["red"]}}`, `{"plates":{"easy-1":[` + all_red + `]}}`),
+  tab = open_older_save(
+    each("nonsense", `{"plates":{"easy-1":["red"]}}`, `{"plates":{"easy-1":[` + all_red + `]}}`)
   )
-  tab.reload()
   expect shows_plates(tab, first_givens) and tab.is_visible(damage_warning)
 }
 
@@ -111,9 +109,7 @@ test "a game that was saved before there were notes opens with its colors, and n
   saved = `{"recent":[{"level":"easy","number":1}],"plates":{"easy-1":["blue","blue","red",null,`
     + `null,"gold",null,null,null,null,"red","red",null,"red",null,null,null,null,"blue",null,null,`
     + `null,null,null,"blue",null,null,"red",null,null,null,"gold",null,null,"blue",null,null]}}`
-  tab = open_tab("/")
-  tab.store(:local, "progress", saved)
-  tab.reload()
+  tab = open_older_save(saved)
   expect shows_plates(tab, with_a_red) and tab.count(css(".note")) == 0
   expect not tab.is_visible(damage_warning)
 }

@@ -6,19 +6,13 @@ import ./fixtures {
 }
 import ./helpers { spoil }
 import ./page_helpers {
-  begin_first_herd, drawn_color, entry, paint, press_plate, saved_texts, shows_begun, shows_plates,
+  begin_first_herd, drawn_color, entry, open_older_save, open_with_saved, paint, press_plate,
+  saved_texts, shows_begun, shows_plates,
 }
 
 with test_tabs
 
 const refusal = "Your changes couldn't be saved on this device."
-
-fn open_older_save(text: Str) -> BrowserTab {
-  tab = open_blank_tab()
-  tab.store(:local, "progress", text)
-  tab.visit("/")
-  tab
-}
 
 // Players' browsers hold texts like these, so they're written out and not made by the page's code.
 const todays_texts: List<(Text, Text)> = [
@@ -53,9 +47,7 @@ test "games and places are saved as just these texts, under just these keys" {
 }
 
 test "a browser that's given those texts opens those games and places" {
-  tab = open_blank_tab()
-  for (key, text) in todays_texts { tab.store(:local, key, text) }
-  tab.visit("/")
+  tab = open_with_saved(todays_texts)
   expect tab.address() == first_herd and shows_begun(tab) and not tab.is_visible(damage_warning)
   expect tab.is_visible("Red-gold-gold could go in 1 place")
   tab.click("Medium")
@@ -224,9 +216,7 @@ test "a damaged place costs no game and no other place, and the page says so" {
 }
 
 test "a link that fills a damaged herd doesn't hide the warning" {
-  tab = open_blank_tab()
-  tab.store(:local, "game/hard-6", "nonsense")
-  tab.visit(hard_link)
+  tab = open_with_saved([("game/hard-6", "nonsense")], hard_link)
   wait(1s)
   expect shows_plates(tab, hard_link_plates) and tab.is_visible(damage_warning)
 }
@@ -241,9 +231,7 @@ test "the warning doesn't cover a link's question" {
 }
 
 test "a dismissed warning leaves the damage where it is, and is saved as its checksum" {
-  tab = open_blank_tab()
-  tab.store(:local, "game/easy-1", "nonsense")
-  tab.visit("/")
+  tab = open_with_saved([("game/easy-1", "nonsense")])
   expect tab.is_visible(damage_warning)
   tab.click("OK")
   expect tab.stored(:local, "game/easy-1") == "nonsense"
@@ -252,9 +240,6 @@ test "a dismissed warning leaves the damage where it is, and is saved as its che
 
 test "a browser that's given that checksum warns only of other damage" {
   (text, is_new) = each(("nonsense", false), ("rubbish", true))
-  tab = open_blank_tab()
-  tab.store(:local, "game/easy-1", text)
-  tab.store(:local, "warned/game/easy-1", "3134660802")
-  tab.visit("/")
+  tab = open_with_saved([("game/easy-1", text), ("warned/game/easy-1", "3134660802")])
   expect shows_plates(tab, first_givens) and tab.is_visible(damage_warning) == is_new
 }
