@@ -1,7 +1,10 @@
 import test_tabs
-import ./fixtures { older_save }
+import test_tabs { css, open_tab }
+import ./fixtures {
+  damage_warning, first_givens, first_herd, hard_herd, hard_link_plates, older_save, with_a_red,
+}
 import ./helpers { careless_play, id_of, spoil, with_notes_all_over }
-import ./page_helpers { open_older_save, open_saved_game, shows_board }
+import ./page_helpers { open_older_save, open_saved_game, shows_begun, shows_board, shows_plates }
 
 const saved_herds: List<PuzzleId> = [PuzzleId {}, PuzzleId { level: :hard, number: 6 }]
 
@@ -64,4 +67,39 @@ test "a drawn game opens from an older save just as it does from today's" with t
   tab = open_older_save(json.encode(progress))
   expect shows_board(tab, played)
   expect tab.screen() == open_saved_game(id, played, browser: "today").screen()
+}
+
+test "an older save opens with its colors, notes and places" with test_tabs {
+  tab = open_older_save(older_save)
+  expect tab.address() == first_herd and shows_begun(tab) and tab.count(css(".toast")) == 0
+  tab.click("Hard")
+  expect tab.address() == hard_herd and shows_plates(tab, hard_link_plates)
+  expect tab.count(css(".toast")) == 0
+}
+
+test "a game that was saved before there were notes opens with its colors, and no notes"
+    with test_tabs {
+  // This is just what the page wrote then.
+  saved = `{"recent":[{"level":"easy","number":1}],"plates":{"easy-1":["blue","blue","red",null,`
+    + `null,"gold",null,null,null,null,"red","red",null,"red",null,null,null,null,"blue",null,null,`
+    + `null,null,null,"blue",null,null,"red",null,null,null,"gold",null,null,"blue",null,null]}}`
+  tab = open_older_save(saved)
+  expect shows_plates(tab, with_a_red) and tab.count(css(".note")) == 0
+  expect not tab.is_visible(damage_warning)
+}
+
+test "starting over outlasts an older save, whose other herds stay as they were" with test_tabs {
+  tab = open_older_save(older_save)
+  tab.click("Start over")
+  tab.reload()
+  expect shows_plates(tab, first_givens) and tab.is_disabled("Start over")
+  tab.click("Hard")
+  expect shows_plates(tab, hard_link_plates)
+}
+
+test "what a tab of the older page saves reaches a herd that this one hasn't changed"
+    with test_tabs {
+  tab = open_tab("/")
+  tab.store(:local, "progress", older_save)
+  expect shows_begun(tab)
 }
