@@ -1,8 +1,8 @@
 import test_tabs { css, open_blank_tab, open_tab, wait }
-import ./fixtures { hard_link }
+import ./fixtures { first_givens, hard_link }
 import ./helpers { careless_play, id_of }
 import ./links { write_colors }
-import ./page_helpers { open_saved_game, saved_texts }
+import ./page_helpers { open_saved_game, saved_texts, shows_plates }
 
 with test_tabs
 
@@ -38,4 +38,11 @@ test "a tab saves nothing until it's seen, and then does what it would if it wer
   ahead.show()
   expect ahead.screen() == open_tab(address, browser: "twin").screen()
   expect saved_texts(first) == saved_texts(twin)
+}
+
+test "a link that makes no sense opens the first puzzle" {
+  tab = open_tab(
+    each("/?level=hard&herd=0", "/?level=epic&herd=2", "/?herd=x", "/?level=hard&herd=10000")
+  )
+  expect shows_plates(tab, first_givens) and tab.is_disabled("Previous herd")
 }

@@ -1,5 +1,5 @@
 import test_tabs { css, open_tab }
-import ./fixtures { first_answer, first_givens, with_a_red }
+import ./fixtures { first_answer, with_a_red }
 import ./page_helpers { entry, guide, paint, shows_plates }
 
 with test_tabs
@@ -11,13 +11,6 @@ test "a link opens its puzzle, and the address follows the one that's open" {
   expect shows_plates(tab, fourth_hard_givens) and tab.is_visible("Herd 4")
   tab.click("Previous herd")
   expect tab.address() == "/?level=hard&herd=3"
-}
-
-test "a link that makes no sense opens the first puzzle" {
-  tab = open_tab(
-    each("/?level=hard&herd=0", "/?level=epic&herd=2", "/?herd=x", "/?level=hard&herd=10000")
-  )
-  expect shows_plates(tab, first_givens) and tab.is_disabled("Previous herd")
 }
 
 test "each level remembers its herd, and each herd its colors" {
