@@ -3,18 +3,16 @@
 // A tab hears late of what other tabs save, so it mustn't write back anything that it has only
 // read. Each game and each place has a key of its own, and is written only by the tab that changes
 // it.
-import fnv
 import json { Json }
 import storage
 import widgets/toasts
+import ./damage { Damage, save_over }
 import ./levels { Level }
 import ./older_saves { OlderSave }
 import ./puzzle_ids { HerdNumber, PuzzleId }
-import ./saved_games { SavedGame }
 import ./save_keys { Key }
-
-// A text that the browser has yet to take, and the one that it's meant to replace.
-data Pending { text: Text, replaces: Text? }
+import ./saved_games { SavedGame }
+import ./stored_texts { StoredTexts }
 
 pub helper saves(on.outside_change) {
   // This is never written. It stands in for any key that has nothing under it yet.
@@ -28,50 +26,48 @@ pub helper saves(on.outside_change) {
   }
 
   live other_tabs = storage.watch("game/", on.outside_change: on.outside_change())
-  var pending = Map<Text, Pending>()
-
-  // The checksum of each damaged text that the player is being warned of, by its key's name.
-  var damage = Map<Text, Text>()
+  var texts = StoredTexts()
+  var damage = Damage()
 
   pub fn game(id: PuzzleId) -> SavedGame? {
-    text = get(:game(id)) else return @older.progress.game(id)
+    text = @texts.get(:game(id)) else return @older.progress.game(id)
     json.try_decode<SavedGame>(text)
   }
 
   pub fn save_game(id: PuzzleId, played: SavedGame) {
-    claim before set(key, _) { key == :game(id) }
+    claim before StoredTexts.set(_, key, _) { key == :game(id) }
 
-    set(:game(id), json.encode(played))
+    save_over(edit @texts, :game(id), json.encode(played))
   }
 
   pub fn latest() -> PuzzleId {
-    level = json.try_decode<Level>(get(:latest_level) else "")
+    level = json.try_decode<Level>(@texts.get(:latest_level) else "")
     latest_at(level else @older.progress.latest().level)
   }
 
   pub fn latest_at(level: Level) -> PuzzleId {
-    number = json.try_decode<HerdNumber>(get(:place(level)) else "")
+    number = json.try_decode<HerdNumber>(@texts.get(:place(level)) else "")
     PuzzleId { level, number: number else @older.progress.latest_at(level).number }
   }
 
   pub fn visit(id: PuzzleId) {
     // It changes no game, and no other level's place.
-    claim before set(key, _) { key == :place(id.level) or key == :latest_level }
+    claim before StoredTexts.set(_, key, _) { key == :place(id.level) or key == :latest_level }
 
-    set(:place(id.level), json.encode(id.number))
-    set(:latest_level, json.encode(id.level))
+    save_over(edit @texts, :place(id.level), json.encode(id.number))
+    save_over(edit @texts, :latest_level, json.encode(id.level))
   }
 
   // `opened` is what the player has been given of the herd's saved game.
   pub fn look_for_damage(id: PuzzleId, opened: SavedGame) {
-    is_whole = (game(id) else opened) == opened
-    if get(:game(id)) is none {
-      if not is_whole { report(:older_save) }
-    } else if not is_whole or is_unreadable<SavedGame>(:game(id)) {
-      report(:game(id))
+    // A game is damaged if it can't be read, or if some of it didn't fit its herd and was dropped.
+    if @texts.get(:game(id)) is some(text) {
+      if json.try_decode<SavedGame>(text) != opened { report(:game(id)) }
+    } else if @older.progress.game(id) is some(saved) and saved != opened {
+      report(:older_save)
     }
 
-    // There's no telling which herds this has cost, so it's reported at any of them.
+    // There's no telling which herds these have cost, so they're reported at any of them.
     if @older.is_damaged { report(:older_save) }
     if is_unreadable<Level>(:latest_level) { report(:latest_level) }
     for level in Level.all {
@@ -79,48 +75,23 @@ pub helper saves(on.outside_change) {
     }
   }
 
-  // The damage stays where it is, since another tab may be saving over it.
-  pub fn end_warning() {
-    for name, checksum in replace(edit @damage, Map()) { set(:warned_of(name), checksum) }
-  }
+  pub fn end_warning() { @damage.end_warning(edit @texts) }
 
   fn is_unreadable<T: Json>(key: Key) -> Bool {
-    get(key) is some(text) and json.try_decode<T>(text) is none
+    @texts.get(key) is some(text) and json.try_decode<T>(text) is none
   }
 
-  fn report(key: Key) {
-    text = get(key) else return
-    checksum = "{fnv.hash_32(text)}"
-    if get(:warned_of(key.name())) != checksum { @damage[key.name()] = checksum }
-  }
-
-  fn get(key: Key) -> Text? {
-    stored = Storage.get(:local, key.name())
-    if @pending.get(key.name()) is some(write) and write.replaces == stored {
-      write.text
-    } else {
-      stored
-    }
-  }
-
-  // What the browser refuses is tried again with each later save, until another tab replaces it.
-  fn set(key: Key, text: Str) {
-    _ = Storage.set(:local, Key.warned_of(key.name()).name(), none)
-    @pending[key.name()] = Pending { text, replaces: Storage.get(:local, key.name()) }
-    @pending.retain((name, write) => {
-      Storage.get(:local, name) == write.replaces and not Storage.set(:local, name, write.text)
-    })
-  }
+  fn report(key: Key) { @damage.report(@texts, key) }
 
   task warn_of_damage {
-    run while not @damage.is_empty()
+    run while @damage.needs_warning()
 
     await warn("Something saved couldn't be read, so a herd may have started afresh.")
     end_warning()
   }
 
   task warn_of_refusal {
-    run while not @pending.is_empty()
+    run while @texts.has_refused()
 
     await warn("Your changes couldn't be saved on this device.")
   }
