@@ -1,8 +1,6 @@
 import random
 import test_tabs { css, open_tab }
-import ./levels { Level }
 import ./page_helpers { drawn_color, paint, press_plate }
-import ./puzzle_ids { PuzzleId }
 
 with test_tabs
 

@@ -3,13 +3,14 @@
 // A tab hears late of what other tabs save, so it mustn't write back anything that it has only
 // read. Each game and each place has a key of its own, and is written only by the tab that changes
 // it.
-import json { Json }
+import json
 import storage
 import widgets/toasts
 import ./damage { Damage, save_over }
 import ./levels { Level }
 import ./older_saves { OlderSave }
-import ./puzzle_ids { HerdNumber, PuzzleId }
+import ./places
+import ./puzzle_ids { PuzzleId }
 import ./save_keys { Key }
 import ./saved_games { SavedGame }
 import ./stored_texts { StoredTexts }
@@ -40,23 +41,11 @@ pub helper saves(on.outside_change) {
     save_over(edit @texts, :game(id), json.encode(played))
   }
 
-  pub fn latest() -> PuzzleId {
-    level = json.try_decode<Level>(@texts.get(:latest_level) else "")
-    latest_at(level else @older.progress.latest().level)
-  }
+  pub fn latest() -> PuzzleId { places.latest(@texts, @older.progress) }
 
-  pub fn latest_at(level: Level) -> PuzzleId {
-    number = json.try_decode<HerdNumber>(@texts.get(:place(level)) else "")
-    PuzzleId { level, number: number else @older.progress.latest_at(level).number }
-  }
+  pub fn latest_at(level: Level) -> PuzzleId { places.latest_at(@texts, @older.progress, level) }
 
-  pub fn visit(id: PuzzleId) {
-    // It changes no game, and no other level's place.
-    claim before StoredTexts.set(_, key, _) { key == :place(id.level) or key == :latest_level }
-
-    save_over(edit @texts, :place(id.level), json.encode(id.number))
-    save_over(edit @texts, :latest_level, json.encode(id.level))
-  }
+  pub fn visit(id: PuzzleId) { places.visit(edit @texts, id) }
 
   // `opened` is what the player has been given of the herd's saved game.
   pub fn look_for_damage(id: PuzzleId, opened: SavedGame) {
@@ -69,17 +58,10 @@ pub helper saves(on.outside_change) {
 
     // There's no telling which herds these have cost, so they're reported at any of them.
     if @older.is_damaged { report(:older_save) }
-    if is_unreadable<Level>(:latest_level) { report(:latest_level) }
-    for level in Level.all {
-      if is_unreadable<HerdNumber>(:place(level)) { report(:place(level)) }
-    }
+    for key in places.damaged_keys(@texts) { report(key) }
   }
 
   pub fn end_warning() { @damage.end_warning(edit @texts) }
-
-  fn is_unreadable<T: Json>(key: Key) -> Bool {
-    @texts.get(key) is some(text) and json.try_decode<T>(text) is none
-  }
 
   fn report(key: Key) { @damage.report(@texts, key) }
 
