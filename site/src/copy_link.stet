@@ -3,6 +3,7 @@ import browser
 import icons { Icon }
 import widgets/dialog
 import widgets/toasts
+import ./address
 import ./game
 import ./links { write_colors }
 
@@ -25,10 +26,7 @@ pub view CopyLink() {
   action copy_link() {
     skip if running
 
-    // It's built afresh, since colors that came after a "#" in the address would be lost.
-    page = "{window.location.origin}{window.location.pathname}"
-    (id, colors) = (game.puzzle_id, write_colors(game.herd, game.board.plates))
-    link = "{page}?level={id.level.name}&herd={id.number}&colors={colors}"
+    link = address.link_to(game.puzzle_id, write_colors(game.herd, game.board.plates))
     if await Copier.put(link) is :copied {
       toasts.show("Link copied", kind: :success)
     } else {

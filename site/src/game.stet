@@ -1,6 +1,6 @@
 // The game that's being played, and everything that the player can do to it.
-import router
 import extra/undo { History }
+import ./address
 import ./board { Board }
 import ./brushes { Brush }
 import ./generator { generate }
@@ -16,7 +16,7 @@ import ./standings { standing_of }
 import ./saved_games { SavedGame }
 
 // A tab hears of no other's saves while it's busy, so this slow step comes before reading any.
-var linked_puzzle = linked_id().map(id => generate(id.level, id.number))
+var linked_puzzle = address.named_herd().map(id => generate(id.level, id.number))
 live saved = saves(on.outside_change: catch_up())
 
 pub var puzzle_id = first_id()
@@ -54,17 +54,15 @@ pub live shown_standing = if @hint is none {
   none
 }
 
-fn linked_id() -> PuzzleId? { PuzzleId.parse(router.query("level"), router.query("herd")) }
-
 // A link to a puzzle takes the place of whichever the player was at.
-fn first_id() -> PuzzleId { linked_id() else @saved.latest() }
+fn first_id() -> PuzzleId { address.named_herd() else @saved.latest() }
 
 // A browser may load a link that the player never opens, so nothing is saved until the page is
 // seen. Other tabs may have played on by then.
 task arrive {
   while not Window.is_visible() { await Window.wait_for(["visibilitychange"]) }
 
-  linked_colors = if linked_id() is none { none } else { router.query("colors") }
+  linked_colors = address.linked_colors()
   open(first_id())
   if linked_colors is some(letters) { offer_colors(letters) }
 
@@ -107,10 +105,7 @@ fn open(id: PuzzleId) {
   @puzzle_id = id
   load(saved_board(puzzle))
   @saved.visit(id)
-
-  // The address always names the open puzzle, so it can be sent to a friend as it is. It loses a
-  // link's colors, since they'd give the player's work away.
-  router.replace("?level={id.level.name}&herd={id.number}")
+  address.show(id)
   @offered_colors = none
   @chosen_run = none
 
