@@ -11,8 +11,7 @@ pub fn Damage.new() -> Damage { Damage {} }
 
 pub fn Damage.needs_warning(self) -> Bool { not @checksums.is_empty() }
 
-pub fn Damage.report(edit self, texts: StoredTexts, key: Key) {
-  text = texts.get(key) else return
+pub fn Damage.report(edit self, texts: StoredTexts, key: Key, text: Str) {
   checksum = "{fnv.hash_32(text)}"
   if texts.get(:warned_of(key.name())) != checksum { @checksums[key.name()] = checksum }
 }

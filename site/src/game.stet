@@ -197,7 +197,7 @@ fn commit(take changed: Board) {
 
 fn after_change() {
   @hint = none
-  @saved.end_warning()
+  @saved.end_damage_warning()
   save()
 }
 

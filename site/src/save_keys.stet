@@ -9,12 +9,15 @@ pub type Key =
   | older_save
   | warned_of(name: Text)  // A checksum of the damaged text that's under that name.
 
+pub const game_prefix = "game/"
+pub const older_name = "progress"
+
 pub fn Key.name(self) -> Text {
   match self {
-    :game(id) => "game/{id.name()}"
+    :game(id) => "{game_prefix}{id.name()}"
     :place(level) => "place/{level.name}"
     :latest_level => "level"
-    :older_save => "progress"
+    :older_save => older_name
     :warned_of(name) => "warned/{name}"
   }
 }
