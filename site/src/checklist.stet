@@ -1,4 +1,5 @@
 // All twenty-seven runs, each with a little map of the herd that shows where it is or could go.
+import ./attention
 import ./game
 import ./herd { Spot }
 import ./plate { RunShape }
@@ -27,9 +28,9 @@ pub view Checklist() {
 view Entry(standing: Standing) {
   // A press by keyboard counts no clicks. It leads to the tags, which are many tab stops away.
   fn choose(press: PointerEvent) {
-    game.toggle_run(standing.run)
+    attention.toggle_run(standing.run)
     if press.click_count == 0
-        and game.chosen_run is not none
+        and attention.chosen_run is not none
         and standing.tags.first() is some(home) {
       Window.focus("offer-{home}")
     }
@@ -40,10 +41,10 @@ view Entry(standing: Standing) {
     data-run={standing.run.name()}
     data-status={standing.status.name}
     aria-label={wording.standing_label(standing)}
-    aria-pressed={game.chosen_run == standing.run}
+    aria-pressed={attention.chosen_run == standing.run}
     on.click={choose(event)}
-    on.pointerenter={if not event.touch { game.preview_run(standing.run) }}
-    on.pointerleave={game.preview_run(none)}
+    on.pointerenter={if not event.touch { attention.preview_run(standing.run) }}
+    on.pointerleave={attention.preview_run(none)}
   >
     <svg class="run" viewBox="-96 -66 192 76" aria-hidden="true">
       <RunShape run={standing.run}/>

@@ -1,16 +1,14 @@
 // The game that's being played, and everything that the player can do to it.
 import extra/undo { History }
 import ./address
+import ./attention
 import ./board { Board }
-import ./brushes { Brush }
 import ./generator { generate }
-import ./hints { Hint, follow, hint_for }
 import ./levels { Level }
 import ./links { after_link, must_ask }
-import ./moves { Move }
 import ./puzzle_ids { PuzzleId }
 import ./puzzles { Puzzle }
-import ./runs { Run, all_runs }
+import ./runs { all_runs }
 import ./saves { saves }
 import ./standings { standing_of }
 import ./saved_games { SavedGame }
@@ -22,15 +20,6 @@ live saved = saves(on.outside_change: catch_up())
 pub var puzzle_id = first_id()
 pub var board = saved_board(@linked_puzzle else generate(@puzzle_id.level, @puzzle_id.number))
 var history = History<Board>.new()
-pub var brush = Brush.cycle
-pub var is_noting = false
-
-// The run that was pressed in the checklist, and the one that the mouse is over.
-pub var chosen_run: Run? = none
-var previewed_run: Run? = none
-
-// A hint lasts until the board changes.
-pub var hint: Hint? = none
 
 // A link's colors, while the player is being asked whether they should replace their own.
 var offered_colors: Text? = none
@@ -45,14 +34,6 @@ pub live repeated_homes = @board.repeated_homes()
 pub live broken_pairs = @board.broken_pairs()
 pub live standings = all_runs.map(run => standing_of(@board, run))
 pub live placed_count = @standings.count(standing => standing.status == :placed)
-
-// The run whose homes are pointed out on the herd. While the card is about a hint or a chosen run,
-// that has the herd to itself, wherever the mouse lies.
-pub live shown_standing = if @hint is none {
-  (@chosen_run else @previewed_run).map(run => standing_of(@board, run))
-} else {
-  none
-}
 
 // A link to a puzzle takes the place of whichever the player was at.
 fn first_id() -> PuzzleId { address.named_herd() else @saved.latest() }
@@ -107,10 +88,10 @@ fn open(id: PuzzleId) {
   @saved.visit(id)
   address.show(id)
   @offered_colors = none
-  @chosen_run = none
+  attention.dismiss()
 
   // The old checklist is removed, so it won't hear the mouse leave.
-  @previewed_run = none
+  attention.preview_run(none)
 }
 
 fn saved_board(puzzle: Puzzle) -> Board {
@@ -127,48 +108,8 @@ fn catch_up() {
 fn load(take loaded: Board) {
   @board = loaded
   @history.clear()
-  @hint = none
+  attention.drop_hint()
   @saved.look_for_damage(@puzzle_id, current_game())
-}
-
-pub fn choose_brush(chosen: Brush) { @brush = chosen }
-
-pub fn toggle_notes() { @is_noting = not @is_noting }
-
-pub fn toggle_run(run: Run) {
-  @chosen_run = if @chosen_run == run { none } else { run }
-  @hint = none
-}
-
-pub fn preview_run(run: Run?) { @previewed_run = run }
-
-pub fn ask_for_hint() {
-  @hint = hint_for(@board)
-  @chosen_run = none
-}
-
-pub fn dismiss() {
-  @hint = none
-  @chosen_run = none
-}
-
-pub fn follow_hint() {
-  followed = @hint else return
-  change(it => follow(edit it, followed))
-}
-
-pub fn use_brush(used: Brush, plate: Int) { change(it => used.press(edit it, plate, @is_noting)) }
-
-// Returns whether that put the run down. If it only changed a note, the run stays chosen.
-pub fn press_tag(move: Move) -> Bool {
-  if @is_noting or @board.notes.has(move) {
-    change(it => it.flip(move))
-    return false
-  }
-
-  change(it => it.make(move))
-  @chosen_run = none
-  true
 }
 
 pub fn start_over() { commit(Board(@board.puzzle)) }
@@ -182,7 +123,7 @@ pub fn redo() {
 }
 
 // A solved herd is left alone, so that a stray tap can't spoil it.
-fn change(make_change: fn(edit Board)) {
+pub fn change(make_change: fn(edit Board)) {
   if @is_solved { return }
   var changed = @board
   make_change(edit changed)
@@ -196,7 +137,7 @@ fn commit(take changed: Board) {
 }
 
 fn after_change() {
-  @hint = none
+  attention.drop_hint()
   @saved.end_damage_warning()
   save()
 }

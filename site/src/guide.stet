@@ -1,4 +1,6 @@
 // The card beside the herd, which says whatever matters most just now.
+import ./attention
+import ./controls
 import ./game
 import ./hint_card { HintCard }
 import ./standings { standing_of }
@@ -14,16 +16,16 @@ pub view Guide() {
       if game.puzzle_id.moved(1) is not none {
         <button class="primary small" on.click={game.move_on(1)}>"Next herd"</button>
       }
-    } else if game.hint is some(hint) {
+    } else if attention.hint is some(hint) {
       <HintCard hint={hint}/>
-    } else if game.chosen_run is some(run) {
+    } else if attention.chosen_run is some(run) {
       standing = standing_of(game.board, run)
       <h2>{wording.standing_headline(standing)}</h2>
-      <p>{wording.standing_advice(game.herd, standing, game.is_noting)}</p>
+      <p>{wording.standing_advice(game.herd, standing, controls.is_noting)}</p>
     } else if not @problems.is_empty() {
       <h2 class="alarm">"Something clashes"</h2>
       <p>{@problems.join(" ")}</p>
-    } else if game.is_noting {
+    } else if controls.is_noting {
       <h2>"Notes are on"</h2>
       <p>
         "Press a blank plate to cross out a color, or choose a run and press a tag to cross out "

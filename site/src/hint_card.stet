@@ -1,4 +1,5 @@
 // A hint in words. Its reasons have the same numbers as their pins on the herd.
+import ./controls
 import ./deductions { Deduction }
 import ./explanations
 import ./game
@@ -26,7 +27,7 @@ view Mistakes(plates: [Int]) {
   </h2>
   <p>"The herd can't be finished with what's ringed."</p>
   <div class="sr-only">"That's {names.join(", ")}."</div>
-  <button class="primary small" on.click={game.follow_hint()}>
+  <button class="primary small" on.click={controls.follow_hint()}>
     if is_one { "Clear it" } else { "Clear them" }
   </button>
 }
@@ -40,7 +41,7 @@ view WrongNotes(notes: [Move]) {
   </h2>
   <p>"The solution needs what's ringed."</p>
   <p class.sr-only={notes.size > most_notes_listed}>"That's {names.join(", and ")}."</p>
-  <button class="primary small" on.click={game.follow_hint()}>
+  <button class="primary small" on.click={controls.follow_hint()}>
     if is_one { "Remove it" } else { "Remove them" }
   </button>
 }
@@ -53,5 +54,5 @@ view NextStep(deduction: Deduction) {
       <li class.pinned={deduction.reasons[index].obstacle is not :other_color}>{sentence}</li>
     }
   </ol>
-  <button class="primary small" on.click={game.follow_hint()}>"Color it in"</button>
+  <button class="primary small" on.click={controls.follow_hint()}>"Color it in"</button>
 }

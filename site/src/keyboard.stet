@@ -1,6 +1,8 @@
 // Playing by keyboard. Tab stops at one plate, the cursor, and the arrow keys move it.
 import widgets/shortcuts { Command, Listener }
+import ./attention
 import ./brushes { Brush }
+import ./controls
 import ./game
 import ./herd { Herd }
 
@@ -52,14 +54,14 @@ pub fn hear(key: KeyEvent, commands: [Command<Action>]) {
   if key.repeat and pressed is not :walk(_, _) | :undo | :redo { return }
   match pressed {
     :walk(down, right) => Window.focus("plate-{next_plate(game.herd, @cursor, down, right)}")
-    :press => game.use_brush(game.brush, @cursor)
-    :apply(brush) => game.use_brush(brush, @cursor)
-    :toggle_notes => game.toggle_notes()
-    :hint => game.ask_for_hint()
-    :follow_hint => game.follow_hint()
+    :press => controls.use_brush(controls.brush, @cursor)
+    :apply(brush) => controls.use_brush(brush, @cursor)
+    :toggle_notes => controls.toggle_notes()
+    :hint => controls.ask_for_hint()
+    :follow_hint => controls.follow_hint()
     :undo => game.undo()
     :redo => game.redo()
-    :dismiss => game.dismiss()
+    :dismiss => attention.dismiss()
   }
 }
 

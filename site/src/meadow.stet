@@ -1,4 +1,6 @@
 // The picture of the herd, which is the puzzle's board.
+import ./attention
+import ./controls
 import ./game
 import ./geometry { plate_transform, view_box }
 import ./hint_pins { HintPins }
@@ -26,8 +28,8 @@ pub view Meadow() {
         <Mark herd={game.herd} pair={pair}/>
       }
     }
-    if game.hint is some(hint) { <HintPins hint={hint}/> }
-    if game.shown_standing is some(standing) {
+    if attention.hint is some(hint) { <HintPins hint={hint}/> }
+    if spotlight.shown_standing is some(standing) {
       for home in standing.tags {
         <Offer run={standing.run} home={home} is_crossed={not standing.homes.has(home)}/>
       }
@@ -47,7 +49,7 @@ view Row(row: Int) {
 
 view Plate(plate: Int) {
   is_given = game.board.is_given(plate)
-  is_hinted = game.hint is some(:next_step(step)) and step.move.color_for(plate) is not none
+  is_hinted = attention.hint is some(:next_step(step)) and step.move.color_for(plate) is not none
 
   <g
     id="plate-{plate}"
@@ -57,11 +59,11 @@ view Plate(plate: Int) {
     aria-label={wording.plate_label(game.board, plate)}
     aria-disabled={is_given or game.is_solved}
     transform={plate_transform(game.herd, plate)}
-    on.click={game.use_brush(game.brush, plate)}
-    on.keydown.enter={if not event.repeat { game.use_brush(game.brush, plate) }}
+    on.click={controls.use_brush(controls.brush, plate)}
+    on.keydown.enter={if not event.repeat { controls.use_brush(controls.brush, plate) }}
     on.keydown={keyboard.hear(event, keyboard.plate_commands)}
     on.focus={keyboard.note_focus(plate)}
-    on.contextmenu.prevent={game.use_brush(:erase, plate)}
+    on.contextmenu.prevent={controls.use_brush(:erase, plate)}
   >
     <rect class="target" x="-32" y="-68" width="64" height="92"/>
     <circle class="focus-ring" cy="-29" r="39"/>

@@ -1,18 +1,23 @@
 // What's drawn on the herd to point things out.
+import ./attention
+import ./controls
 import ./deductions { Deduction }
 import ./game
 import ./geometry { plate_base, plate_center }
 import ./plate { RunShape }
 import ./runs { Run }
+import ./standings { standing_of }
 import ./wording
+
+pub live shown_standing = attention.shown_run.map(run => standing_of(game.board, run))
 
 // The glows that go behind one animal's plates.
 pub view Bands(row: Int) {
   <BandsAt homes={game.repeated_homes} row={row} kind="repeat"/>
-  if game.shown_standing is some(standing) and standing.status != :unused {
+  if @shown_standing is some(standing) and standing.status != :unused {
     <BandsAt homes={standing.homes} row={row} kind="found"/>
   }
-  if game.hint is some(:next_step(deduction)) {
+  if attention.hint is some(:next_step(deduction)) {
     match deduction.move {
       :place_run(home, _) => <BandsAt homes={[home]} row={row} kind="only-home"/>
       :color_plate(_, _) => <BandsAt homes={twins_in(deduction)} row={row} kind="found"/>
@@ -49,7 +54,7 @@ view Band(home: Int, kind: Literal) {
 pub view Offer(run: Run, home: Int, is_crossed: Bool) {
   // The tag goes away once its run is put down, so the focus needs somewhere to go.
   fn accept() {
-    if game.press_tag(:place_run(home, run)) { Window.focus("plate-{home + 1}") }
+    if controls.press_tag(:place_run(home, run)) { Window.focus("plate-{home + 1}") }
   }
 
   <g
@@ -58,7 +63,7 @@ pub view Offer(run: Run, home: Int, is_crossed: Bool) {
     data-home={home}
     role="button"
     tabindex="0"
-    aria-label={wording.offer_label(game.herd, run, home, is_crossed, game.is_noting)}
+    aria-label={wording.offer_label(game.herd, run, home, is_crossed, controls.is_noting)}
     on.click={accept()}
     on.keydown.enter={if not event.repeat { accept() }}
     on.keydown.space.prevent={if not event.repeat { accept() }}

@@ -1,6 +1,7 @@
 import icons { Icon }
 import widgets/tooltips
 import ./brushes { Brush }
+import ./controls
 import ./game
 import ./plate { PlateShape }
 import ./runs { Color }
@@ -28,7 +29,7 @@ pub view Toolbar() {
         <Icon name={icons.rotate_ccw}/>
       </Tool>
     </div>
-    <button class="primary" disabled={game.is_solved} on.click={game.ask_for_hint()}>
+    <button class="primary" disabled={game.is_solved} on.click={controls.ask_for_hint()}>
       <Icon name={icons.lightbulb}/>"Hint"
     </button>
   </div>
@@ -40,8 +41,8 @@ view BrushButton(brush: Brush, label: Str, children: view()) {
     class="plain tool"
     aria-label={label}
     data-tip={label}
-    aria-pressed={game.brush == brush}
-    on.click={game.choose_brush(brush)}
+    aria-pressed={controls.brush == brush}
+    on.click={controls.choose_brush(brush)}
   >
     children()
   </button>
@@ -51,9 +52,9 @@ view NotesSwitch() {
   <button
     class="plain tool notes"
     role="switch"
-    aria-checked={game.is_noting}
+    aria-checked={controls.is_noting}
     data-tip="Cross out what you've ruled out"
-    on.click={game.toggle_notes()}
+    on.click={controls.toggle_notes()}
   >
     <Icon name={icons.pencil}/>"Notes"
   </button>
