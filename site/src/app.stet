@@ -1,5 +1,6 @@
 import widgets/tabs
 import widgets/toasts
+import ./arrival  // Its task opens the first herd.
 import ./game
 import ./checklist { Checklist }
 import ./copy_link { BrowserCopier, Copier, CopyLink }

@@ -1,125 +1,69 @@
-// The game that's being played, and everything that the player can do to it.
+// The herd that's open, with its board and the steps for undo. Every change to it is saved.
 import extra/undo { History }
 import ./address
 import ./attention
 import ./board { Board }
 import ./generator { generate }
-import ./levels { Level }
-import ./links { after_link, must_ask }
+import ./links { after_link }
 import ./puzzle_ids { PuzzleId }
-import ./puzzles { Puzzle }
 import ./runs { all_runs }
+import ./saved_games { SavedGame }
 import ./saves { saves }
 import ./standings { standing_of }
-import ./saved_games { SavedGame }
 
-// A tab hears of no other's saves while it's busy, so this slow step comes before reading any.
-var linked_puzzle = address.named_herd().map(id => generate(id.level, id.number))
-live saved = saves(on.outside_change: catch_up())
+data OpenHerd { id: PuzzleId, board: Board }
 
-pub var puzzle_id = first_id()
-pub var board = saved_board(@linked_puzzle else generate(@puzzle_id.level, @puzzle_id.number))
+// A tab hears of no other's saves while it's busy, so a link's puzzle, which is slow to make, comes
+// before `saved` reads any. With no link, this is none until the page arrives.
+var current: OpenHerd? = address.named_herd().map(unplayed)
 var history = History<Board>.new()
+pub live saved = saves(on.outside_change: catch_up())
 
-// A link's colors, while the player is being asked whether they should replace their own.
-var offered_colors: Text? = none
-
-pub live is_asking = @offered_colors is not none
+pub live puzzle_id = (@current else panic("the page arrives before it's drawn")).id
+pub live board = (@current else panic("the page arrives before it's drawn")).board
+pub live herd = @board.puzzle.herd
 pub live can_undo = @history.can_undo()
 pub live can_redo = @history.can_redo()
 pub live can_start_over = @board != Board(@board.puzzle)
-pub live herd = @board.puzzle.herd
 pub live is_solved = @board.is_solved()
 pub live repeated_homes = @board.repeated_homes()
 pub live broken_pairs = @board.broken_pairs()
 pub live standings = all_runs.map(run => standing_of(@board, run))
 pub live placed_count = @standings.count(standing => standing.status == :placed)
 
-// A link to a puzzle takes the place of whichever the player was at.
-fn first_id() -> PuzzleId { address.named_herd() else @saved.latest() }
-
-// A browser may load a link that the player never opens, so nothing is saved until the page is
-// seen. Other tabs may have played on by then.
-task arrive {
-  while not Window.is_visible() { await Window.wait_for(["visibilitychange"]) }
-
-  linked_colors = address.linked_colors()
-  open(first_id())
-  if linked_colors is some(letters) { offer_colors(letters) }
-
-  // Back can open this herd again without loading the page.
-  loop {
-    await Window.wait_for(["pageshow"])
-    @saved.visit(@puzzle_id)
-  }
+fn unplayed(id: PuzzleId) -> OpenHerd {
+  OpenHerd { id, board: Board(generate(id.level, id.number)) }
 }
 
-fn offer_colors(letters: Str) {
-  if must_ask(@board, letters) { @offered_colors = letters } else { take_colors(letters) }
+// Puts a herd on the page as it's saved, and saves nothing.
+pub fn show(id: PuzzleId) {
+  if @current?.id != id { @current = unplayed(id) }
+  load(saved_board())
 }
 
-pub fn keep_own_colors() { @offered_colors = none }
-
-pub fn use_offered_colors() {
-  if @offered_colors.take() is some(letters) { take_colors(letters) }
-}
-
-// Undo only reaches back past a link if the player had colors of their own.
-fn take_colors(letters: Str) {
-  linked = after_link(@board, letters)
-  if linked == @board { return }
-  if @board.plates != @board.puzzle.givens { @history.record(@board) }
-  @board = linked
-  save()
-}
-
-pub fn open_level(level: Level) {
-  if level != @puzzle_id.level { open(@saved.latest_at(level)) }
-}
-
-pub fn move_on(steps: Int) {
-  if @puzzle_id.moved(steps) is some(id) { open(id) }
-}
-
-fn open(id: PuzzleId) {
-  puzzle = if id == @puzzle_id { @board.puzzle } else { generate(id.level, id.number) }
-  @puzzle_id = id
-  load(saved_board(puzzle))
+// Shows a herd, and makes it the player's place.
+pub fn open(id: PuzzleId) {
+  show(id)
+  @saved.look_for_damage(id, as_saved())
   @saved.visit(id)
-  address.show(id)
-  @offered_colors = none
-  attention.dismiss()
-
-  // The old checklist is removed, so it won't hear the mouse leave.
-  attention.preview_run(none)
 }
 
-fn saved_board(puzzle: Puzzle) -> Board {
-  played = @saved.game(@puzzle_id) else return Board(puzzle)
-  Board.resume(puzzle, played.plates, played.notes)
-}
-
-// Another tab has saved, and it may have been playing this puzzle.
+// Another tab has saved, and it may have been playing this herd.
 fn catch_up() {
-  latest = saved_board(@board.puzzle)
-  if latest != @board { load(latest) }
+  latest = saved_board()
+  if latest == @board { return }
+  load(latest)
+  @saved.look_for_damage(@puzzle_id, as_saved())
+}
+
+fn saved_board() -> Board {
+  played = @saved.game(@puzzle_id) else return Board(@board.puzzle)
+  Board.resume(@board.puzzle, played.plates, played.notes)
 }
 
 fn load(take loaded: Board) {
-  @board = loaded
+  set_board(loaded)
   @history.clear()
-  attention.drop_hint()
-  @saved.look_for_damage(@puzzle_id, current_game())
-}
-
-pub fn start_over() { commit(Board(@board.puzzle)) }
-
-pub fn undo() {
-  if @history.undo(edit @board) { after_change() }
-}
-
-pub fn redo() {
-  if @history.redo(edit @board) { after_change() }
 }
 
 // A solved herd is left alone, so that a stray tap can't spoil it.
@@ -127,24 +71,53 @@ pub fn change(make_change: fn(edit Board)) {
   if @is_solved { return }
   var changed = @board
   make_change(edit changed)
+  take_step(changed)
+}
+
+pub fn start_over() { take_step(Board(@board.puzzle)) }
+
+fn take_step(take changed: Board) {
+  if changed == @board { return }
+  @history.record(@board)
+  play_on(changed)
+}
+
+pub fn undo() {
+  var earlier = @board
+  if @history.undo(edit earlier) { play_on(earlier) }
+}
+
+pub fn redo() {
+  var later = @board
+  if @history.redo(edit later) { play_on(later) }
+}
+
+// A player who changes the board has had their chance to read a warning of damage.
+fn play_on(take changed: Board) {
+  @saved.end_damage_warning()
   commit(changed)
 }
 
+// This leaves a warning of damage up on purpose. A link's colors can come in the same moment as the
+// warning, which the player would then never see.
+pub fn take_link_colors(letters: Str) {
+  linked = after_link(@board, letters)
+  if linked == @board { return }
+
+  // Undo only reaches back past a link if the player had colors of their own.
+  if @board.plates != @board.puzzle.givens { @history.record(@board) }
+  commit(linked)
+}
+
 fn commit(take changed: Board) {
-  if changed == @board { return }
-  @history.record(replace(edit @board, changed))
-  after_change()
-}
-
-fn after_change() {
-  attention.drop_hint()
-  @saved.end_damage_warning()
-  save()
-}
-
-fn save() {
-  @saved.save_game(@puzzle_id, current_game())
+  set_board(changed)
+  @saved.save_game(@puzzle_id, as_saved())
   @saved.visit(@puzzle_id)
 }
 
-fn current_game() -> SavedGame { SavedGame { plates: @board.plates, notes: @board.notes } }
+fn set_board(take next: Board) {
+  @current = OpenHerd { id: @puzzle_id, board: next }
+  attention.drop_hint()
+}
+
+fn as_saved() -> SavedGame { SavedGame { plates: @board.plates, notes: @board.notes } }

@@ -3,6 +3,7 @@ import ./attention
 import ./controls
 import ./game
 import ./hint_card { HintCard }
+import ./navigation
 import ./standings { standing_of }
 import ./wording
 
@@ -14,7 +15,7 @@ pub view Guide() {
       <h2>"Every flush, just once!"</h2>
       <p>"All 27 runs have found their homes."</p>
       if game.puzzle_id.moved(1) is not none {
-        <button class="primary small" on.click={game.move_on(1)}>"Next herd"</button>
+        <button class="primary small" on.click={navigation.move_on(1)}>"Next herd"</button>
       }
     } else if attention.hint is some(hint) {
       <HintCard hint={hint}/>

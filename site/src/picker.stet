@@ -3,6 +3,7 @@ import icons { Icon }
 import widgets/tabs
 import ./game
 import ./levels { Level }
+import ./navigation
 
 pub view Picker() {
   <nav aria-label="Puzzles">
@@ -11,7 +12,7 @@ pub view Picker() {
       aria-label="Level"
       items={Level.all}
       selected={game.puzzle_id.level}
-      on.select={game.open_level(value)}
+      on.select={navigation.open_level(value)}
     >
       view label(level) { {level.title} }
     </tabs.Tabs>
@@ -28,7 +29,7 @@ view Step(steps: Int, label: Str, children: view()) {
     class="ghost icon"
     aria-label={label}
     disabled={game.puzzle_id.moved(steps) is none}
-    on.click={game.move_on(steps)}
+    on.click={navigation.move_on(steps)}
   >
     children()
   </button>
