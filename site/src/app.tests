@@ -90,9 +90,9 @@ test "a finger can color a plate, and choose a run and put it away again" {
   expect drawn_color(tab, 17) == "red"
 
   tab.tap(css(entry("blue-blue-blue")))
-  expect homes_with(tab, ".offer") == [0, 18, 22, 23, 32, 33, 34]
+  expect homes_with(tab, ".tag") == [0, 18, 22, 23, 32, 33, 34]
   tab.tap(css(entry("blue-blue-blue")))
-  expect homes_with(tab, ".offer").is_empty()
+  expect homes_with(tab, ".tag").is_empty()
 }
 
 test "pressing things at random never breaks the page" {

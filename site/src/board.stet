@@ -64,7 +64,7 @@ pub fn keeps_colors(before: [Color?], after: [Color?]) -> Bool {
 }
 
 // Colors that don't belong to this puzzle are ignored, and cost the player none of their own.
-pub fn Board.recolor(edit self, plates: [Color?]) {
+pub fn Board.replace_colors(edit self, plates: [Color?]) {
   claim @plates == if keeps(@puzzle.givens, plates) { plates } else { old @plates }
   claim identical(@notes, old @notes)
 
@@ -87,7 +87,7 @@ pub fn Board.make(edit self, move: Move) {
   claim keeps(old @plates, @plates)
   claim identical(@notes, old @notes)
 
-  // Any move that the checklist offers gets made in full.
+  // Any move that has a tag gets made in full.
   claim if is_allowed(@puzzle.herd, old @plates, move) { is_made(move, @plates) }
 
   @plates = move.applied_to(@plates)

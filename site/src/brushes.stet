@@ -16,7 +16,7 @@ pub fn Brush.press(self, edit board: Board, plate: Int, is_noting: Bool) {
 
   // No note stops the player painting a plate.
   claim if not is_for_notes and not board.is_given(plate) {
-    board.plates[plate] == @recolor(old board.plates[plate])
+    board.plates[plate] == @color_after(old board.plates[plate])
   }
 
   // A color's brush crosses that color out or restores it, unless it's the plate's last. The
@@ -56,7 +56,7 @@ pub fn Brush.press(self, edit board: Board, plate: Int, is_noting: Bool) {
     :erase if not is_colored => clear_notes(edit board, plate)
     :paint(color) if is_noting => if not is_colored { board.flip(:color_plate(plate, color)) }
     :cycle if is_noting => if not is_colored { cycle_notes(edit board, plate) }
-    else => board.paint(plate, @recolor(board.plates[plate]))
+    else => board.paint(plate, @color_after(board.plates[plate]))
   }
 }
 
@@ -75,7 +75,7 @@ fn cycle_notes(edit board: Board, plate: Int) {
 }
 
 // Painting a plate with the color that it already has clears it, so a slip takes one press to mend.
-fn Brush.recolor(self, color: Color?) -> Color? {
+fn Brush.color_after(self, color: Color?) -> Color? {
   match self {
     :cycle => next_in_cycle(color)
     :paint(own) => if color == own { none } else { own }

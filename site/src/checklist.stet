@@ -32,7 +32,7 @@ view Entry(standing: Standing) {
     if press.click_count == 0
         and attention.chosen_run is not none
         and standing.tags.first() is some(home) {
-      Window.focus("offer-{home}")
+      Window.focus("tag-{home}")
     }
   }
 

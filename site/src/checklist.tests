@@ -23,18 +23,18 @@ test "an unused run shows where it could go, on its map and on the herd" {
   tab = open_tab("/")
   expect count_of(tab, "blue-blue-blue") == "{homes_for_all_blue.size}"
   expect homes_with(tab, "{entry("blue-blue-blue")} .lit") == homes_for_all_blue
-  expect homes_with(tab, ".offer").is_empty()
+  expect homes_with(tab, ".tag").is_empty()
 
   tab.click(css(entry("blue-blue-blue")))
-  expect homes_with(tab, ".offer") == homes_for_all_blue
+  expect homes_with(tab, ".tag") == homes_for_all_blue
 }
 
 test "hovering shows a run's homes for as long as the mouse is there" {
   tab = open_tab("/")
   tab.hover(css(entry("blue-blue-blue")))
-  expect homes_with(tab, ".offer") == homes_for_all_blue
+  expect homes_with(tab, ".tag") == homes_for_all_blue
   tab.hover(css("h1"))
-  expect homes_with(tab, ".offer").is_empty()
+  expect homes_with(tab, ".tag").is_empty()
 }
 
 test "a run that was pointed at leaves no tags on the next herd" {
@@ -42,11 +42,11 @@ test "a run that was pointed at leaves no tags on the next herd" {
   tab = open_tab("/?level=hard&herd=1")
   tab.resize(700, 1000)
   tab.hover(css(entry("red-red-red")))
-  expect not homes_with(tab, ".offer").is_empty()
+  expect not homes_with(tab, ".tag").is_empty()
   tab.press_in("Hard", "right")
   tab.hover(css("h1"))
   expect tab.address() == first_herd
-  expect homes_with(tab, ".offer").is_empty()
+  expect homes_with(tab, ".tag").is_empty()
 }
 
 test "a run that's chosen by keyboard gets put down, though the mouse rests on another" {
@@ -63,7 +63,7 @@ test "pressing a tag puts the run there, and checks it off" {
   tab.click("Put blue-blue-blue at plates 4–6 of animal 3")
   expect shows_plates(tab, "BB...G. ...RR.R. ...BBB. ..B..R.. .G..B..")
   expect count_of(tab, "blue-blue-blue") == "✓" and tab.is_visible("1 of 27 placed")
-  expect homes_with(tab, ".offer").is_empty()
+  expect homes_with(tab, ".tag").is_empty()
 
   tab.click("Blue-blue-blue is placed")
   expect homes_with(tab, ".found") == [18]
@@ -112,7 +112,7 @@ test "a crossed-out color takes away just the homes that need it, and their tags
     "blue-blue-blue 9 to 8",
   ]
   tab.click(css(entry("blue-blue-blue")))
-  expect homes_with(tab, ".offer") == homes_for_all_blue[1..]
+  expect homes_with(tab, ".tag") == homes_for_all_blue[1..]
   expect homes_with(tab, "{entry("blue-blue-blue")} .lit") == homes_for_all_blue[1..]
 
   cross_out(tab, 2, [:gold])
@@ -127,7 +127,7 @@ test "a tag crosses its home out, keeps its run chosen, and is restored with Not
   tab.click(css(entry("red-gold-gold")))
   tab.click("Cross out red-gold-gold at plates 6–8 of animal 4")
   expect counts_that_changed(tab, before) == ["red-gold-gold 2 to 1"]
-  expect homes_with(tab, ".offer") == [2, 27] and homes_with(tab, ".offer:has(.cross)") == [27]
+  expect homes_with(tab, ".tag") == [2, 27] and homes_with(tab, ".tag:has(.cross)") == [27]
   expect homes_with(tab, "{entry("red-gold-gold")} .lit") == [2]
 
   tab.click("Cross out red-gold-gold at plates 3–5 of animal 1")
@@ -142,7 +142,7 @@ test "a tag crosses its home out, keeps its run chosen, and is restored with Not
   tab.click("Restore red-gold-gold at plates 3–5 of animal 1, which is crossed out")
   expect guide(tab)[0] == "Red-gold-gold could go in 1 place" and shows_plates(tab, first_givens)
   tab.click("Undo")
-  expect homes_with(tab, ".offer:has(.cross)") == [2, 27]
+  expect homes_with(tab, ".tag:has(.cross)") == [2, 27]
 }
 
 test "the card says what pressing a chosen run's tags would do" {
@@ -163,28 +163,28 @@ test "a crossed-out home has no tag while it needs a crossed-out color" {
   tab = open_tab("/")
   tab.click("Notes")
   tab.click(css(entry("red-gold-gold")))
-  tab.click(css("#offer-2"))
+  tab.click(css("#tag-2"))
   cross_out(tab, 2, [:red])
   cross_out(tab, 28, [:gold])
-  expect homes_with(tab, ".offer").is_empty()
+  expect homes_with(tab, ".tag").is_empty()
   expect guide(tab)
     == ["Your notes leave it nowhere to go", "Red-gold-gold needs a color that you've crossed out."]
 
   cross_out(tab, 2, [:red])
-  expect homes_with(tab, ".offer") == [2] and homes_with(tab, ".offer:has(.cross)") == [2]
+  expect homes_with(tab, ".tag") == [2] and homes_with(tab, ".tag:has(.cross)") == [2]
 }
 
 test "a run's notes sleep while it's on the herd, and plates are still blamed for what they do" {
   tab = open_tab("/")
   tab.click("Notes")
   tab.click(css(entry("red-gold-gold")))
-  for home in [2, 27] { tab.click(css("#offer-{home}")) }
+  for home in [2, 27] { tab.click(css("#tag-{home}")) }
   tab.click("Notes")
   paint(tab, "..RGG")
-  expect guide(tab)[0] == "Red-gold-gold is placed" and homes_with(tab, ".offer").is_empty()
+  expect guide(tab)[0] == "Red-gold-gold is placed" and homes_with(tab, ".tag").is_empty()
 
   tab.right_click(css("#plate-4"))
-  expect homes_with(tab, ".offer:has(.cross)") == [2, 27]
+  expect homes_with(tab, ".tag:has(.cross)") == [2, 27]
   paint(tab, "....B.. ........ ....... ......B.")
   expect guide(tab)[0] == "Red-gold-gold has nowhere to go"
 }
@@ -250,9 +250,9 @@ fn Attention.make(edit self, tab: BrowserTab, gesture: Gesture, run: Run) {
 
 // There's a tag for each home that the checklist counts for this run, and there are no others.
 fn has_tags_for(tab: BrowserTab, run: Run?) -> Bool {
-  tags = tab.count(css(".offer"))
+  tags = tab.count(css(".tag"))
   shown = run else return tags == 0
-  tab.count(css(".offer[aria-label^='Put {shown.name()} at']")) == tags
+  tab.count(css(".tag[aria-label^='Put {shown.name()} at']")) == tags
     and count_of(tab, shown.name()) == "{tags}"
 }
 

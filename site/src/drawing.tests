@@ -58,8 +58,8 @@ test "with notes all over a careless game, the lights are as ever, and the tags 
   for run in all_runs {
     tab.click(css(entry(run.name())))
     tags = standing_of(played, run).tags
-    expect homes_with(tab, ".offer") == tags
-    expect homes_with(tab, ".offer:has(.cross)")
+    expect homes_with(tab, ".tag") == tags
+    expect homes_with(tab, ".tag:has(.cross)")
       == tags.filter(home => played.notes.has(:place_run(home, run)))
   }
 }

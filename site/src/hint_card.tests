@@ -87,8 +87,8 @@ test "a run is hinted when that takes less explaining" {
   expect shows_plates(tab, "BBRGGGB BGGRRGRG GBGBBBG GRBRRRBB RGBRBG.")
 }
 
-// The number that each crossed-out home carries.
-fn crossed_out(tab: BrowserTab) -> List<(Int, Text)> {
+// Each home that a run's hint rules out, with the number that it carries.
+fn rejected_homes(tab: BrowserTab) -> List<(Int, Text)> {
   homes_with(tab, ".rejected")
     .map(home => (home, tab.texts(css(".rejected[data-home='{home}'] .pin text")).join(" ")))
 }
@@ -104,7 +104,7 @@ test "a run's other homes are crossed out on the herd, each with the number of i
     "Every other home has a plate of the wrong color.",
   ]
   expect homes_with(tab, ".only-home") == [30]
-  expect crossed_out(tab) == [(3, "1"), (4, "2"), (14, "1"), (15, "2")]
+  expect rejected_homes(tab) == [(3, "1"), (4, "2"), (14, "1"), (15, "2")]
 }
 
 test "one sentence serves for all the homes that it's true of" {
@@ -117,7 +117,7 @@ test "one sentence serves for all the homes that it's true of" {
     "Every other home has a plate of the wrong color.",
   ]
   expect homes_with(tab, ".only-home") == [6]
-  expect crossed_out(tab) == [(1, "1"), (12, "1"), (17, "1")]
+  expect rejected_homes(tab) == [(1, "1"), (12, "1"), (17, "1")]
 }
 
 test "a repeated run is named once, wherever its two copies would be" {
@@ -131,7 +131,7 @@ test "a repeated run is named once, wherever its two copies would be" {
     "Every other home has a plate of the wrong color.",
   ]
   expect homes_with(tab, ".only-home") == [26]
-  expect crossed_out(tab) == [(23, "1"), (24, "2"), (25, "2")]
+  expect rejected_homes(tab) == [(23, "1"), (24, "2"), (25, "2")]
 }
 
 test "two pairs take a sentence each, even in the same words" {
@@ -146,7 +146,7 @@ test "two pairs take a sentence each, even in the same words" {
     "Every other home has a plate of the wrong color.",
   ]
   expect homes_with(tab, ".only-home") == [28]
-  expect crossed_out(tab) == [(10, "1"), (18, "1"), (29, "2"), (32, "3")]
+  expect rejected_homes(tab) == [(10, "1"), (18, "1"), (29, "2"), (32, "3")]
 }
 
 test "a hint's numbers are drawn on top of all else in it" {
@@ -242,7 +242,7 @@ test "of a run's two crossed-out homes, just the true one is pointed out" {
   tab = open_tab("/")
   tab.click("Notes")
   tab.click(css(entry("red-gold-gold")))
-  for home in [27, 2] { tab.click(css("#offer-{home}")) }
+  for home in [27, 2] { tab.click(css("#tag-{home}")) }
   tab.click("Hint")
   expect guide(tab)[2] == "That's red-gold-gold at plates 3–5 of animal 1."
   expect tab.count(css(".ring")) == 1 and homes_with(tab, ".ring") == [2]
@@ -250,7 +250,7 @@ test "of a run's two crossed-out homes, just the true one is pointed out" {
   tab.press("escape")
   tab.click("Notes")
   tab.click(css(entry("red-gold-gold")))
-  tab.click(css("#offer-2"))
+  tab.click(css("#tag-2"))
   expect count_of(tab, "red-gold-gold") == "1" and shows_plates(tab, first_givens)
 }
 
@@ -259,7 +259,7 @@ test "wrong notes wait for wrong plates, and are then all removed in one step" {
   paint(tab, "....... ........ ....... ........ B")
   tab.click("Notes")
   tab.click(css(entry("red-gold-gold")))
-  tab.click(css("#offer-2"))
+  tab.click(css("#tag-2"))
   cross_out(tab, 2, [:red])
   cross_out(tab, 7, [:gold, :blue])
   tab.click("Hint")

@@ -7,7 +7,7 @@ import ./hints { Hint }
 import ./marks { Mark }
 import ./moves { Move }
 import ./plate { PlateShape, note_transform }
-import ./spotlight { Token }
+import ./spotlight { TagShape }
 
 pub view HintPins(hint: Hint) {
   <g class="hint" aria-hidden="true">
@@ -51,7 +51,7 @@ view WrongNote(note: Move) {
       />
     </g>
     :place_run(home, run) => <g>
-      <Token run={run} home={home} is_crossed={true}/>
+      <TagShape run={run} home={home} is_crossed={true}/>
       corner = plate_base(game.herd, home + 1).moved(-33.0, 5.0)
       <rect
         class="ring wrong note-ring"
@@ -109,7 +109,7 @@ view Rejected(move: Move, number: Int) {
   center = plate_base(game.herd, home + 1).moved(0.0, 23.0)
 
   <g class="rejected" data-home={home}>
-    <Token run={run} home={home}/>
+    <TagShape run={run} home={home}/>
     <path class="strike" d="M {center.moved(-26.0, 11.0).text()} l 52 -22"/>
     // The number goes on the tag's shoulder, since a mark's sign may hang just below it.
     <Pin at={center.moved(21.0, -24.0)} number={number}/>

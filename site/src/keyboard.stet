@@ -45,7 +45,7 @@ var last_focused = 0
 // A newly opened herd may have fewer plates than the one before.
 pub live cursor = min(@last_focused, game.herd.plate_count() - 1)
 
-pub fn note_focus(plate: Int) { @last_focused = plate }
+pub fn move_cursor(plate: Int) { @last_focused = plate }
 
 pub fn hear(key: KeyEvent, commands: [Command<Action>]) {
   pressed = @listener.press(key, commands) else return

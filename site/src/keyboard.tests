@@ -80,9 +80,7 @@ test "wherever the focus is, a held key does no more than a press, unless it wal
   key = keys[each(0..keys.size)]
   tab = open_tab("/")
   tab.click(css(entry("red-red-red")))
-  tab.focus(
-    css(each("#plate-2", "#offer-25", entry("gold-gold-gold"), ".toolbar .primary", ".copy"))
-  )
+  tab.focus(css(each("#plate-2", "#tag-25", entry("gold-gold-gold"), ".toolbar .primary", ".copy")))
 
   tab.key_down(key)
   pressed = appearance(tab)

@@ -74,7 +74,7 @@ pub fn after_link(own: Board, letters: Str) -> Board {
   claim result.puzzle == own.puzzle and identical(result.notes, own.notes)
 
   var board = own
-  if read_colors(own.puzzle.herd, letters) is some(plates) { board.recolor(plates) }
+  if read_colors(own.puzzle.herd, letters) is some(plates) { board.replace_colors(plates) }
   board
 }
 

@@ -8,7 +8,7 @@ import ./keyboard
 import ./marks { Mark }
 import ./plate { PlateShape }
 import ./ripple { Flush, FlushGradients, ripple_delay_ms }
-import ./spotlight { Bands, Offer }
+import ./spotlight { Bands, Tag }
 import ./stegosaurus { Stegosaurus }
 import ./wording
 
@@ -31,7 +31,7 @@ pub view Meadow() {
     if attention.hint is some(hint) { <HintPins hint={hint}/> }
     if spotlight.shown_standing is some(standing) {
       for home in standing.tags {
-        <Offer run={standing.run} home={home} is_crossed={not standing.homes.has(home)}/>
+        <Tag run={standing.run} home={home} is_crossed={not standing.homes.has(home)}/>
       }
     }
   </svg>
@@ -62,7 +62,7 @@ view Plate(plate: Int) {
     on.click={controls.use_brush(controls.brush, plate)}
     on.keydown.enter={if not event.repeat { controls.use_brush(controls.brush, plate) }}
     on.keydown={keyboard.hear(event, keyboard.plate_commands)}
-    on.focus={keyboard.note_focus(plate)}
+    on.focus={keyboard.move_cursor(plate)}
     on.contextmenu.prevent={controls.use_brush(:erase, plate)}
   >
     <rect class="target" x="-32" y="-68" width="64" height="92"/>

@@ -37,7 +37,7 @@ test "a repeat's glow is centered on its three plates" {
 test "a tag hangs under the middle plate of its home" {
   tab = open_tab("/")
   tab.click(css(entry("blue-blue-blue")))
-  tag = middle_of(tab, ".offer[data-home='18'] .tag")
+  tag = middle_of(tab, ".tag[data-home='18'] .tag-face")
   expect are_in_line(tag, plate_at(tab, 19)) and plate_at(tab, 19).y < tag.y < plate_at(tab, 27).y
 }
 
@@ -54,7 +54,7 @@ test "two numbers that point to the same run are both by it, and neither hides t
 
 fn expect_marks_clear(tab: BrowserTab) {
   signs = tab.bounding_boxes(css(".mark circle, .no-mark circle"))
-  covers = tab.bounding_boxes(css(".pin circle, .tag"))
+  covers = tab.bounding_boxes(css(".pin circle, .tag-face"))
   expect not signs.is_empty() and not covers.is_empty()
   expect not covers.any(cover => signs.any(sign => cover.overlaps(sign)))
 }

@@ -282,7 +282,7 @@ pub fn open_homes(herd: Herd, plates: [Color?], run: Run) -> List<Int> {
 
   claim is_ascending(result)
 
-  // Taking up an offer never lights up a herd on which nothing was lit.
+  // Putting the run in one of them never lights up a herd on which nothing was lit.
   claim if is_calm(herd, plates) {
     every home in result { is_calm(herd, after_move(:place_run(home, run), plates)) }
   }

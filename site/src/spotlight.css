@@ -16,18 +16,18 @@
 .found { --band: var(--bone); opacity: 0.4; }
 .only-home { --band: var(--hint); }
 .preview { --band: var(--bone); opacity: 0; transition: opacity 0.15s; }
-.offer:is(:hover, :focus-visible) .preview { opacity: 0.3; }
+.tag:is(:hover, :focus-visible) .preview { opacity: 0.3; }
 
-.offer { cursor: pointer; outline: none; }
+.tag { cursor: pointer; outline: none; }
 .target { fill: transparent; }
-.tag { fill: var(--ink); stroke: var(--bone); stroke-width: 2; stroke-linejoin: round; }
-.offer:is(:hover, :focus-visible) .tag { fill: var(--bone); }
-.token { animation: appear 0.2s; }
+.tag-face { fill: var(--ink); stroke: var(--bone); stroke-width: 2; stroke-linejoin: round; }
+.tag:is(:hover, :focus-visible) .tag-face { fill: var(--bone); }
+.tag-shape { animation: appear 0.2s; }
 
 /* A note's cross isn't the single line, or the color, of a home that a hint rules out. */
-.struck .tag { stroke-dasharray: 5 4; }
+.struck .tag-face { stroke-dasharray: 5 4; }
 .struck .run { opacity: 0.75; }
 .cross { stroke: var(--bone); stroke-width: 3; stroke-linecap: round; }
-.offer:is(:hover, :focus-visible) .cross { stroke: var(--ink); }
+.tag:is(:hover, :focus-visible) .cross { stroke: var(--ink); }
 
 @keyframes appear { from { opacity: 0; } }

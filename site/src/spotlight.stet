@@ -51,37 +51,38 @@ view Band(home: Int, kind: Literal) {
 
 // A small copy of a run under the middle plate of a home where it could go, which puts it there,
 // crosses that home out or restores it.
-pub view Offer(run: Run, home: Int, is_crossed: Bool) {
+pub view Tag(run: Run, home: Int, is_crossed: Bool) {
   // The tag goes away once its run is put down, so the focus needs somewhere to go.
-  fn accept() {
+  fn press() {
     if controls.press_tag(:place_run(home, run)) { Window.focus("plate-{home + 1}") }
   }
 
   <g
-    id="offer-{home}"
-    class="offer"
+    id="tag-{home}"
+    class="tag"
     data-home={home}
     role="button"
     tabindex="0"
-    aria-label={wording.offer_label(game.herd, run, home, is_crossed, controls.is_noting)}
-    on.click={accept()}
-    on.keydown.enter={if not event.repeat { accept() }}
-    on.keydown.space.prevent={if not event.repeat { accept() }}
+    aria-label={wording.tag_label(game.herd, run, home, is_crossed, controls.is_noting)}
+    on.click={press()}
+    on.keydown.enter={if not event.repeat { press() }}
+    on.keydown.space.prevent={if not event.repeat { press() }}
   >
     <Band home={home} kind="preview"/>
-    <Token run={run} home={home} is_crossed={is_crossed}/>
+    <TagShape run={run} home={home} is_crossed={is_crossed}/>
   </g>
 }
 
-pub view Token(run: Run, home: Int, is_crossed: Bool = false) {
+// A tag's picture, which a hint also draws where there's nothing to press.
+pub view TagShape(run: Run, home: Int, is_crossed: Bool = false) {
   <g
-    class="token"
+    class="tag-shape"
     class.struck={is_crossed}
     transform="translate({plate_base(game.herd, home + 1).moved(0.0, 22.0).text()})"
   >
     <rect class="target" x="-33" y="-18" width="66" height="56"/>
     <path
-      class="tag"
+      class="tag-face"
       d="M -22 -14 H -7 L 0 -22 L 7 -14 H 22 q 9 0 9 9 v 12 q 0 9 -9 9 H -22 q -9 0 -9 -9 v -12 q 0 -9 9 -9 Z"
     />
     <g class="run" transform="translate(0 9) scale(0.28)"><RunShape run={run}/></g>

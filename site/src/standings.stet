@@ -29,7 +29,8 @@ spec fn has_tag(board: Board, home: Int, run: Run) -> Bool {
     and not needs_crossed_color(board, home, run)
 }
 
-spec fn is_offered(board: Board, home: Int, run: Run) -> Bool {
+// The checklist counts this home, since it has a tag that isn't crossed out.
+spec fn is_listed(board: Board, home: Int, run: Run) -> Bool {
   has_tag(board, home, run) and not board.notes.has(:place_run(home, run))
 }
 
@@ -48,13 +49,13 @@ pub fn standing_of(board: Board, run: Run) -> Standing {
   }
 
   spec could_go = any home in herd.homes { is_allowed(herd, board.plates, :place_run(home, run)) }
-  spec has_offer = any home in herd.homes { is_offered(board, home, run) }
+  spec has_listed_home = any home in herd.homes { is_listed(board, home, run) }
 
   claim never panics
   claim result.run == run
   claim match result.status {
-    :unused => not is_used and has_offer
-    :crossed_out => not is_used and could_go and not has_offer
+    :unused => not is_used and has_listed_home
+    :crossed_out => not is_used and could_go and not has_listed_home
     :stranded => not is_used and not could_go
     :placed => is_used and not is_repeated
     :repeated => is_repeated
@@ -63,7 +64,7 @@ pub fn standing_of(board: Board, run: Run) -> Standing {
   claim every home: Int {
     result.homes.has(home)
       == (herd.homes.has(home)
-        and if is_used { holds(board.plates, home, run) } else { is_offered(board, home, run) })
+        and if is_used { holds(board.plates, home, run) } else { is_listed(board, home, run) })
   }
 
   claim every home: Int {
@@ -91,7 +92,7 @@ pub fn standing_of(board: Board, run: Run) -> Standing {
   prove is_allowed(herd, board.plates, :place_run(open[0], run)) and herd.homes.has(open[0])
   tags = with_colors_left(board, run, open)
   homes = not_crossed_out(board, run, tags)
-  prove if homes.first() is some(home) { is_offered(board, home, run) }
+  prove if homes.first() is some(home) { is_listed(board, home, run) }
   Standing { run, status: if homes.is_empty() { :crossed_out } else { :unused }, homes, tags }
 }
 

@@ -128,7 +128,7 @@ fn Sitting.press_tag(self, before: Board, edit rng: Rng) -> Board {
   chosen = rng.choice(entries.filter(it => not it.tags.is_empty())) else return before
   home = chosen.tags[rng.below(chosen.tags.size)]
   @tab.press_in(css(entry(chosen.run.name())), "enter")
-  @tab.click(css("#offer-{home}"))
+  @tab.click(css("#tag-{home}"))
 
   move = Move.place_run(home, chosen.run)
   var notes = copy before.notes

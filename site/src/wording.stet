@@ -23,10 +23,10 @@ pub fn plate_label(board: Board, plate: Int) -> Text {
   label
 }
 
-pub fn offer_label(herd: Herd, run: Run, home: Int, is_crossed: Bool, is_noting: Bool) -> Text {
-  offer = note_name(herd, :place_run(home, run))
-  if is_crossed { return "Restore {offer}, which is crossed out" }
-  if is_noting { "Cross out {offer}" } else { "Put {offer}" }
+pub fn tag_label(herd: Herd, run: Run, home: Int, is_crossed: Bool, is_noting: Bool) -> Text {
+  name = note_name(herd, :place_run(home, run))
+  if is_crossed { return "Restore {name}, which is crossed out" }
+  if is_noting { "Cross out {name}" } else { "Put {name}" }
 }
 
 pub fn standing_label(standing: Standing) -> Text {
