@@ -1,9 +1,9 @@
 // A puzzle, and the colors and notes that the player has put on it.
 import ./herd { Pair }
-import ./moves { Move, after_move, is_allowed, is_made, keeps }
-import ./notes { are_possible, fit, is_awake, is_waking }
+import ./moves { Move, after_move, check_keeps, is_allowed, is_made, keeps }
+import ./notes { check_fit, check_waking, fit, is_waking }
 import ./puzzles { Puzzle }
-import ./rules { is_clash, is_repeat }
+import ./rules { is_broken, is_repeat }
 import ./runs { Color }
 
 pub type Board {
@@ -47,20 +47,9 @@ pub fn Board.resume(puzzle: Puzzle, saved: [Color?], notes: Set<Move>) -> Board 
     result.notes.is_empty()
   }
 
-  if not keeps_colors(puzzle.givens, saved) { return Board(puzzle) }
-  if not are_possible(puzzle, notes) { return Board { puzzle, plates: saved } }
+  if not check_keeps(puzzle.givens, saved) { return Board(puzzle) }
+  if not check_fit(puzzle, notes) { return Board { puzzle, plates: saved } }
   Board { puzzle, plates: saved, notes }
-}
-
-pub fn keeps_colors(before: [Color?], after: [Color?]) -> Bool {
-  claim result == keeps(before, after)
-
-  if after.size != before.size { return false }
-  for plate, color in before {
-    if color is not none and color != after[plate] { return false }
-  }
-
-  true
 }
 
 // Colors that don't belong to this puzzle are ignored, and cost the player none of their own.
@@ -68,7 +57,7 @@ pub fn Board.replace_colors(edit self, plates: [Color?]) {
   claim @plates == if keeps(@puzzle.givens, plates) { plates } else { old @plates }
   claim identical(@notes, old @notes)
 
-  if keeps_colors(@puzzle.givens, plates) { @plates = plates }
+  if check_keeps(@puzzle.givens, plates) { @plates = plates }
 }
 
 pub fn Board.is_given(self, plate: Int) -> Bool { @puzzle.givens[plate] is not none }
@@ -122,7 +111,7 @@ pub fn Board.cross_out(edit self, note: Move) {
 
   var added = copy @notes
   added.add(note)
-  if is_awake(@puzzle.herd, @plates, note) and are_possible(@puzzle, added) { @notes = added }
+  if check_waking(@puzzle.herd, @plates, note) and check_fit(@puzzle, added) { @notes = added }
 }
 
 pub fn Board.restore(edit self, note: Move) {
@@ -160,10 +149,10 @@ pub fn Board.repeated_homes(self) -> List<Int> {
 
 pub fn Board.broken_pairs(self) -> List<Pair> {
   claim every pair: Pair {
-    result.has(pair) == (@puzzle.herd.pairs.has(pair) and is_clash(pair, @plates))
+    result.has(pair) == (@puzzle.herd.pairs.has(pair) and is_broken(pair, @plates))
   }
 
   claim if keeps(@plates, @puzzle.answer) { result.is_empty() }
 
-  @puzzle.herd.pairs.filter(pair => rules.is_broken(pair, @plates))
+  @puzzle.herd.pairs.filter(pair => rules.check_broken(pair, @plates))
 }

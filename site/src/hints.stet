@@ -2,7 +2,7 @@ import ./board { Board, has_no_mistake, is_wrong_note }
 import ./deductions { Deduction, simplest_deduction }
 import ./herd { is_ascending }
 import ./moves { Move, after_move, is_made, keeps }
-import ./notes { is_awake }
+import ./notes { check_waking }
 import ./steps { is_simplest, is_well_explained }
 
 // Reasoning from a wrong plate could lead anywhere, so mistakes are pointed out first.
@@ -73,7 +73,8 @@ fn wrong_notes_on(board: Board) -> List<Move> {
   claim every note: Move { result.has(note) == is_wrong_note(board, note) }
 
   (herd, answer) = (board.puzzle.herd, board.puzzle.answer)
-  board.notes.keys().filter(note => is_awake(herd, board.plates, note) and note.is_made_on(answer))
+  board.notes.keys()
+    .filter(note => check_waking(herd, board.plates, note) and note.is_made_on(answer))
 }
 
 pub fn follow(edit board: Board, hint: Hint) {

@@ -1,7 +1,7 @@
 // A herd's colors as a link carries them, such as "bbrxxgx-xxxrrxrx-xxxbxxx-xxbxxrxx-xgxxbxx".
-import ./board { Board, keeps_colors }
+import ./board { Board }
 import ./herd { Herd }
-import ./moves { keeps }
+import ./moves { check_keeps, keeps }
 import ./runs { Color }
 
 // Each plate is a letter, and there's a hyphen wherever the next plate is on another animal.
@@ -86,7 +86,7 @@ pub fn must_ask(own: Board, letters: Str) -> Bool {
       and after_link(own, letters).plates[plate] != color
   }
 
-  not keeps_colors(own.plates, after_link(own, letters).plates)
+  not check_keeps(own.plates, after_link(own, letters).plates)
 }
 
 // No two colorings are spelled alike, since the letters give back the plates.

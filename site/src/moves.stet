@@ -1,7 +1,9 @@
 // What a player might color next, and what would stand in the way.
 import json { Json }
 import ./herd { Herd, Pair, is_ascending }
-import ./rules { homes_of, is_broken, is_calm, is_clash, is_repeat, is_solution, run_at, twin_of }
+import ./rules {
+  check_broken, homes_of, is_broken, is_calm, is_repeat, is_solution, run_at, twin_of,
+}
 import ./runs { Color, Run, all_runs }
 
 part proofs/moves
@@ -20,9 +22,21 @@ pub spec fn completes(herd: Herd, plates: [Color?], solution: [Color?]) -> Bool 
   is_solution(herd, solution) and keeps(plates, solution)
 }
 
+// Every plate that had a color before has the same one after.
 pub spec fn keeps(before: [Color?], after: [Color?]) -> Bool {
   before.size == after.size
     and every plate in 0..before.size { before[plate] is none or before[plate] == after[plate] }
+}
+
+pub fn check_keeps(before: [Color?], after: [Color?]) -> Bool {
+  claim result == keeps(before, after)
+
+  if after.size != before.size { return false }
+  for plate, color in before {
+    if color is not none and color != after[plate] { return false }
+  }
+
+  true
 }
 
 // Whether the plates already have the colors that the move would give them.
@@ -62,7 +76,7 @@ pub spec fn is_allowed(herd: Herd, plates: [Color?], move: Move) -> Bool {
   after = after_move(move, plates)
   is_made(move, after)
     and (every pair in herd.pairs {
-      if is_clash(pair, after) { is_clash(pair, plates) }
+      if is_broken(pair, after) { is_broken(pair, plates) }
     })
     and every home in herd.homes {
       if is_repeat(herd, after, home) { is_full(plates, home) }
@@ -79,7 +93,7 @@ pub spec fn rules_out(herd: Herd, plates: [Color?], obstacle: Obstacle, move: Mo
   if not is_made(move, after) { return obstacle is :other_color }
   match obstacle {
     :other_color => false
-    :breaks(pair) => herd.pairs.has(pair) and is_clash(pair, after) and not is_clash(pair, plates)
+    :breaks(pair) => herd.pairs.has(pair) and is_broken(pair, after) and not is_broken(pair, plates)
     :repeats(run) => is_newly_repeated(herd, plates, after, run)
   }
 }
@@ -235,10 +249,10 @@ pub fn Obstacle.twin(self, herd: Herd, plates: [Color?], move: Move) -> Int? {
 fn newly_broken_pairs(herd: Herd, before: [Color?], after: [Color?]) -> List<Pair> {
   claim every pair: Pair {
     result.has(pair)
-      == (herd.pairs.has(pair) and is_clash(pair, after) and not is_clash(pair, before))
+      == (herd.pairs.has(pair) and is_broken(pair, after) and not is_broken(pair, before))
   }
 
-  herd.pairs.filter(pair => is_broken(pair, after) and not is_broken(pair, before))
+  herd.pairs.filter(pair => check_broken(pair, after) and not check_broken(pair, before))
 }
 
 fn new_repeat(herd: Herd, before: [Color?], after: [Color?]) -> Obstacle? {

@@ -57,7 +57,7 @@ fn fits(herd: Herd, plates: [Color?], home: Int, run: Run) -> Bool {
     after[home + step] = color
   }
 
-  repeated_homes(herd, after).is_empty() and herd.pairs.all(pair => not is_broken(pair, after))
+  repeated_homes(herd, after).is_empty() and herd.pairs.all(pair => not check_broken(pair, after))
 }
 
 test "at every level, and among mistakes, a run could go just where it adds no clash" (

@@ -14,6 +14,16 @@ pub spec fn is_waking(herd: Herd, plates: [Color?], note: Move) -> Bool {
   }
 }
 
+pub fn check_waking(herd: Herd, plates: [Color?], note: Move) -> Bool {
+  require plates.size == herd.spots.size and note.is_within(plates.size)
+  claim result == is_waking(herd, plates, note)
+
+  match note {
+    :color_plate(plate, _) => plates[plate] is none
+    :place_run(_, run) => not is_used(herd, plates, run)
+  }
+}
+
 // Each note is on a home, or on a plate that isn't given and has some color left.
 pub spec fn fit(puzzle: Puzzle, notes: Set<Move>) -> Bool {
   every note in notes {
@@ -26,17 +36,7 @@ pub spec fn fit(puzzle: Puzzle, notes: Set<Move>) -> Bool {
   }
 }
 
-pub fn is_awake(herd: Herd, plates: [Color?], note: Move) -> Bool {
-  require plates.size == herd.spots.size and note.is_within(plates.size)
-  claim result == is_waking(herd, plates, note)
-
-  match note {
-    :color_plate(plate, _) => plates[plate] is none
-    :place_run(_, run) => not is_used(herd, plates, run)
-  }
-}
-
-pub fn are_possible(puzzle: Puzzle, notes: Set<Move>) -> Bool {
+pub fn check_fit(puzzle: Puzzle, notes: Set<Move>) -> Bool {
   claim result == fit(puzzle, notes)
 
   notes.all(note => match note {

@@ -31,7 +31,7 @@ pub spec fn is_repeat(herd: Herd, plates: [Color?], home: Int) -> Bool {
 }
 
 // Both plates have a color, and they differ across a mark or match without one.
-pub spec fn is_clash(pair: Pair, plates: [Color?]) -> Bool {
+pub spec fn is_broken(pair: Pair, plates: [Color?]) -> Bool {
   0 <= pair.upper < plates.size
     and 0 <= pair.lower < plates.size
     and plates[pair.upper] is not none
@@ -43,10 +43,18 @@ pub spec fn is_clash(pair: Pair, plates: [Color?]) -> Bool {
     }
 }
 
+pub fn check_broken(pair: Pair, plates: [Color?]) -> Bool {
+  claim result == is_broken(pair, plates)
+
+  upper = plates[pair.upper] else return false
+  lower = plates[pair.lower] else return false
+  pair.is_marked != (upper == lower)
+}
+
 // Nothing lights up: no run is repeated, and no pair goes against its mark or its lack of one.
 pub spec fn is_calm(herd: Herd, plates: [Color?]) -> Bool {
   (every home in herd.homes { not is_repeat(herd, plates, home) })
-    and every pair in herd.pairs { not is_clash(pair, plates) }
+    and every pair in herd.pairs { not is_broken(pair, plates) }
 }
 
 // This is none until all three plates have a color.
@@ -103,15 +111,6 @@ pub fn repeated_homes(herd: Herd, plates: [Color?]) -> List<Int> {
   herd.homes.filter(home => twin_of(herd, plates, home) is not none)
 }
 
-// Whether two plates differ across a mark, or match without one. A blank plate breaks nothing.
-pub fn is_broken(pair: Pair, plates: [Color?]) -> Bool {
-  claim result == is_clash(pair, plates)
-
-  upper = plates[pair.upper] else return false
-  lower = plates[pair.lower] else return false
-  pair.is_marked != (upper == lower)
-}
-
 pub fn is_solved(herd: Herd, plates: [Color?]) -> Bool {
   require plates.size == herd.spots.size
   claim result == is_solution(herd, plates)
@@ -119,5 +118,5 @@ pub fn is_solved(herd: Herd, plates: [Color?]) -> Bool {
   plates.all(color => color is not none)
     and all_runs.all(run => is_used(herd, plates, run))
     and repeated_homes(herd, plates).is_empty()
-    and not herd.pairs.any(pair => is_broken(pair, plates))
+    and not herd.pairs.any(pair => check_broken(pair, plates))
 }

@@ -35,5 +35,6 @@ test "a run isn't repeated by its mirror image, or across two animals" {
 test "a pair is broken by differing across a mark, or by matching without one" {
   herd = herd_for("RRRRRR RRRGGG")
   plates = read_plates("BBBBBB BG.BG.")
-  expect herd.pairs.map(pair => is_broken(pair, plates)) == [false, true, false, true, false, false]
+  expect herd.pairs.map(pair => check_broken(pair, plates))
+    == [false, true, false, true, false, false]
 }

@@ -42,7 +42,7 @@ proof fn allowed_unless_ruled_out(herd: Herd, plates: [Color?], move: Move) {
   }
 
   prove every pair in herd.pairs {
-    if is_clash(pair, after) and not is_clash(pair, plates) {
+    if is_broken(pair, after) and not is_broken(pair, plates) {
       rules_out(herd, plates, :breaks(pair), move)
     }
   }
