@@ -24,6 +24,7 @@ spec fn stands_for<T: Json + Equal>(saved: Text?, value: T, fallback: T) -> Bool
   json.means(text, value) or (value == fallback and not any other: T { json.means(text, other) })
 }
 
+// `id` is now the latest herd and so its level's place, and the other levels have kept theirs.
 spec fn is_moved_to(before: Map<Key, Text>, after: Map<Key, Text>, id: PuzzleId) -> Bool {
   every older: Progress {
     is_latest(after, older, id) and every other: PuzzleId {
@@ -68,14 +69,14 @@ pub fn latest_at(texts: StoredTexts, older: Progress, level: Level) -> PuzzleId 
 }
 
 pub fn visit(edit texts: StoredTexts, id: PuzzleId) {
-  // The herd is then the latest one and its level's place, and the other levels keep theirs.
   claim every before: Map<Key, Text> {
     every after: Map<Key, Text> {
       if writes(before, after) { is_moved_to(before, after, id) }
     }
   }
 
-  // It changes no game, and no other level's place. It writes no key twice, so `after` exists.
+  // It changes no game, and no other level's place. Nor does it write a key twice, which would
+  // leave no `after` for the claim above to be about.
   claim before StoredTexts.set(_, key, _) {
     (key == :place(id.level) or key == :latest_level) and not StoredTexts.set(key: key) called
   }

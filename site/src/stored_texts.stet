@@ -38,9 +38,15 @@ pub fn StoredTexts.set(edit self, key: Key, text: Str) {
     }
   }
 
+  // The browser is always asked to take it, unless another tab gets in between.
+  claim every before: Map<Text, Text> {
+    if browser_has(before) { Storage.set(:local, key.name(), text) called }
+  }
+
   @pending[key.name()] = Pending { text, replaces: Storage.get(:local, key.name()) }
   tries = replace(edit @pending, Map())
   for name, write in tries {
+    // Each write that has been tried, and that no other tab had replaced, is taken or kept.
     invariant every before: Map<Text, Text> {
       if browser_has(before) {
         tries[key.name()].replaces == before.get(key.name()) and every other: Text {
@@ -50,7 +56,7 @@ pub fn StoredTexts.set(edit self, key: Key, text: Str) {
             if is_taken(other) {
               Storage.set(:local, other, tried.text) returned true and not @pending.has(other)
             } else {
-              @pending.get(other) == tried
+              Storage.set(:local, other, tried.text) called and @pending.get(other) == tried
             }
           } else {
             not is_taken(other) and not @pending.has(other)
