@@ -1,8 +1,8 @@
 import test_tabs { css, open_blank_tab, open_tab, wait }
-import ./fixtures { first_givens, hard_link }
+import ./fixtures { first_givens, first_herd, hard_link }
 import ./helpers { careless_play, id_of }
 import ./links { write_colors }
-import ./page_helpers { open_saved_game, saved_texts, shows_plates }
+import ./page_helpers { begin_first_herd, open_saved_game, saved_texts, shows_begun, shows_plates }
 
 with test_tabs
 
@@ -38,6 +38,14 @@ test "a tab saves nothing until it's seen, and then does what it would if it wer
   ahead.show()
   expect ahead.screen() == open_tab(address, browser: "twin").screen()
   expect saved_texts(first) == saved_texts(twin)
+}
+
+test "a tab that's out of sight is already drawn with its saved game" {
+  begin_first_herd(open_tab("/"))
+  ahead = open_blank_tab()
+  ahead.hide()
+  ahead.visit(each("/", first_herd))
+  expect shows_begun(ahead)
 }
 
 test "a link that makes no sense opens the first puzzle" {

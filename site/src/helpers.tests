@@ -41,6 +41,11 @@ pub fn write_plates(herd: Herd, plates: [Color?]) -> Text {
   letters
 }
 
+// The board's colors as a link should carry them.
+pub fn link_letters(board: Board) -> Text {
+  write_plates(board.puzzle.herd, board.plates).lower_ascii().replace(".", "x").replace(" ", "-")
+}
+
 // The herd that the drawn games below are played on.
 pub fn id_of(number: Int) -> PuzzleId { PuzzleId { level: Level.all[number % 3], number } }
 

@@ -4,7 +4,7 @@ import ./fixtures {
   solved_link, with_a_gold, with_a_red,
 }
 import ./generator { generate }
-import ./helpers { careless_play, read_plates, write_plates }
+import ./helpers { careless_play, link_letters, read_plates }
 import ./page_helpers {
   cross_out, drawn_color, drawn_notes, guide, homes_with, paint, shows_plates,
 }
@@ -20,7 +20,7 @@ test "any point of a careless game is written as the tests write it, and read ba
   number = each(1..=9)
   for board in careless_play(u16(number), number) {
     herd = board.puzzle.herd
-    letters = write_plates(herd, board.plates).lower_ascii().replace(".", "x").replace(" ", "-")
+    letters = link_letters(board)
     expect write_colors(herd, board.plates) == letters
     expect read_colors(herd, letters) == board.plates
   }

@@ -4,7 +4,7 @@ import random { Rng }
 import test_tabs { BrowserTab, css }
 import ./board { Board }
 import ./fixtures { damage_warning, link_question }
-import ./helpers { write_plates }
+import ./helpers { link_letters }
 import ./hints { follow, hint_for }
 import ./moves { Move }
 import ./page_helpers { entry, press_plate, shows_board }
@@ -254,7 +254,4 @@ fn with_crossed(before: Board, plate: Int, colors: [Color]) -> Board {
 }
 
 // The link to a tab's herd, with this board's colors.
-fn link_to(tab: BrowserTab, shown: Board) -> Text {
-  letters = write_plates(shown.puzzle.herd, shown.plates).lower_ascii()
-  "{tab.address()}&colors={letters.replace(".", "x").replace(" ", "-")}"
-}
+fn link_to(tab: BrowserTab, shown: Board) -> Text { "{tab.address()}&colors={link_letters(shown)}" }
