@@ -1,5 +1,5 @@
 import test_tabs { css, open_blank_tab, open_tab }
-import ./fixtures { first_answer, first_givens }
+import ./fixtures { first_answer, first_givens, first_herd }
 import ./page_helpers { drawn_color, entry, guide, homes_with, paint, press_plate, shows_plates }
 
 with test_tabs
@@ -14,6 +14,22 @@ test "the first herd is drawn with its givens, and a mark at every match" {
   matches = ["0 7", "5 12", "8 15", "14 21", "16 24", "20 28", "24 32", "25 33"]
   expect tab.count(css(".mark")) == matches.size
   for plates in matches { expect tab.count(css(".mark[data-plates='{plates}']")) == 1 }
+}
+
+test "the README's example goes as it's shown" {
+  tab = open_tab(first_herd)
+  tab.click("Hint")
+  expect guide(tab) == ["This plate can only be blue", "A mark joins it to the blue plate above."]
+  tab.click("Color it in")
+  press_plate(tab, 2)
+  expect shows_plates(tab, "BBR..G. B..RR.R. ...B... ..B..R.. .G..B..")
+  expect tab.is_visible("1 of 27 placed")
+
+  tab.click(css(".panel li:last-child .entry"))
+  expect guide(tab)[0] == "Blue-blue-blue could go in 8 places" and tab.count(css(".tag")) == 8
+  tab.click("Put blue-blue-blue at plates 4–6 of animal 3")
+  expect shows_plates(tab, "BBR..G. B..RR.R. ...BBB. ..B..R.. .G..B..")
+  expect tab.is_visible("2 of 27 placed")
 }
 
 test "a repeated run lights up in both places, until one of them changes" {
